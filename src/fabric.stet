@@ -1,0 +1,128 @@
+// The exchange's switches, the trunks between them and the members' ports.
+import csv
+import ./sheet { Mistake }
+
+// An index into `Fabric.switches`.
+pub type SwitchId = Size
+
+// An index into `Fabric.segments`.
+pub type SegmentId = Size
+
+// A trunk or a member's port. Each has tags of its own, and a link needs its tag on both kinds.
+pub data Segment { name: Text, kind: Kind }
+
+pub type Kind = trunk(SwitchId, SwitchId) | member_port(Port)
+
+pub data Port { member: Text, switch: SwitchId }
+
+// A way out of a switch.
+pub data Hop { trunk: SegmentId, to: SwitchId }
+
+// `hops` is in the order of the trunks' rows, which is what settles a tie between paths.
+pub data Switch { name: Text, hops: List<Hop> = [] }
+
+pub type Fabric {
+  pub readonly switches: List<Switch> = [],
+  pub readonly segments: List<Segment> = [],
+  switch_ids: Map<Text, SwitchId> = Map(),  // by name, in lower case
+  segment_ids: Map<Text, SegmentId> = Map(),
+}
+
+data TrunkRow { trunk: Text, switch_a: Text, switch_b: Text }
+TrunkRow is csv.Csv
+
+data PortRow { name: Text, member: Text, switch: Text }
+PortRow is csv.Csv { name as "port" }
+
+// A switch's plan is saved as NAME.csv, and a file's name has at most 255 bytes.
+const max_switch_name_bytes = 251
+
+pub fn Fabric.new() -> Fabric { Fabric {} }
+
+// Adds the trunks that a CSV text lists, and any switch that it's the first to name.
+pub fn Fabric.add_trunks(edit self, text: Str) {
+  for row in sheet.read<TrunkRow>(text) {
+    (line, name) = (row.line, row.cells.trunk)
+
+    // A path is written as its trunks' names with spaces between them.
+    if name.has(' ') {
+      fail Mistake { line, message: "a trunk's name can't have a space" }
+    }
+
+    a = @switch_named(row.cells.switch_a, line)
+    b = @switch_named(row.cells.switch_b, line)
+    if a == b {
+      fail Mistake { line, message: "trunk {name} joins a switch to itself" }
+    }
+
+    trunk = @add_segment(Segment { name, kind: :trunk(a, b) }, line)
+    @switches[a].hops.push(Hop { trunk, to: b })
+    @switches[b].hops.push(Hop { trunk, to: a })
+  }
+}
+
+// Adds the ports that a CSV text lists, and any switch that it's the first to name.
+pub fn Fabric.add_ports(edit self, text: Str) {
+  for row in sheet.read<PortRow>(text) {
+    (line, member) = (row.line, row.cells.member)
+    if not sheet.is_name(member) { fail Mistake { line, message: "the member needs a name" } }
+    switch = @switch_named(row.cells.switch, line)
+    kind = Kind.member_port(Port { member, switch })
+    _ = @add_segment(Segment { name: row.cells.name, kind }, line)
+  }
+}
+
+fn Fabric.add_segment(edit self, take segment: Segment, line: Int) -> SegmentId {
+  if not sheet.is_name(segment.name) {
+    fail Mistake { line, message: "a name can't be blank or have a control character" }
+  }
+
+  if @segment_ids.has(segment.name) {
+    fail Mistake { line, message: "there's already a trunk or a port called {segment.name}" }
+  }
+
+  id = @segments.size
+  @segment_ids[segment.name] = id
+  @segments.push(segment)
+  id
+}
+
+fn Fabric.switch_named(edit self, name: Str, line: Int) -> SwitchId {
+  if not sheet.is_name(name) or name.has('/') or name.size > max_switch_name_bytes {
+    fail Mistake { line, message: "a switch needs a name that a file could have" }
+  }
+
+  id = @switch_ids.get_or_insert(name.lower_ascii(), @switches.size)
+  if id == @switches.size { @switches.push(Switch { name }) }
+
+  // On some disks, two names that differ only in case would share one plan.
+  known = @switches[id].name
+  if known != name {
+    fail Mistake { line, message: "switch {name} is also spelled {known}" }
+  }
+
+  id
+}
+
+pub fn Fabric.find_port(self, name: Str) -> SegmentId? {
+  id = try @segment_ids.get(name)
+  if @segments[id].kind is :member_port(_) { id } else { none }
+}
+
+pub fn Fabric.find_trunk(self, name: Str) -> SegmentId? {
+  id = try @segment_ids.get(name)
+  if @segments[id].kind is :trunk(_, _) { id } else { none }
+}
+
+pub fn Fabric.name_of(self, id: SegmentId) -> Str { @segments[id].name }
+
+pub fn Fabric.port_at(self, id: SegmentId) -> read Port {
+  :member_port(found) = @segments[id].kind else panic("the id came from find_port")
+  found
+}
+
+// Returns the switch at the other end of a trunk, or none if the trunk doesn't touch `from`.
+pub fn Fabric.across(self, trunk: SegmentId, from: SwitchId) -> SwitchId? {
+  :trunk(a, b) = @segments[trunk].kind else return none
+  if from == a { b } else if from == b { a } else { none }
+}

@@ -1,0 +1,30 @@
+fn parse(trunks: Str, ports: Str = "") -> Fabric {
+  var fabric = Fabric.new()
+  fabric.add_trunks("trunk,switch_a,switch_b\n{trunks}")
+  fabric.add_ports("port,member,switch\n{ports}")
+  fabric
+}
+
+test "a trunk leads both ways, and a port may be on a switch with no trunk" {
+  fabric = parse("ab,a,b\nbc,b,c\n", "p,Ann,a\nq,Bo,d\n")
+  expect fabric.switches.map(switch => switch.name) == ["a", "b", "c", "d"]
+  expect fabric.switches[1].hops == [Hop { trunk: 0, to: 0 }, Hop { trunk: 1, to: 2 }]
+  expect fabric.across(0, 0) == 1 and fabric.across(0, 1) == 0 and fabric.across(0, 2) is none
+  expect fabric.find_port("q") == 3 and fabric.port_at(3) == Port { member: "Bo", switch: 3 }
+}
+
+test "a port isn't found as a trunk, or a trunk as a port" {
+  fabric = parse("ab,a,b\n", "p,Ann,a\n")
+  expect fabric.find_trunk("ab") == 0 and fabric.find_trunk("p") is none
+  expect fabric.find_port("ab") is none and fabric.find_port("q") is none
+}
+
+test "a bad trunk is a mistake on its line" {
+  row = each("ab,b,c", "a c,a,c", ",a,c", "aa,a,a", "ac,a,", "ac,a,../c", "ac,A,c")
+  expect parse("ab,a,b\n{row}\n") fails Mistake { line: 3, .. }
+}
+
+test "a bad port is a mistake on its line" {
+  row = each("p,Bo,b", "ab,Bo,b", "q,,b", ",Bo,b", "q,Bo,{"s".repeat(252)}")
+  expect parse("ab,a,b\n", "p,Ann,a\n{row}\n") fails Mistake { line: 3, .. }
+}
