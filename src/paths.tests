@@ -1,0 +1,32 @@
+import ./samples { Mesh, SmallSwitch }
+
+test "a corridor has the trunks of all the shortest paths, and no others" (mesh: Mesh) {
+  fabric = samples.fabric_of(mesh)
+  for from in 0..5 {
+    for to in 0..5 {
+      all = samples.all_paths(fabric, from, to)
+      found = shortest(fabric, from, to)
+      expect found?.path == all.first()
+      corridor = found else continue
+      ties = all.filter(path => path.size == all[0].size)
+      expect corridor.trunks.sorted() == Set.of(ties.flatten()).keys().sorted()
+    }
+  }
+}
+
+test "is_path accepts just the paths" (from: SmallSwitch, to: SmallSwitch) {
+  fabric = samples.fabric_of([(0, 1), (1, 2), (2, 0), (2, 3), (1, 0)])
+  all = samples.all_paths(fabric, from, to)
+
+  // Id 9 is a port's, and the rest are the trunks'.
+  for a in 9..15 {
+    for b in 9..15 {
+      for c in 9..15 {
+        trunks: List<SegmentId> = [a, b, c]
+        for size in 0..=3 {
+          expect is_path(fabric, from, to, trunks[..size]) == all.has(trunks[..size])
+        }
+      }
+    }
+  }
+}
