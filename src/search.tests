@@ -1,0 +1,71 @@
+import sim
+import ./samples { Mesh, SmallSwitch }
+
+type SmallTag = Tag where it <= 4
+type Hops = Int where 0 <= it <= 5
+
+// Segment i has the tags of `taken[i]`.
+fn snapshot_of(taken: [List<Size>]) -> Snapshot {
+  Map.of_pairs(List.filled_by(taken.size, id => (SegmentId(id), BitSet.of(taken[id]))))
+}
+
+test "the route is the best of all the paths and tags" (
+  mesh: Mesh,
+  from: SmallSwitch,
+  to: SmallSwitch,
+  current: SmallTag?,
+  max_trunks: Hops,
+) {
+  // With a ring under the mesh, most pairs of switches have several paths.
+  ring: Mesh = [(0, 1), (1, 2), (2, 3), (3, 4), (4, 0)]
+  fabric = samples.fabric_of(ring + mesh.first_items(4))
+  small: List<Size> = [2, 3, 4]
+  taken = fabric.segments.map(_ => small.filter(_ => Sim.below(3) == 0))
+  wish = Wish { port_a: 2 * from, port_b: 2 * to + 1, tags: TagRange { low: 2, high: 4 }, current }
+
+  var free = List<Route>()
+  for trunks in samples.all_paths(fabric, from, to).filter(path => path.size <= max_trunks) {
+    for tag in 2..=4 {
+      if (trunks + [wish.port_a, wish.port_b]).any(id => taken[id].has(tag)) { continue }
+      free.push(Route { tag, port_a: wish.port_a, trunks, port_b: wish.port_b })
+    }
+  }
+
+  best = free.min_by(route => (route.trunks.size, route.tag != current, route.tag))
+  expect find_route(fabric, snapshot_of(taken), wish, max_trunks) == best
+}
+
+test "a search stays on the snapshot's trunks" {
+  fabric = samples.fabric_of([(0, 1), (0, 2), (2, 1)])
+  var taken = snapshot_of(fabric.segments.map(_ => List<Size>()))
+  taken.swap_remove(10)
+  route = find_route(fabric, taken, Wish { port_a: 0, port_b: 3, tags: tags.all }, 5)
+  expect route?.trunks == [11, 12]
+}
+
+// Segments 0 and 1 are the ports, and the rest are the path. Tags 2 and 3 are asked for.
+fn shortage(taken: List<List<Size>>) -> Shortage {
+  wish = Wish { port_a: 0, port_b: 1, tags: TagRange { low: 2, high: 3 } }
+  explain(snapshot_of(taken), wish, [2, 3, 4])
+}
+
+test "a trunk that has every candidate is named before one that has the last" {
+  expect shortage([[], [], [2], [3], [2, 3]])
+    == Shortage { at_port: none, at_trunk: Blocker { segment: 4, has_all: true } }
+  expect shortage([[], [], [2], [3], [3]])
+    == Shortage { at_port: none, at_trunk: Blocker { segment: 3, has_all: false } }
+}
+
+test "a tag that's taken on a port isn't a candidate on the trunks" {
+  expect shortage([[], [2], [2], [3], []])
+    == Shortage { at_port: none, at_trunk: Blocker { segment: 3, has_all: true } }
+}
+
+test "a full port is named, and so is a full trunk behind it" {
+  expect shortage([[2], [3], [], [], []])
+    == Shortage { at_port: Blocker { segment: 1, has_all: false }, at_trunk: none }
+  expect shortage([[2, 3], [], [], [2, 3], []]) == Shortage {
+    at_port: Blocker { segment: 0, has_all: true },
+    at_trunk: Blocker { segment: 3, has_all: true },
+  }
+}
