@@ -14,6 +14,13 @@ pub data Route { tag: Tag, port_a: SegmentId, trunks: List<SegmentId>, port_b: S
 
 pub fn Route.segments(self) -> List<SegmentId> { [@port_a] + @trunks + [@port_b] }
 
+// Marks a route's tag as free, since a link that's moving may use what it already holds.
+pub fn leave_out(edit taken: Snapshot, own: Route) {
+  for id in own.segments() {
+    if edit taken.get(id) is some(on_segment) { on_segment.remove(own.tag) }
+  }
+}
+
 // Returns the shortest route with at most `max_trunks` trunks. A tie goes to the current tag, then
 // to the lowest tag, and then to the trunks that the fabric lists first.
 pub fn find_route(fabric: Fabric, taken: Snapshot, wish: Wish, max_trunks: Int) -> Route? {

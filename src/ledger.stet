@@ -1,0 +1,88 @@
+// The tags in use across the fabric, which tasks on several cores take and free at the same time.
+//
+// Calls for different links may overlap in any way. The calls for one link must not, since its
+// caller is the one who knows its route.
+import bitset { BitSet }
+import ./fabric { Fabric, SegmentId }
+import ./holdings { Holdings }
+import ./paths { Corridor }
+import ./search { Route, Shortage, Snapshot, Wish }
+import ./tags { Tag }
+
+// Its provider is a list with an element, and so a lock, for each of the fabric's segments.
+pub port Segments {
+  taken(segment: Int) readonly -> BitSet
+  can_hold(segment: Int, tag: Tag, link: Str) readonly -> Bool
+  hold(segment: Int, tag: Tag, link: Str)
+  release(segment: Int, tag: Tag, link: Str)
+}
+
+pub locked type SegmentTags { holdings: Holdings }
+
+pub SegmentTags is Segments {
+  fn taken(self, _segment: Int) -> BitSet { @holdings.taken }
+  fn can_hold(self, _segment: Int, tag: Tag, link: Str) -> Bool { @holdings.can_hold(tag, link) }
+  fn hold(edit self, _segment: Int, tag: Tag, link: Str) { @holdings.hold(tag, link) }
+  fn release(edit self, _segment: Int, tag: Tag, link: Str) { @holdings.release(tag, link) }
+}
+
+// Returns a provider in which every tag is free.
+pub fn empty(fabric: Fabric) -> List<SegmentTags> {
+  fabric.segments.map(_ => SegmentTags { holdings: Holdings.new() })
+}
+
+pub type Placement = placed(Route) | blocked(Shortage)
+
+// Gives a link a route in the corridor, in place of its `current` one if it has one.
+pub fn place(
+  fabric: Fabric,
+  link: Str,
+  wish: Wish,
+  corridor: Corridor,
+  current: Route? = none,
+) -> Placement {
+  segments = [wish.port_a, wish.port_b] + corridor.trunks
+
+  // The search holds no lock, so another link may take the tag first. Then it searches again.
+  loop {
+    taken = snapshot(segments, current)
+    route = search.find_route(fabric, taken, wish, corridor.path.size)
+      else return :blocked(search.explain(taken, wish, corridor.path))
+    if reserve(link, route, current) { return :placed(route) }
+  }
+}
+
+// Returns the tags that are taken on these segments at one moment, apart from those of `own`.
+pub fn snapshot(segments: [SegmentId], own: Route? = none) -> Snapshot {
+  var taken = atomic Segments[..segments] { Map.of(segments, id => (id, Segments.taken(id))) }
+  if own is some(route) { search.leave_out(edit taken, route) }
+  taken
+}
+
+// Takes the route's tag on all of its segments, and then frees what's left of the route that it
+// replaces. If another link has the tag on any of them, it changes nothing and returns false.
+pub fn reserve(link: Str, route: Route, replaces: Route? = none) -> Bool {
+  wanted = route.segments()
+  leftovers = if replaces is some(before) { tags_left_behind(before, route) } else { [] }
+  touched = wanted + leftovers.map(((id, _)) => id)
+  atomic Segments[..touched] {
+    if not wanted.all(id => Segments.can_hold(id, route.tag, link)) { return false }
+    for id in wanted { Segments.hold(id, route.tag, link) }
+    for (id, tag) in leftovers { Segments.release(id, tag, link) }
+  }
+
+  true
+}
+
+// Returns what a link stops holding when it moves from one route to another.
+fn tags_left_behind(from: Route, to: Route) -> List<(SegmentId, Tag)> {
+  kept = to.segments()
+  from.segments().filter(id => from.tag != to.tag or not kept.has(id)).map(id => (id, from.tag))
+}
+
+pub fn release(link: Str, route: Route) {
+  held = route.segments()
+  atomic Segments[..held] {
+    for id in held { Segments.release(id, route.tag, link) }
+  }
+}
