@@ -1,0 +1,162 @@
+// The links that exist between batches, and the CSV text that they're saved as.
+import csv
+import ./fabric { Fabric, SegmentId }
+import ./paths
+import ./search { Route }
+import ./sheet { Mistake }
+import ./tags { Tag, TagRange }
+
+// `tags` is the range that was asked for, which a later move has to stay in.
+pub data Link { name: Text, tags: TagRange, route: Route }
+
+// Only a Register can be saved or made into plans, and only `Register.of` makes one.
+pub type Register { pub readonly links: List<Link> }
+  claim are_apart(@links)
+
+// No two links have the same tag on the same trunk or port.
+spec fn are_apart(links: [Link]) -> Bool {
+  every i in 0..links.size {
+    every j in 0..i {
+      if links[i].route.tag == links[j].route.tag {
+        every id: SegmentId {
+          not (crosses(links[i].route, id) and crosses(links[j].route, id))
+        }
+      }
+    }
+  }
+}
+
+spec fn crosses(route: Route, id: SegmentId) -> Bool {
+  id == route.port_a or id == route.port_b or route.trunks.has(id)
+}
+
+// Two links, by their indexes, that have the same tag on a segment.
+pub data Clash { earlier: Size, later: Size, segment: SegmentId }
+
+pub fn Register.of(take links: List<Link>) -> Register {
+  claim if succeeds { result.links == old links }
+
+  if find_clash(links) is some(clash) { fail clash }
+  Register { links }
+}
+
+fn find_clash(links: [Link]) -> Clash? {
+  claim if result is none { are_apart(links) }
+
+  var owners = Map<(SegmentId, Tag), Size>()
+  for later, link in links {
+    invariant are_apart(links[..later])
+    invariant every j in 0..later {
+      every id: SegmentId {
+        if crosses(links[j].route, id) { owners.has((id, links[j].route.tag)) }
+      }
+    }
+
+    segments = link.route.segments()
+    prove every id: SegmentId { crosses(link.route, id) == segments.has(id) }
+    for segment in segments {
+      if owners.get((segment, link.route.tag)) is some(earlier) {
+        return Clash { earlier, later, segment }
+      }
+    }
+
+    for segment in segments { owners[(segment, link.route.tag)] = later }
+  }
+
+  none
+}
+
+data SavedLink { link: Text, port_a: Text, port_b: Text, tag: Text, via: Text, tags: Text }
+SavedLink is csv.Csv { is_saved = true }
+
+// Reads what `Register.to_csv` wrote. The fabric may have been edited since, so each link has to
+// fit it still.
+pub fn parse(fabric: Fabric, text: Str) -> Register {
+  rows = sheet.read<SavedLink>(text)
+  var links = List<Link>(), names = Set<Text>()
+  for row in rows {
+    (line, name) = (row.line, row.cells.link)
+    if not sheet.is_name(name) { fail Mistake { line, message: "the link needs a name" } }
+    if not names.add(name) {
+      fail Mistake { line, message: "link {name} is listed twice" }
+    }
+
+    links.push(parse_link(fabric, row.cells) catch Misfit { reason } {
+      fail Mistake { line, message: "link {name}: {reason}" }
+    })
+  }
+
+  Register.of(links) catch Clash { earlier, later, segment } {
+    (first, second) = (rows[earlier].cells, rows[later].cells)
+    held = "tag {second.tag} on {fabric.name_of(segment)}"
+    fail Mistake { line: rows[later].line, message: "{first.link} and {second.link} share {held}" }
+  }
+}
+
+fn parse_link(fabric: Fabric, saved: SavedLink) -> Link {
+  (port_a, port_b) = parse_ports(fabric, saved.port_a, saved.port_b)
+  trunks = parse_via(fabric, port_a, port_b, saved.via)
+  range = parse_tags(saved.tags)
+  tag = tags.parse_tag(saved.tag) else fail Misfit { reason: "its tag isn't from 2 to 4094" }
+  if not range.has(tag) { fail Misfit { reason: "its tag isn't in {range}" } }
+  Link { name: saved.link, tags: range, route: Route { tag, port_a, trunks, port_b } }
+}
+
+// Why a row's cells don't describe a link in this fabric.
+pub data Misfit { reason: Text }
+
+pub fn parse_ports(fabric: Fabric, a: Str, b: Str) -> (SegmentId, SegmentId) {
+  if a.is_empty() or b.is_empty() { fail Misfit { reason: "a link needs two ports" } }
+  port_a = fabric.find_port(a) else fail Misfit { reason: "there's no port {a}" }
+  port_b = fabric.find_port(b) else fail Misfit { reason: "there's no port {b}" }
+  if port_a == port_b { fail Misfit { reason: "a link needs two different ports" } }
+  (port_a, port_b)
+}
+
+// Reads the names of the trunks from one port to the other, with spaces between them.
+pub fn parse_via(
+  fabric: Fabric,
+  port_a: SegmentId,
+  port_b: SegmentId,
+  text: Str,
+) -> List<SegmentId> {
+  trunks = text.words().map(name => {
+    fabric.find_trunk(name) else fail Misfit { reason: "there's no trunk {name}" }
+  })
+
+  (from, to) = (fabric.port_at(port_a).switch, fabric.port_at(port_b).switch)
+  if not paths.is_path(fabric, from, to, trunks) {
+    (first, last) = (fabric.switches[from].name, fabric.switches[to].name)
+    fail Misfit { reason: "via isn't a path from switch {first} to switch {last}" }
+  }
+
+  trunks
+}
+
+pub fn parse_tags(text: Str) -> TagRange {
+  tags.parse_range(text) else fail Misfit { reason: "tags isn't a tag or a range within 2-4094" }
+}
+
+pub fn via_text(fabric: Fabric, trunks: [SegmentId]) -> Text {
+  trunks.map(id => "{fabric.name_of(id)}").join(" ")
+}
+
+pub fn Register.to_csv(self, fabric: Fabric) -> Text {
+  var out = csv.Writer.for_programs(',', line_ending: :lf)
+  out.write_header<SavedLink>()
+  for link in @links {
+    route = link.route
+    out.write_record(SavedLink {
+      link: link.name,
+      port_a: fabric.name_of(route.port_a),
+      port_b: fabric.name_of(route.port_b),
+      tag: "{route.tag}",
+      via: via_text(fabric, route.trunks),
+      tags: "{link.tags}",
+    }) catch _ {
+      panic("a cell can hold any text")
+    }
+  }
+
+  out.take_text()
+}
