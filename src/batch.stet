@@ -1,0 +1,71 @@
+// Reads a batch of requests, as the member portal exports it.
+import csv
+import ./fabric { Fabric, SegmentId, SwitchId }
+import ./links { Misfit }
+import ./paths { Corridor }
+import ./sheet
+import ./tags { TagRange }
+
+pub data Request { line: Int, link: Text, action: Action }
+
+// One member's bad row doesn't hold up the others', so it's kept as `invalid`, with the reason.
+pub type Action = reserve(Order) | move(Order) | cancel | invalid(Text)
+
+// Where a link should be.
+pub data Order {
+  port_a: SegmentId,
+  port_b: SegmentId,
+  tags: TagRange?,
+  corridor: Frozen<Corridor>,
+  has_via: Bool,  // whether the row chose the path
+}
+
+data Cells { action: Text, link: Text, port_a: Text, port_b: Text, tags: Text, via: Text = "" }
+Cells is csv.Csv
+
+// The shortest paths that have been found so far. Many requests join the same two switches.
+type Corridors = Map<(SwitchId, SwitchId), Frozen<Corridor>?>
+
+pub fn parse(fabric: Fabric, text: Str) -> List<Request> {
+  var requests = List<Request>(), corridors: Corridors = Map()
+  for row in sheet.read<Cells>(text, optional: ["via"]) {
+    action = parse_action(fabric, row.cells, edit corridors) catch Misfit { reason } {
+      Action.invalid(reason)
+    }
+
+    requests.push(Request { line: row.line, link: row.cells.link, action })
+  }
+
+  requests
+}
+
+fn parse_action(fabric: Fabric, cells: Cells, edit corridors: Corridors) -> Action {
+  if not sheet.is_name(cells.link) { fail Misfit { reason: "the link needs a name" } }
+  match cells.action.lower_ascii() {
+    "reserve" => :reserve(parse_order(fabric, cells, edit corridors))
+    "move" => :move(parse_order(fabric, cells, edit corridors))
+    "cancel" => :cancel
+    else => fail Misfit { reason: "the action isn't reserve or move or cancel" }
+  }
+}
+
+fn parse_order(fabric: Fabric, cells: Cells, edit corridors: Corridors) -> Order {
+  (port_a, port_b) = links.parse_ports(fabric, cells.port_a, cells.port_b)
+  (a, b) = (fabric.port_at(port_a), fabric.port_at(port_b))
+  if a.member == b.member { fail Misfit { reason: "both ports belong to {a.member}" } }
+
+  range: TagRange? = if cells.tags.is_empty() { none } else { links.parse_tags(cells.tags) }
+  has_via = not cells.via.is_empty()
+  corridor = if has_via {
+    path = links.parse_via(fabric, port_a, port_b, cells.via)
+    Frozen.of(Corridor { path, trunks: path })
+  } else {
+    shortest = corridors.get_or_insert_by((a.switch, b.switch), () => {
+      paths.shortest(fabric, a.switch, b.switch).map(found => Frozen.of(found))
+    })
+
+    shortest else fail Misfit { reason: "no trunks join the two ports' switches" }
+  }
+
+  Order { port_a, port_b, tags: range, corridor, has_via }
+}
