@@ -1,0 +1,114 @@
+// Carries out a batch's requests against the ledger.
+import ./batch { Order, Request }
+import ./fabric { Fabric }
+import ./ledger { Segments }
+import ./links { Link, Register }
+import ./search { Shortage, Wish }
+import ./tags
+
+pub type Outcome =
+  | reserved(Link)
+  | moved(Link)
+  | canceled(Link)
+  | unchanged(Link)  // the link was already as the request asks
+  | blocked(Shortage)
+  | rejected(Text)
+
+// `outcomes` has one item for each request, and `register` has the links that are left.
+pub data Result { outcomes: List<Outcome>, register: Register }
+
+pub fn run(fabric: Fabric, before: Register, requests: [Request]) -> Result {
+  with Segments = ledger.empty(fabric) {
+    for link in before.links {
+      if not ledger.reserve(link.name, link.route) { panic("a register's links don't clash") }
+    }
+
+    var book = Map.of(before.links, link => (link.name, link)), outcomes = List<Outcome>()
+    for request in requests {
+      current = book.get(request.link)
+      outcome = carry_out(fabric, request, current)
+      match link_after(outcome, current) {
+        some(link) => book[request.link] = link
+        none => _ = book.swap_remove(request.link)
+      }
+
+      outcomes.push(outcome)
+    }
+
+    register = Register.of(book.values().sorted_by(link => link.name[..])) catch _ {
+      panic("the ledger gave one tag to two links")
+    }
+
+    Result { outcomes, register }
+  }
+}
+
+// `current` is the link that has the request's name, if there is one.
+fn carry_out(fabric: Fabric, request: Request, current: Link?) -> Outcome {
+  match request.action {
+    :invalid(reason) => :rejected(reason)
+    :reserve(order) => {
+      link = current else return place(fabric, request.link, order, none)
+      if is_met(order, link) { :unchanged(link) } else { :rejected("another link has that name") }
+    }
+    :move(order) => {
+      link = current else return :rejected("there's no such link")
+      if is_met(order, link) { return :unchanged(link) }
+      if not keeps_members(fabric, order, link) {
+        return :rejected("a move can't change the link's members")
+      }
+
+      place(fabric, request.link, order, link)
+    }
+    :cancel => {
+      link = current else return :rejected("there's no such link")
+      ledger.release(link.name, link.route)
+      :canceled(link)
+    }
+  }
+}
+
+fn place(fabric: Fabric, name: Str, order: Order, current: Link?) -> Outcome {
+  wish = wish_for(order, current)
+  match ledger.place(fabric, name, wish, order.corridor, current?.route) {
+    :blocked(shortage) => :blocked(shortage)
+    :placed(route) => {
+      link = Link { name, tags: wish.tags, route }
+      if current is none { :reserved(link) } else { :moved(link) }
+    }
+  }
+}
+
+fn wish_for(order: Order, current: Link?) -> Wish {
+  range = order.tags else current?.tags else tags.all
+  Wish { port_a: order.port_a, port_b: order.port_b, tags: range, current: current?.route.tag }
+}
+
+fn link_after(outcome: Outcome, current: Link?) -> Link? {
+  match outcome {
+    :reserved(link) | :moved(link) => link
+    :canceled(_) => none
+    :unchanged(_) | :blocked(_) | :rejected(_) => current
+  }
+}
+
+// Whether a link is all that an order asks for, whichever port the order names first.
+fn is_met(order: Order, link: Link) -> Bool {
+  route = link.route
+  is_same_pair(order.port_a, order.port_b, route.port_a, route.port_b)
+    and (order.tags is none or order.tags == link.tags)
+    and (not order.has_via or order.corridor.path.sorted() == route.trunks.sorted())
+}
+
+fn keeps_members(fabric: Fabric, order: Order, link: Link) -> Bool {
+  is_same_pair(
+    fabric.port_at(order.port_a).member,
+    fabric.port_at(order.port_b).member,
+    fabric.port_at(link.route.port_a).member,
+    fabric.port_at(link.route.port_b).member,
+  )
+}
+
+fn is_same_pair<T: Equal>(a: T, b: T, c: T, d: T) -> Bool {
+  (a == c and b == d) or (a == d and b == c)
+}

@@ -1,0 +1,70 @@
+import ./samples
+
+// Switches 0, 1 and 2 are a triangle. Switch 0 also has a port of Cy's.
+fn triangle() -> Fabric {
+  var fabric = samples.fabric_of([(0, 1), (1, 2), (2, 0)])
+  fabric.add_ports("port,member,switch\nc0,Cy,s0\n")
+  fabric
+}
+
+fn run_rows(fabric: Fabric, rows: [Text]) -> Result {
+  text = "action,link,port_a,port_b,tags,via\n{rows.join("\n")}\n"
+  run(fabric, Register.of([]), batch.parse(fabric, text))
+}
+
+// Returns the last row's outcome, and the saved links without their header.
+fn after(rows: List<Text>) -> (Outcome, List<Text>) {
+  result = run_rows(triangle(), rows)
+  saved = result.register.to_csv(triangle())
+  (result.outcomes[rows.size - 1], saved.lines()[1..].map(line => "{line}"))
+}
+
+test "links take the lowest free tag, and a cancellation frees one for the rows below it" {
+  (_, saved) = after([
+    "reserve,x,a0,b1,,",
+    "reserve,y,b0,a1,,",
+    "cancel,x,,,,",
+    "reserve,w,c0,a1,,",
+  ])
+  expect saved == ["w,c0,a1,2,t0,2-4094", "y,b0,a1,3,t0,2-4094"]
+}
+
+test "a move keeps its tag if it can, and otherwise stays in the link's range" {
+  start: List<Text> = ["reserve,y,a0,b1,7,", "reserve,x,a0,b1,7-9,", "cancel,y,,,,"]
+  expect after(start + ["move,x,a0,b2,,"]).1 == ["x,a0,b2,8,t2,7-9"]
+  expect after(start + ["reserve,z,c0,a2,8,", "move,x,a0,b2,,"]).1[0] == "x,a0,b2,7,t2,7-9"
+  expect after(start + ["move,x,a0,b1,20,t2 t1"]).1 == ["x,a0,b1,20,t2 t1,20"]
+}
+
+test "a link whose move is blocked stays where it was, and still holds its tag" {
+  rows: List<Text> = ["reserve,x,a0,b1,7,", "reserve,z,c0,a2,7,", "move,x,a0,b2,,"]
+  (outcome, saved) = after(rows)
+  expect outcome is :blocked(_) and saved == ["x,a0,b1,7,t0,7", "z,c0,a2,7,t2,7"]
+  expect after(rows + ["reserve,y,b0,a1,7,"]).0 is :blocked(_)
+}
+
+test "a request that's already met changes nothing" {
+  row = each("reserve,x,a0,b1,7-9,", "reserve,x,b1,a0,,t1 t2", "move,x,a0,b1,,")
+  (outcome, saved) = after(["reserve,x,a0,b1,7-9,t2 t1", row])
+  expect outcome is :unchanged(_) and saved == ["x,a0,b1,7,t2 t1,7-9"]
+}
+
+test "a request that doesn't fit the links is rejected" {
+  (row, reason) = each(
+    ("reserve,x,a0,b2,,", "another link has that name"),
+    ("reserve,x,a0,b1,8,", "another link has that name"),
+    ("move,x,c0,b1,,", "a move can't change the link's members"),
+    ("move,y,a0,b2,,", "there's no such link"),
+    ("cancel,y,,,,", "there's no such link"),
+  )
+  (outcome, saved) = after(["reserve,x,a0,b1,7,", row])
+  expect outcome == :rejected(reason) and saved == ["x,a0,b1,7,t0,7"]
+}
+
+test "a trunk holds 4,093 links, from tag 2 to tag 4094, and no more" {
+  rows = List.filled_by(4093, i => "reserve,x{i},a0,b1,,") + ["reserve,last,b0,a1,,"]
+  result = run_rows(triangle(), rows)
+  expect result.register.links.map(link => Int(link.route.tag)).sorted()
+    == List.filled_by(4093, i => i + 2)
+  expect result.outcomes[4093] is :blocked(shortage) and shortage.at_trunk?.segment == 10
+}
