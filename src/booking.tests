@@ -9,7 +9,7 @@ fn triangle() -> Fabric {
 
 fn run_rows(fabric: Fabric, rows: [Text]) -> Result {
   text = "action,link,port_a,port_b,tags,via\n{rows.join("\n")}\n"
-  run(fabric, Register.of([]), batch.parse(fabric, text))
+  run(fabric, Register.empty(), batch.parse(fabric, text))
 }
 
 // Returns the last row's outcome, and the saved links without their header.

@@ -9,7 +9,7 @@ import ./tags { Tag, TagRange }
 // `tags` is the range that was asked for, which a later move has to stay in.
 pub data Link { name: Text, tags: TagRange, route: Route }
 
-// Only a Register can be saved or made into plans, and only `Register.of` makes one.
+// Only a Register can be saved or made into plans, so neither can have a clash.
 pub type Register { pub readonly links: List<Link> }
   claim are_apart(@links)
 
@@ -32,6 +32,8 @@ spec fn crosses(route: Route, id: SegmentId) -> Bool {
 
 // Two links, by their indexes, that have the same tag on a segment.
 pub data Clash { earlier: Size, later: Size, segment: SegmentId }
+
+pub fn Register.empty() -> Register { Register { links: [] } }
 
 pub fn Register.of(take links: List<Link>) -> Register {
   claim if succeeds { result.links == old links }
