@@ -14,6 +14,8 @@ pub type Outcome =
   | blocked(Shortage)
   | rejected(Text)
 
+pub fn Outcome.is_refusal(self) -> Bool { self is :blocked(_) | :rejected(_) }
+
 // `outcomes` has one item for each request, and `register` has the links that are left.
 pub data Result { outcomes: List<Outcome>, register: Register }
 
@@ -25,7 +27,7 @@ pub fn run(fabric: Fabric, before: Register, requests: [Request]) -> Result {
 
     var book = Map.of(before.links, link => (link.name, link)), outcomes = List<Outcome>()
     for request in requests {
-      current = book.get(request.link)
+      current = copy book.get(request.link)
       outcome = carry_out(fabric, request, current)
       match link_after(outcome, current) {
         some(link) => book[request.link] = link

@@ -2,13 +2,41 @@
 import cli
 import io
 import system
+import ./batch
+import ./booking
+import ./report
 import ./site
 
 // Reserves VLAN tags for private links between an exchange's members.
 type Command =
-  | plan(site: cli.File)  // write each switch's plan again from the saved links
+  | apply(site: cli.File, batch: cli.File)  // carry out a batch of requests, and write the plans
+  | plan(site: cli.File)                    // write each switch's plan again from the saved links
 
 Command is cli.Cli
+
+// A plan never shows a tag that a crash could give to another link.
+claim before site.save_plans(_, _, planned) { site.save_links(register: planned) returned _ }
+
+fn apply(folder: Path, batch_file: Path) -> u8 {
+  lock = site.lock(folder)
+  (fabric, before) = site.load(folder)
+  requests = site.read_sheet(batch_file, text => batch.parse(fabric, text))
+  result = booking.run(fabric, before, requests)
+  site.save_links(folder, fabric, result.register)
+
+  // The batch has happened now, so the operator gets its report even if a plan can't be written.
+  var exit_code: u8 = if result.outcomes.any(outcome => outcome.is_refusal()) { 1 } else { 0 }
+  site.save_plans(folder, fabric, result.register) catch failure {
+    exit_code = report_failure(failure)
+  }
+
+  _ = take lock  // A slow reader of the report mustn't hold up other runs.
+  io.write_stdout(report.to_csv(fabric, requests, result.outcomes)) catch e {
+    fail site.Failure.not_saved("the links are saved, but the report was lost: {e.unquoted()}")
+  }
+
+  exit_code
+}
 
 fn plan(folder: Path) -> u8 {
   _lock = site.lock(folder)
@@ -29,6 +57,7 @@ fn main() -> u8 {
   command = cli.read<Command>("vlans") catch e { return cli.report(e) }
   {
     match command {
+      :apply(folder, batch_file) => apply(folder.path(), batch_file.path())
       :plan(folder) => plan(folder.path())
     }
   } catch failure {

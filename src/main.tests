@@ -1,10 +1,15 @@
 // These tests run the real main on a simulated machine.
-import server/scenarios { CommandResult, read_file, remove_file, run_command, write_file }
+import server/scenarios {
+  CommandResult, check_all_or_nothing, check_concurrent, read_file, remove_file, run_command,
+  start_command, write_file,
+}
 
 // The short way from west to east is one trunk, and the long way is through north.
 const trunks = "trunk,switch_a,switch_b\nwe,west,east\nwn,west,north\nne,north,east\n"
 const ports = "port,member,switch\nann,Ann,west\nbo,Bo,east\ncy,Cy,west\ndi,Di,east\ned,Ed,north\n"
 const links_header = "link,port_a,port_b,tag,via,tags\n"
+const batch_header = "action,link,port_a,port_b,tags,via\n"
+const report_header = "line,link,result,tag,via,trunk,reason\n"
 const plan_header = "tag,link,from,to\n"
 
 fn with_site(scene: fn()) {
@@ -40,5 +45,100 @@ test "a trunk can't be removed while a link uses it" with scenarios {
       exit_code: 2,
       stderr: "vlans: ix/links.csv:2: link x: there's no trunk we\n",
     }
+  })
+}
+
+fn apply_rows(rows: Str) -> CommandResult {
+  write_file("batch.csv", batch_header + rows)
+  run_command("apply ix batch.csv")
+}
+
+test "links last from one batch to the next, and the plans follow them" with scenarios {
+  with_site(() => {
+    expect apply_rows("reserve,x,ann,bo,,\nreserve,y,cy,di,,\n")
+      == CommandResult { stdout: report_header + "2,x,reserved,2,we,,\n3,y,reserved,3,we,,\n" }
+    expect read_file("ix/plans/east.csv") == plan_header + "2,x,we,bo\n3,y,we,di\n"
+
+    write_file("ix/ports.csv", ports + "di2,Di,north\n")
+    rows = "2,x,canceled,2,we,,\n3,y,moved,3,wn,,\n4,y,unchanged,3,wn,,\n"
+    expect apply_rows("cancel,x,,,,\nmove,y,cy,di2,,\nmove,y,cy,di2,,\n")
+      == CommandResult { stdout: report_header + rows }
+    expect read_file("ix/links.csv") == links_header + "y,cy,di2,3,wn,2-4094\n"
+    expect read_file("ix/plans/east.csv") == plan_header
+    expect read_file("ix/plans/north.csv") == plan_header + "3,y,wn,di2\n"
+  })
+}
+
+test "a refusal says where the tags ran out, and the other rows still happen" with scenarios {
+  with_site(() => {
+    result = apply_rows("""
+      reserve,x,ann,bo,7,
+      reserve,y,cy,di,7,
+      reserve,z,ann,di,7,
+      reserve,bell\u{7},cy,di,,
+      reserve,w,cy,di,,
+      """)
+    expect result.exit_code == 1
+    expect result.stdout.lines()[1..] == [
+      "2,x,reserved,7,we,,",
+      "3,y,refused,,,we,every candidate tag is taken on trunk we",
+      "4,z,refused,,,we,every candidate tag is taken on port ann; "
+        + "every candidate tag is taken on trunk we",
+      "5,bell\u{fffd},refused,,,,the link needs a name",
+      "6,w,reserved,2,we,,",
+    ]
+  })
+}
+
+test "a batch that isn't valid CSV changes nothing" with scenarios {
+  with_site(() => {
+    result = apply_rows("reserve,x,ann,bo,,\nreserve,y,cy")
+    expect result.exit_code == 2 and result.stdout == ""
+    expect result.stderr.starts_with("vlans: batch.csv:3: ")
+    expect read_file("ix/links.csv") is none
+  })
+}
+
+test "the report is printed even if a plan can't be written" with scenarios {
+  with_site(() => {
+    write_file("ix/links.csv", links_header)
+    write_file("ix/plans", "a file is in the way")
+    result = apply_rows("reserve,x,ann,bo,,\n")
+    expect result.exit_code == 3 and result.stdout == report_header + "2,x,reserved,2,we,,\n"
+    expect result.stderr.starts_with("vlans: the links are saved, but some plans aren't: ")
+  })
+}
+
+test "a report that nobody reads is an error, but the batch has happened" with scenarios {
+  with_site(() => {
+    write_file("batch.csv", batch_header + "reserve,x,ann,bo,,\n")
+    process = start_command("apply ix batch.csv")
+    process.close_output()
+    expect process.wait_for_exit(1m) == 3
+    expect read_file("ix/plans/west.csv") == plan_header + "2,x,ann,we\n"
+  })
+}
+
+table Concurrent | arguments: Str {
+  first          | "apply ix first.csv"
+  second         | "apply ix second.csv"
+  plan           | "plan ix"
+}
+
+test "two runs at once act as if one ran after the other" with scenarios {
+  (first, second) = (each(Concurrent.all), each(Concurrent.all))
+  with_site(() => {
+    write_file("first.csv", batch_header + "reserve,x,ann,bo,,\n")
+    write_file("second.csv", batch_header + "reserve,y,cy,di,,\n")
+    check_concurrent(first.arguments, second.arguments)
+  })
+}
+
+test "whatever fails, the links are those from before the batch or after it" with scenarios {
+  with_site(() => {
+    expect apply_rows("reserve,x,ann,bo,,\n").exit_code == 0
+    write_file("batch.csv", batch_header + "reserve,y,cy,di,,\nmove,x,ann,bo,,wn ne\n")
+    plan_files: List<Text> = ["ix/plans/west.csv", "ix/plans/north.csv", "ix/plans/east.csv"]
+    check_all_or_nothing("apply ix batch.csv", ignored_files: plan_files)
   })
 }

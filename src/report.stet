@@ -1,0 +1,67 @@
+// What became of each request, as CSV.
+import csv
+import printf
+import ./batch { Request }
+import ./booking { Outcome }
+import ./fabric { Fabric }
+import ./links { Link }
+import ./search { Blocker, Shortage }
+
+data Row {
+  line: Int,
+  link: Text,
+  result: Text = "refused",
+  tag: Int? = none,
+  via: Text = "",
+  trunk: Text = "",
+  reason: Text = "",
+}
+
+Row is csv.Csv
+
+pub fn to_csv(fabric: Fabric, requests: [Request], outcomes: [Outcome]) -> Text {
+  require outcomes.size == requests.size
+
+  var out = csv.Writer.for_programs(',', line_ending: :lf)
+  out.write_header<Row>()
+  for i, request in requests {
+    out.write_record(row_for(fabric, request, outcomes[i])) catch _ {
+      panic("a cell can hold any text")
+    }
+  }
+
+  out.take_text()
+}
+
+fn row_for(fabric: Fabric, request: Request, outcome: Outcome) -> Row {
+  // A rejected request may have any text in it, and the report often goes to a terminal.
+  row = Row { line: request.line, link: printf.replace_control_chars(request.link) }
+  match outcome {
+    :reserved(link) => granted(fabric, row, "reserved", link)
+    :moved(link) => granted(fabric, row, "moved", link)
+    :canceled(link) => granted(fabric, row, "canceled", link)
+    :unchanged(link) => granted(fabric, row, "unchanged", link)
+    :rejected(reason) => Row { ..row, reason: printf.replace_control_chars(reason) }
+    :blocked(shortage) => Row {
+      ..row,
+      trunk: shortage.at_trunk.map(at => "{fabric.name_of(at.segment)}") else "",
+      reason: shortage_text(fabric, shortage),
+    }
+  }
+}
+
+fn granted(fabric: Fabric, row: Row, result: Str, link: Link) -> Row {
+  Row { ..row, result, tag: link.route.tag, via: links.via_text(fabric, link.route.trunks) }
+}
+
+fn shortage_text(fabric: Fabric, shortage: Shortage) -> Text {
+  var parts = List<Text>()
+  if shortage.at_port is some(at) { parts.push(blocker_text(fabric, "port", at)) }
+  if shortage.at_trunk is some(at) { parts.push(blocker_text(fabric, "trunk", at)) }
+  parts.join("; ")
+}
+
+fn blocker_text(fabric: Fabric, kind: Str, blocker: Blocker) -> Text {
+  which = if blocker.has_all { "every candidate tag" } else { "every remaining candidate tag" }
+  "{which} is taken on {kind} {fabric.name_of(blocker.segment)}"
+}
