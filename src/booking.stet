@@ -1,8 +1,10 @@
-// Carries out a batch's requests against the ledger.
+// Carries out a batch's requests against the ledger, on several cores.
+import cores
 import ./batch { Order, Request }
 import ./fabric { Fabric }
 import ./ledger { Segments }
 import ./links { Link, Register }
+import ./schedule { Lane }
 import ./search { Shortage, Wish }
 import ./tags
 
@@ -19,29 +21,54 @@ pub fn Outcome.is_refusal(self) -> Bool { self is :blocked(_) | :rejected(_) }
 // `outcomes` has one item for each request, and `register` has the links that are left.
 pub data Result { outcomes: List<Outcome>, register: Register }
 
+// The links that exist, by name.
+type Book = Map<Text, Link>
+
 pub fn run(fabric: Fabric, before: Register, requests: [Request]) -> Result {
   with Segments = ledger.empty(fabric) {
     for link in before.links {
       if not ledger.reserve(link.name, link.route) { panic("a register's links don't clash") }
     }
 
-    var book = Map.of(before.links, link => (link.name, link)), outcomes = List<Outcome>()
-    for request in requests {
-      current = copy book.get(request.link)
-      outcome = carry_out(fabric, request, current)
-      match link_after(outcome, current) {
-        some(link) => book[request.link] = link
-        none => _ = book.swap_remove(request.link)
+    var book: Book = Map.of(before.links, link => (link.name, link))
+    var answers = List<Outcome?>.filled(requests.size, none)
+    for round in schedule.divide(fabric, before, requests) {
+      results = cores.map(round, lane => run_lane(fabric, book, requests, lane))
+      for (index, outcome) in results.flatten() {
+        record(edit book, outcome)
+        answers[index] = outcome
       }
-
-      outcomes.push(outcome)
     }
 
+    outcomes = answers.map(answer => answer else panic("every request is in a lane"))
     register = Register.of(book.values().sorted_by(link => link.name[..])) catch _ {
       panic("the ledger gave one tag to two links")
     }
 
     Result { outcomes, register }
+  }
+}
+
+// Returns each of a lane's requests, by its index, with its outcome.
+fn run_lane(fabric: Fabric, book: Book, requests: [Request], lane: Lane) -> List<(Size, Outcome)> {
+  // No other lane of this round has a request for these links, so a copy of them stays right.
+  var own: Book = Map()
+  for index in lane {
+    if book.get(requests[index].link) is some(link) { own[link.name] = link }
+  }
+
+  lane.map(index => {
+    outcome = carry_out(fabric, requests[index], own.get(requests[index].link))
+    record(edit own, outcome)
+    (index, outcome)
+  })
+}
+
+fn record(edit book: Book, outcome: Outcome) {
+  match outcome {
+    :reserved(link) | :moved(link) => book[link.name] = link
+    :canceled(link) => _ = book.swap_remove(link.name)
+    :unchanged(_) | :blocked(_) | :rejected(_) => {}
   }
 }
 
@@ -84,14 +111,6 @@ fn place(fabric: Fabric, name: Str, order: Order, current: Link?) -> Outcome {
 fn wish_for(order: Order, current: Link?) -> Wish {
   range = order.tags else current?.tags else tags.all
   Wish { port_a: order.port_a, port_b: order.port_b, tags: range, current: current?.route.tag }
-}
-
-fn link_after(outcome: Outcome, current: Link?) -> Link? {
-  match outcome {
-    :reserved(link) | :moved(link) => link
-    :canceled(_) => none
-    :unchanged(_) | :blocked(_) | :rejected(_) => current
-  }
 }
 
 // Whether a link is all that an order asks for, whichever port the order names first.

@@ -1,4 +1,7 @@
-import ./samples
+import sim
+import ./fabric { SegmentId }
+import ./samples { Mesh, SmallSwitch }
+import ./search { Route }
 
 // Switches 0, 1 and 2 are a triangle. Switch 0 also has a port of Cy's.
 fn triangle() -> Fabric {
@@ -67,4 +70,97 @@ test "a trunk holds 4,093 links, from tag 2 to tag 4094, and no more" {
   expect result.register.links.map(link => Int(link.route.tag)).sorted()
     == List.filled_by(4093, i => i + 2)
   expect result.outcomes[4093] is :blocked(shortage) and shortage.at_trunk?.segment == 10
+}
+
+// The model runs the rows one by one, and tries every path and tag for each.
+type Verb = reserve | move | cancel
+data ModelRow { verb: Verb, name: Text, from: SmallSwitch, to: SmallSwitch, tags: tags.TagRange }
+
+// Few names and tags, so that the rows often meet.
+fn random_row() -> ModelRow {
+  low = 2 + Sim.below(2)
+  ModelRow {
+    verb: sim.one_of([Verb.reserve, :reserve, :reserve, :move, :move, :cancel]),
+    name: "x{Sim.below(6)}",
+    from: Sim.below(5),
+    to: Sim.below(5),
+    tags: tags.TagRange { low, high: low + Sim.below(2) },
+  }
+}
+
+fn ModelRow.text(self) -> Text { "{@verb},{@name},a{@from},b{@to},{@tags}," }
+
+fn uses_tag(link: Link, id: SegmentId, tag: Int) -> Bool {
+  route = link.route
+  route.tag == tag and (id == route.port_a or id == route.port_b or route.trunks.has(id))
+}
+
+// Returns the routes that no other link is in the way of, of any length, the best first.
+fn free_routes(fabric: Fabric, model: [Link], row: ModelRow) -> List<Route> {
+  var free = List<Route>()
+  for trunks in samples.all_paths(fabric, row.from, row.to) {
+    for tag in row.tags.low..=row.tags.high {
+      route = Route { tag, port_a: 2 * row.from, trunks, port_b: 2 * row.to + 1 }
+      is_taken = (trunks + [route.port_a, route.port_b]).any(id => {
+        model.any(other => other.name != row.name and uses_tag(other, id, tag))
+      })
+
+      if not is_taken { free.push(route) }
+    }
+  }
+
+  kept = model.first_where(link => link.name == row.name)?.route.tag
+  free.sorted_by(route => (route.trunks.size, route.tag != kept, route.tag))
+}
+
+// Applies a row to the model, and returns the name of its outcome.
+fn model_step(fabric: Fabric, edit model: List<Link>, row: ModelRow) -> Text {
+  had = copy model.first_where(link => link.name == row.name)
+  if had is none and row.verb != :reserve { return "rejected" }
+  if row.verb == :cancel {
+    model.retain(link => link.name != row.name)
+    return "canceled"
+  }
+
+  all = samples.all_paths(fabric, row.from, row.to)
+  if all.is_empty() { return "rejected" }
+  if had is some(link) {
+    is_there = link.route.port_a == 2 * row.from and link.route.port_b == 2 * row.to + 1
+    if is_there and link.tags == row.tags { return "unchanged" }
+    if row.verb == :reserve { return "rejected" }
+  }
+
+  free = free_routes(fabric, model, row)
+  route = free.first_where(route => route.trunks.size == all[0].size) else return "blocked"
+  model.retain(link => link.name != row.name)
+  model.push(Link { name: row.name, tags: row.tags, route })
+  if had is none { "reserved" } else { "moved" }
+}
+
+fn outcome_name(outcome: Outcome) -> Text {
+  match outcome {
+    :reserved(_) => "reserved"
+    :moved(_) => "moved"
+    :canceled(_) => "canceled"
+    :unchanged(_) => "unchanged"
+    :blocked(_) => "blocked"
+    :rejected(_) => "rejected"
+  }
+}
+
+test "however the tasks interleave, batches end as if their rows had run in order" (mesh: Mesh) {
+  line: Mesh = [(0, 1), (1, 2), (2, 3)]
+  fabric = samples.fabric_of(line + mesh.first_items(5))
+  batches = List.filled_by(2, _ => List.filled_by(15, _ => random_row()))
+  simulate(only: [], () => {
+    var model = List<Link>(), register = Register.empty()
+    for rows in batches {
+      text = "action,link,port_a,port_b,tags,via\n{rows.map(row => row.text()).join("\n")}"
+      result = run(fabric, register, batch.parse(fabric, text))
+      expect result.outcomes.map(outcome_name)
+        == rows.map(row => model_step(fabric, edit model, row))
+      expect result.register.links == model.sorted_by(link => link.name[..])
+      register = result.register
+    }
+  })
 }
