@@ -5,7 +5,7 @@ import ./fabric { Fabric }
 import ./ledger { Segments }
 import ./links { Link, Register }
 import ./schedule { Lane }
-import ./search { Shortage, Wish }
+import ./search { Route, Shortage, Wish }
 import ./tags
 
 pub type Outcome =
@@ -13,8 +13,11 @@ pub type Outcome =
   | moved(Link)
   | canceled(Link)
   | unchanged(Link)  // the link was already as the request asks
-  | blocked(Shortage)
+  | blocked(Refusal)
   | rejected(Text)
+
+// A request that found no tag. `proposal` is the shortest route for it that's free after the batch.
+pub data Refusal { wish: Wish, shortage: Shortage, proposal: Route? = none }
 
 pub fn Outcome.is_refusal(self) -> Bool { self is :blocked(_) | :rejected(_) }
 
@@ -40,7 +43,15 @@ pub fn run(fabric: Fabric, before: Register, requests: [Request]) -> Result {
       }
     }
 
-    outcomes = answers.map(answer => answer else panic("every request is in a lane"))
+    var outcomes = answers.map(answer => answer else panic("every request is in a lane"))
+
+    // Proposals come last, so that no later row takes a tag that was proposed.
+    for index, request in requests {
+      if edit outcomes[index] is :blocked(refusal) {
+        refusal.proposal = ledger.propose(fabric, refusal.wish, book.get(request.link)?.route)
+      }
+    }
+
     register = Register.of(book.values().sorted_by(link => link.name[..])) catch _ {
       panic("the ledger gave one tag to two links")
     }
@@ -100,7 +111,7 @@ fn carry_out(fabric: Fabric, request: Request, current: Link?) -> Outcome {
 fn place(fabric: Fabric, name: Str, order: Order, current: Link?) -> Outcome {
   wish = wish_for(order, current)
   match ledger.place(fabric, name, wish, order.corridor, current?.route) {
-    :blocked(shortage) => :blocked(shortage)
+    :blocked(shortage) => :blocked(Refusal { wish, shortage })
     :placed(route) => {
       link = Link { name, tags: wish.tags, route }
       if current is none { :reserved(link) } else { :moved(link) }

@@ -1,7 +1,6 @@
 import sim
 import ./fabric { SegmentId }
 import ./samples { Mesh, SmallSwitch }
-import ./search { Route }
 
 // Switches 0, 1 and 2 are a triangle. Switch 0 also has a port of Cy's.
 fn triangle() -> Fabric {
@@ -69,7 +68,7 @@ test "a trunk holds 4,093 links, from tag 2 to tag 4094, and no more" {
   result = run_rows(triangle(), rows)
   expect result.register.links.map(link => Int(link.route.tag)).sorted()
     == List.filled_by(4093, i => i + 2)
-  expect result.outcomes[4093] is :blocked(shortage) and shortage.at_trunk?.segment == 10
+  expect result.outcomes[4093] is :blocked(refusal) and refusal.shortage.at_trunk?.segment == 10
 }
 
 // The model runs the rows one by one, and tries every path and tag for each.
@@ -95,8 +94,12 @@ fn uses_tag(link: Link, id: SegmentId, tag: Int) -> Bool {
   route.tag == tag and (id == route.port_a or id == route.port_b or route.trunks.has(id))
 }
 
+fn tag_of(model: [Link], name: Str) -> Int? {
+  model.first_where(link => link.name == name)?.route.tag
+}
+
 // Returns the routes that no other link is in the way of, of any length, the best first.
-fn free_routes(fabric: Fabric, model: [Link], row: ModelRow) -> List<Route> {
+fn free_routes(fabric: Fabric, model: [Link], row: ModelRow, kept: Int?) -> List<Route> {
   var free = List<Route>()
   for trunks in samples.all_paths(fabric, row.from, row.to) {
     for tag in row.tags.low..=row.tags.high {
@@ -109,7 +112,6 @@ fn free_routes(fabric: Fabric, model: [Link], row: ModelRow) -> List<Route> {
     }
   }
 
-  kept = model.first_where(link => link.name == row.name)?.route.tag
   free.sorted_by(route => (route.trunks.size, route.tag != kept, route.tag))
 }
 
@@ -130,7 +132,7 @@ fn model_step(fabric: Fabric, edit model: List<Link>, row: ModelRow) -> Text {
     if row.verb == :reserve { return "rejected" }
   }
 
-  free = free_routes(fabric, model, row)
+  free = free_routes(fabric, model, row, tag_of(model, row.name))
   route = free.first_where(route => route.trunks.size == all[0].size) else return "blocked"
   model.retain(link => link.name != row.name)
   model.push(Link { name: row.name, tags: row.tags, route })
@@ -157,9 +159,18 @@ test "however the tasks interleave, batches end as if their rows had run in orde
     for rows in batches {
       text = "action,link,port_a,port_b,tags,via\n{rows.map(row => row.text()).join("\n")}"
       result = run(fabric, register, batch.parse(fabric, text))
-      expect result.outcomes.map(outcome_name)
-        == rows.map(row => model_step(fabric, edit model, row))
+      var kept = List<Int?>()
+      for index, row in rows {
+        kept.push(tag_of(model, row.name))
+        expect outcome_name(result.outcomes[index]) == model_step(fabric, edit model, row)
+      }
+
       expect result.register.links == model.sorted_by(link => link.name[..])
+      for index, outcome in result.outcomes {
+        :blocked(refusal) = outcome else continue
+        expect refusal.proposal == free_routes(fabric, model, rows[index], kept[index]).first()
+      }
+
       register = result.register
     }
   })

@@ -24,6 +24,7 @@ pub data Switch { name: Text, hops: List<Hop> = [] }
 pub type Fabric {
   pub readonly switches: List<Switch> = [],
   pub readonly segments: List<Segment> = [],
+  pub readonly trunks: List<SegmentId> = [],
   switch_ids: Map<Text, SwitchId> = Map(),  // by name, in lower case
   segment_ids: Map<Text, SegmentId> = Map(),
 }
@@ -56,6 +57,7 @@ pub fn Fabric.add_trunks(edit self, text: Str) {
     }
 
     trunk = @add_segment(Segment { name, kind: :trunk(a, b) }, line)
+    @trunks.push(trunk)
     @switches[a].hops.push(Hop { trunk, to: b })
     @switches[b].hops.push(Hop { trunk, to: a })
   }

@@ -52,8 +52,14 @@ pub fn place(
   }
 }
 
+// Returns the shortest route that's free anywhere in the fabric, and doesn't reserve it.
+pub fn propose(fabric: Fabric, wish: Wish, current: Route?) -> Route? {
+  taken = snapshot([wish.port_a, wish.port_b] + fabric.trunks, current)
+  search.find_route(fabric, taken, wish, fabric.trunks.size)
+}
+
 // Returns the tags that are taken on these segments at one moment, apart from those of `own`.
-pub fn snapshot(segments: [SegmentId], own: Route? = none) -> Snapshot {
+fn snapshot(segments: [SegmentId], own: Route?) -> Snapshot {
   var taken = atomic Segments[..segments] { Map.of(segments, id => (id, Segments.taken(id))) }
   if own is some(route) { search.leave_out(edit taken, route) }
   taken

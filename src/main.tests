@@ -9,7 +9,7 @@ const trunks = "trunk,switch_a,switch_b\nwe,west,east\nwn,west,north\nne,north,e
 const ports = "port,member,switch\nann,Ann,west\nbo,Bo,east\ncy,Cy,west\ndi,Di,east\ned,Ed,north\n"
 const links_header = "link,port_a,port_b,tag,via,tags\n"
 const batch_header = "action,link,port_a,port_b,tags,via\n"
-const report_header = "line,link,result,tag,via,trunk,reason\n"
+const report_header = "line,link,result,tag,via,trunk,reason,proposed_tag,proposed_via\n"
 const plan_header = "tag,link,from,to\n"
 
 fn with_site(scene: fn()) {
@@ -56,11 +56,11 @@ fn apply_rows(rows: Str) -> CommandResult {
 test "links last from one batch to the next, and the plans follow them" with scenarios {
   with_site(() => {
     expect apply_rows("reserve,x,ann,bo,,\nreserve,y,cy,di,,\n")
-      == CommandResult { stdout: report_header + "2,x,reserved,2,we,,\n3,y,reserved,3,we,,\n" }
+      == CommandResult { stdout: report_header + "2,x,reserved,2,we,,,,\n3,y,reserved,3,we,,,,\n" }
     expect read_file("ix/plans/east.csv") == plan_header + "2,x,we,bo\n3,y,we,di\n"
 
     write_file("ix/ports.csv", ports + "di2,Di,north\n")
-    rows = "2,x,canceled,2,we,,\n3,y,moved,3,wn,,\n4,y,unchanged,3,wn,,\n"
+    rows = "2,x,canceled,2,we,,,,\n3,y,moved,3,wn,,,,\n4,y,unchanged,3,wn,,,,\n"
     expect apply_rows("cancel,x,,,,\nmove,y,cy,di2,,\nmove,y,cy,di2,,\n")
       == CommandResult { stdout: report_header + rows }
     expect read_file("ix/links.csv") == links_header + "y,cy,di2,3,wn,2-4094\n"
@@ -80,13 +80,24 @@ test "a refusal says where the tags ran out, and the other rows still happen" wi
       """)
     expect result.exit_code == 1
     expect result.stdout.lines()[1..] == [
-      "2,x,reserved,7,we,,",
-      "3,y,refused,,,we,every candidate tag is taken on trunk we",
+      "2,x,reserved,7,we,,,,",
+      "3,y,refused,,,we,every candidate tag is taken on trunk we,7,wn ne",
       "4,z,refused,,,we,every candidate tag is taken on port ann; "
-        + "every candidate tag is taken on trunk we",
-      "5,bell\u{fffd},refused,,,,the link needs a name",
-      "6,w,reserved,2,we,,",
+        + "every candidate tag is taken on trunk we,,",
+      "5,bell\u{fffd},refused,,,,the link needs a name,,",
+      "6,w,reserved,2,we,,,,",
     ]
+  })
+}
+
+test "a proposal isn't reserved until a request asks for it" with scenarios {
+  with_site(() => {
+    refused = apply_rows("reserve,x,ann,bo,7,\nreserve,y,cy,di,7,\n")
+    expect refused.stdout.ends_with(",7,wn ne\n")
+    expect read_file("ix/plans/north.csv") == plan_header
+    expect apply_rows("reserve,y,cy,di,7,wn ne\n")
+      == CommandResult { stdout: report_header + "2,y,reserved,7,wn ne,,,,\n" }
+    expect read_file("ix/plans/north.csv") == plan_header + "7,y,wn,ne\n"
   })
 }
 
@@ -104,7 +115,7 @@ test "the report is printed even if a plan can't be written" with scenarios {
     write_file("ix/links.csv", links_header)
     write_file("ix/plans", "a file is in the way")
     result = apply_rows("reserve,x,ann,bo,,\n")
-    expect result.exit_code == 3 and result.stdout == report_header + "2,x,reserved,2,we,,\n"
+    expect result.exit_code == 3 and result.stdout == report_header + "2,x,reserved,2,we,,,,\n"
     expect result.stderr.starts_with("vlans: the links are saved, but some plans aren't: ")
   })
 }

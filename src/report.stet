@@ -15,6 +15,8 @@ data Row {
   via: Text = "",
   trunk: Text = "",
   reason: Text = "",
+  proposed_tag: Int? = none,
+  proposed_via: Text = "",
 }
 
 Row is csv.Csv
@@ -42,10 +44,12 @@ fn row_for(fabric: Fabric, request: Request, outcome: Outcome) -> Row {
     :canceled(link) => granted(fabric, row, "canceled", link)
     :unchanged(link) => granted(fabric, row, "unchanged", link)
     :rejected(reason) => Row { ..row, reason: printf.replace_control_chars(reason) }
-    :blocked(shortage) => Row {
+    :blocked(refusal) => Row {
       ..row,
-      trunk: shortage.at_trunk.map(at => "{fabric.name_of(at.segment)}") else "",
-      reason: shortage_text(fabric, shortage),
+      trunk: refusal.shortage.at_trunk.map(at => "{fabric.name_of(at.segment)}") else "",
+      reason: shortage_text(fabric, refusal.shortage),
+      proposed_tag: refusal.proposal?.tag,
+      proposed_via: refusal.proposal.map(route => links.via_text(fabric, route.trunks)) else "",
     }
   }
 }
