@@ -68,22 +68,32 @@ fn snapshot(segments: [SegmentId], own: Route?) -> Snapshot {
 // Takes the route's tag on all of its segments, and then frees what's left of the route that it
 // replaces. If another link has the tag on any of them, it changes nothing and returns false.
 pub fn reserve(link: Str, route: Route, replaces: Route? = none) -> Bool {
+  claim if not result { Segments.hold never called and Segments.release never called }
+
   wanted = route.segments()
-  leftovers = if replaces is some(before) { tags_left_behind(before, route) } else { [] }
-  touched = wanted + leftovers.map(((id, _)) => id)
-  atomic Segments[..touched] {
-    if not wanted.all(id => Segments.can_hold(id, route.tag, link)) { return false }
+  leftovers = if replaces is some(before) { left_behind(before, route) } else { [] }
+  atomic Segments[..wanted, ..leftovers] {
+    for id in wanted {
+      if not Segments.can_hold(id, route.tag, link) { return false }
+    }
+
     for id in wanted { Segments.hold(id, route.tag, link) }
-    for (id, tag) in leftovers { Segments.release(id, tag, link) }
+    if replaces is some(before) {
+      for id in leftovers { Segments.release(id, before.tag, link) }
+    }
   }
 
   true
 }
 
-// Returns what a link stops holding when it moves from one route to another.
-fn tags_left_behind(from: Route, to: Route) -> List<(SegmentId, Tag)> {
+// Returns the segments on which a link stops holding its old tag when it moves.
+fn left_behind(from: Route, to: Route) -> List<SegmentId> {
+  claim every id: SegmentId {
+    result.has(id) == (from.crosses(id) and not (to.crosses(id) and to.tag == from.tag))
+  }
+
   kept = to.segments()
-  from.segments().filter(id => from.tag != to.tag or not kept.has(id)).map(id => (id, from.tag))
+  from.segments().filter(id => from.tag != to.tag or not kept.has(id))
 }
 
 pub fn release(link: Str, route: Route) {

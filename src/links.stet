@@ -19,15 +19,11 @@ spec fn are_apart(links: [Link]) -> Bool {
     every j in 0..i {
       if links[i].route.tag == links[j].route.tag {
         every id: SegmentId {
-          not (crosses(links[i].route, id) and crosses(links[j].route, id))
+          not (links[i].route.crosses(id) and links[j].route.crosses(id))
         }
       }
     }
   }
-}
-
-spec fn crosses(route: Route, id: SegmentId) -> Bool {
-  id == route.port_a or id == route.port_b or route.trunks.has(id)
 }
 
 // Two links, by their indexes, that have the same tag on a segment.
@@ -36,6 +32,7 @@ pub data Clash { earlier: Size, later: Size, segment: SegmentId }
 pub fn Register.empty() -> Register { Register { links: [] } }
 
 pub fn Register.of(take links: List<Link>) -> Register {
+  claim succeeds == are_apart(old links)
   claim if succeeds { result.links == old links }
 
   if find_clash(links) is some(clash) { fail clash }
@@ -44,28 +41,52 @@ pub fn Register.of(take links: List<Link>) -> Register {
 
 fn find_clash(links: [Link]) -> Clash? {
   claim if result is none { are_apart(links) }
+  claim if result is some(clash) {
+    clash.earlier < clash.later < links.size
+      and links[clash.earlier].route.tag == links[clash.later].route.tag
+      and links[clash.earlier].route.crosses(clash.segment)
+      and links[clash.later].route.crosses(clash.segment)
+  }
 
   var owners = Map<(SegmentId, Tag), Size>()
   for later, link in links {
     invariant are_apart(links[..later])
+    invariant every key, j in owners {
+      j < later and links[j].route.crosses(key.0) and links[j].route.tag == key.1
+    }
+
     invariant every j in 0..later {
       every id: SegmentId {
-        if crosses(links[j].route, id) { owners.has((id, links[j].route.tag)) }
+        if links[j].route.crosses(id) { owners.has((id, links[j].route.tag)) }
       }
     }
 
     segments = link.route.segments()
-    prove every id: SegmentId { crosses(link.route, id) == segments.has(id) }
+    prove every id: SegmentId { link.route.crosses(id) == segments.has(id) }
     for segment in segments {
       if owners.get((segment, link.route.tag)) is some(earlier) {
         return Clash { earlier, later, segment }
       }
     }
 
-    for segment in segments { owners[(segment, link.route.tag)] = later }
+    mark_owner(edit owners, segments, link.route.tag, later)
   }
 
   none
+}
+
+fn mark_owner(
+  edit owners: Map<(SegmentId, Tag), Size>,
+  segments: [SegmentId],
+  tag: Tag,
+  link: Size,
+) {
+  claim every key: (SegmentId, Tag) {
+    owners.get(key)
+      == if segments.has(key.0) and key.1 == tag { link } else { (old owners).get(key) }
+  }
+
+  for segment in segments { owners[(segment, tag)] = link }
 }
 
 data SavedLink { link: Text, port_a: Text, port_b: Text, tag: Text, via: Text, tags: Text }

@@ -12,7 +12,15 @@ pub data Wish { port_a: SegmentId, port_b: SegmentId, tags: TagRange, current: T
 // One tag, from a port through some trunks to another port.
 pub data Route { tag: Tag, port_a: SegmentId, trunks: List<SegmentId>, port_b: SegmentId }
 
-pub fn Route.segments(self) -> List<SegmentId> { [@port_a] + @trunks + [@port_b] }
+pub spec fn Route.crosses(self, id: SegmentId) -> Bool {
+  id == @port_a or id == @port_b or @trunks.has(id)
+}
+
+pub fn Route.segments(self) -> List<SegmentId> {
+  claim every id: SegmentId { result.has(id) == @crosses(id) }
+
+  [@port_a] + @trunks + [@port_b]
+}
 
 // Marks a route's tag as free, since a link that's moving may use what it already holds.
 pub fn leave_out(edit taken: Snapshot, own: Route) {
@@ -110,15 +118,37 @@ pub fn explain(taken: Snapshot, wish: Wish, path: [SegmentId]) -> Shortage {
 // Returns the first segment where every candidate is taken, or else the one that has the last of
 // them. Returns none if a candidate is free on all of the segments.
 fn find_blocker(taken: Snapshot, candidates: BitSet, segments: [SegmentId]) -> Blocker? {
+  claim if result is some(blocker) { segments.has(blocker.segment) }
+  claim if result is some(blocker) and blocker.has_all {
+    every tag: Int {
+      if candidates.has(tag) { is_taken(taken, blocker.segment, tag) }
+    }
+  }
+
+  claim (result is not none)
+    == (not segments.is_empty() and every tag: Int {
+      if candidates.has(tag) {
+        any id in segments { is_taken(taken, id, tag) }
+      }
+    })
+
   for segment in segments {
     if taken_on(taken, segment).has_all(candidates) { return Blocker { segment, has_all: true } }
   }
 
   var blocked = BitSet.new()
-  for segment in segments {
+  for i, segment in segments {
+    invariant every tag: Int {
+      blocked.has(tag) == any id in segments[..i] { is_taken(taken, id, tag) }
+    }
+
     blocked.add_all(taken_on(taken, segment))
     if blocked.has_all(candidates) { return Blocker { segment, has_all: false } }
   }
 
   none
+}
+
+spec fn is_taken(taken: Snapshot, id: SegmentId, tag: Int) -> Bool {
+  taken.get(id) is some(on_segment) and on_segment.has(tag)
 }
