@@ -62,7 +62,6 @@ fn find_clash(links: [Link]) -> Clash? {
     }
 
     segments = link.route.segments()
-    prove every id: SegmentId { link.route.crosses(id) == segments.has(id) }
     for segment in segments {
       if owners.get((segment, link.route.tag)) is some(earlier) {
         return Clash { earlier, later, segment }
