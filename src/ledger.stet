@@ -28,7 +28,8 @@ pub SegmentTags is Segments {
 
 // Returns a provider in which every tag is free.
 pub fn empty(fabric: Fabric) -> List<SegmentTags> {
-  fabric.segments.map(_ => SegmentTags { holdings: Holdings.new() })
+  // A list of providers can't be empty, though a new site's fabric may be.
+  List.filled_by(max(fabric.segments.size, 1), _ => SegmentTags { holdings: Holdings.new() })
 }
 
 pub type Placement = placed(Route) | blocked(Shortage)

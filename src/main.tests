@@ -101,6 +101,16 @@ test "a proposal isn't reserved until a request asks for it" with scenarios {
   })
 }
 
+test "a site with no trunks or ports refuses each request" with scenarios {
+  with_site(() => {
+    write_file("ix/trunks.csv", "trunk,switch_a,switch_b\n")
+    write_file("ix/ports.csv", "port,member,switch\n")
+    refusal = "2,x,refused,,,,there's no port ann,,\n"
+    expect apply_rows("reserve,x,ann,bo,,\n")
+      == CommandResult { exit_code: 1, stdout: report_header + refusal }
+  })
+}
+
 test "a batch that isn't valid CSV changes nothing" with scenarios {
   with_site(() => {
     result = apply_rows("reserve,x,ann,bo,,\nreserve,y,cy")
