@@ -14,3 +14,17 @@
 5. A moved link keeps its old path until the new one is fully reserved, and keeps it for good if the move is refused.
 6. A refusal tells the truth: no shortest path had a free tag, the candidates ran out on the trunk that it names, and the path that it proposes is free.
 7. A crash, or a second run at the same time, never loses a link or saves half of a batch.
+
+## Other rules
+- The shortest path has the fewest trunks. Among the shortest paths, a moving link's own tag wins, then the lowest free tag, and then the trunks that come first in trunks.csv.
+- A longer path is never taken unless `via` asks for it, and a path never passes a switch twice.
+- A refusal's candidates are the tags asked for that both ports have free. If the ports have none, it names a port, and the candidates are all the tags asked for.
+- It names the first trunk that has every candidate taken, on the first of the shortest paths. If no one trunk has them all, it names the one that has the last of them, and says "every remaining candidate tag".
+- A proposal is the shortest route that's free once the whole batch has run, so after a later cancellation it may be no longer than the refused one. It holds nothing, so two proposals may want the same tag.
+- A bad row is refused, and the other rows go ahead. Broken CSV or a missing column stops the whole batch. Unknown columns are ignored, and so are a cancellation's other cells.
+- A link joins two different members, and a move can't change them. It can change the ports, the tag range or the path.
+- A reservation or a move that the link already meets is "unchanged". Any other reservation of a name in use is refused, as is a move or a cancellation of an unknown link.
+- Trunks and ports share one set of names. A trunk's name has no spaces. A switch's has to suit a file, and can't differ from another's only in case.
+- If an edit of trunks.csv or ports.csv breaks a saved link's path, nothing runs until it's undone. Move or cancel the link first.
+- A site that has plans/ but no links.csv is refused, since its links were lost.
+- The plan of a switch that's no longer in the fabric is left as it was.
