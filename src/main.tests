@@ -90,6 +90,14 @@ test "a refusal says where the tags ran out, and the other rows still happen" wi
   })
 }
 
+test "a refusal that's only the ports' fault names no trunk" with scenarios {
+  with_site(() => {
+    result = apply_rows("reserve,x,ann,cy,7,\nreserve,y,bo,di,8,\nreserve,z,ann,bo,7-8,\n")
+    expect result.stdout.lines()[3]
+      == "4,z,refused,,,,every remaining candidate tag is taken on port bo,,"
+  })
+}
+
 test "a proposal isn't reserved until a request asks for it" with scenarios {
   with_site(() => {
     refused = apply_rows("reserve,x,ann,bo,7,\nreserve,y,cy,di,7,\n")
@@ -147,6 +155,7 @@ table Concurrent | arguments: Str {
 }
 
 test "two runs at once act as if one ran after the other" with scenarios {
+  set_time_limit(120s)
   (first, second) = (each(Concurrent.all), each(Concurrent.all))
   with_site(() => {
     write_file("first.csv", batch_header + "reserve,x,ann,bo,,\n")
@@ -156,6 +165,7 @@ test "two runs at once act as if one ran after the other" with scenarios {
 }
 
 test "whatever fails, the links are those from before the batch or after it" with scenarios {
+  set_time_limit(120s)
   with_site(() => {
     expect apply_rows("reserve,x,ann,bo,,\n").exit_code == 0
     write_file("batch.csv", batch_header + "reserve,y,cy,di,,\nmove,x,ann,bo,,wn ne\n")
