@@ -21,6 +21,7 @@
 - A refusal's candidates are the tags asked for that both ports have free. If the ports have none, it names a port, and the candidates are all the tags asked for.
 - It names the first trunk that has every candidate taken, on the first of the shortest paths. If no one trunk has them all, it names the one that has the last of them, and says "every remaining candidate tag".
 - A proposal is the shortest route that's free once the whole batch has run, so after a later cancellation it may be no longer than the refused one. It holds nothing, so two proposals may want the same tag.
+- Only a move's proposal may use a tag that's held, and only that of the link which the move would replace if it were sent again.
 - A bad row is refused, and the other rows go ahead. Broken CSV or a missing column stops the whole batch. Unknown columns are ignored, and so are a cancellation's other cells.
 - A link joins two different members, and a move can't change them. It can change the ports, the tag range or the path.
 - A reservation or a move that the link already meets is "unchanged". Any other reservation of a name in use is refused, as is a move or a cancellation of an unknown link.

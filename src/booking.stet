@@ -48,7 +48,8 @@ pub fn run(fabric: Fabric, before: Register, requests: [Request]) -> Result {
     // Proposals come last, so that no later row takes a tag that was proposed.
     for index, request in requests {
       if edit outcomes[index] is :blocked(refusal) {
-        refusal.proposal = ledger.propose(fabric, refusal.wish, book.get(request.link)?.route)
+        own = route_to_replace(fabric, request, book.get(request.link))
+        refusal.proposal = ledger.propose(fabric, refusal.wish, own)
       }
     }
 
@@ -57,6 +58,17 @@ pub fn run(fabric: Fabric, before: Register, requests: [Request]) -> Result {
     }
 
     Result { outcomes, register }
+  }
+}
+
+// Returns the route that a request would give up if it were sent again. A later row may have given
+// its name to some other link, whose tag isn't the request's to use.
+fn route_to_replace(fabric: Fabric, request: Request, named: Link?) -> Route? {
+  link = try named
+  if request.action is :move(order) and keeps_members(fabric, order, link) {
+    link.route
+  } else {
+    none
   }
 }
 

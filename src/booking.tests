@@ -63,6 +63,24 @@ test "a request that doesn't fit the links is rejected" {
   expect outcome == :rejected(reason) and saved == ["x,a0,b1,7,t0,7"]
 }
 
+// Returns the trunks and the tag that are proposed for one of the rows.
+fn proposal_for(index: Int, rows: List<Text>) -> Text {
+  :blocked(refusal) = run_rows(triangle(), rows).outcomes[index] else return "not blocked"
+  refusal.proposal.map(route => "{route.trunks} {route.tag}") else "none"
+}
+
+test "a proposal doesn't use the tag of another link that has taken the request's name" {
+  start: List<Text> = ["reserve,x,a0,b1,7,", "reserve,y,c0,a1,7,"]
+  expect proposal_for(1, start) == "[12, 11] 7"
+  expect proposal_for(1, start + ["reserve,y,b0,a2,7,"]) == "none"
+}
+
+test "a move's proposal may use what its link holds, but not if that's now other members' link" {
+  start: List<Text> = ["reserve,x,a0,b1,7,", "reserve,y,c0,a2,7,", "move,y,c0,a1,,"]
+  expect proposal_for(2, start) == "[12, 11] 7"
+  expect proposal_for(2, start + ["cancel,y,,,,", "reserve,y,b0,a2,7,"]) == "none"
+}
+
 test "a trunk holds 4,093 links, from tag 2 to tag 4094, and no more" {
   rows = List.filled_by(4093, i => "reserve,x{i},a0,b1,,") + ["reserve,last,b0,a1,,"]
   result = run_rows(triangle(), rows)
@@ -168,7 +186,15 @@ test "however the tasks interleave, batches end as if their rows had run in orde
       expect result.register.links == model.sorted_by(link => link.name[..])
       for index, outcome in result.outcomes {
         :blocked(refusal) = outcome else continue
-        expect refusal.proposal == free_routes(fabric, model, rows[index], kept[index]).first()
+
+        // Only a move may use what the link of its name holds.
+        row = if rows[index].verb == :move {
+          rows[index]
+        } else {
+          ModelRow { ..rows[index], name: "" }
+        }
+
+        expect refusal.proposal == free_routes(fabric, model, row, kept[index]).first()
       }
 
       register = result.register
