@@ -1,6 +1,7 @@
-import sim
-import ./fabric { SegmentId }
-import ./samples { Mesh, SmallSwitch }
+import random
+import ./model { Case, Model }
+import ./report
+import ./samples { Mesh }
 
 // Switches 0, 1 and 2 are a triangle. Switch 0 also has a port of Cy's.
 fn triangle() -> Fabric {
@@ -89,115 +90,58 @@ test "a trunk holds 4,093 links, from tag 2 to tag 4094, and no more" {
   expect result.outcomes[4093] is :blocked(refusal) and refusal.shortage.at_trunk?.segment == 10
 }
 
-// The model runs the rows one by one, and tries every path and tag for each.
-type Verb = reserve | move | cancel
-data ModelRow { verb: Verb, name: Text, from: SmallSwitch, to: SmallSwitch, tags: tags.TagRange }
+fn random_cases(mesh: Mesh, seed: u64, batches: Size) -> List<Case> {
+  var expected = Model.new(mesh), rng = random.new(seed)
+  List.filled_by(batches, _ => expected.next_case(edit rng, 15))
+}
 
-// Few names and tags, so that the rows often meet.
-fn random_row() -> ModelRow {
-  low = 2 + Sim.below(2)
-  ModelRow {
-    verb: sim.one_of([Verb.reserve, :reserve, :reserve, :move, :move, :cancel]),
-    name: "x{Sim.below(6)}",
-    from: Sim.below(5),
-    to: Sim.below(5),
-    tags: tags.TagRange { low, high: low + Sim.below(2) },
+// Runs the batches one after another, each on the links that the last one saved.
+fn expect_cases(mesh: Mesh, cases: [Case]) {
+  var fabric = Fabric.new(), register = Register.empty()
+  fabric.add_trunks(samples.trunks_csv(mesh))
+  fabric.add_ports(model.ports_csv())
+  for case in cases {
+    requests = batch.parse(fabric, case.batch)
+    result = run(fabric, register, requests)
+    expect report.to_csv(fabric, requests, result.outcomes) == case.report
+    expect result.register.to_csv(fabric) == case.links
+    register = links.parse(fabric, case.links)
   }
 }
 
-fn ModelRow.text(self) -> Text { "{@verb},{@name},a{@from},b{@to},{@tags}," }
-
-fn uses_tag(link: Link, id: SegmentId, tag: Int) -> Bool {
-  route = link.route
-  route.tag == tag and (id == route.port_a or id == route.port_b or route.trunks.has(id))
-}
-
-fn tag_of(model: [Link], name: Str) -> Int? {
-  model.first_where(link => link.name == name)?.route.tag
-}
-
-// Returns the routes that no other link is in the way of, of any length, the best first.
-fn free_routes(fabric: Fabric, model: [Link], row: ModelRow, kept: Int?) -> List<Route> {
-  var free = List<Route>()
-  for trunks in samples.all_paths(fabric, row.from, row.to) {
-    for tag in row.tags.low..=row.tags.high {
-      route = Route { tag, port_a: 2 * row.from, trunks, port_b: 2 * row.to + 1 }
-      is_taken = (trunks + [route.port_a, route.port_b]).any(id => {
-        model.any(other => other.name != row.name and uses_tag(other, id, tag))
-      })
-
-      if not is_taken { free.push(route) }
-    }
-  }
-
-  free.sorted_by(route => (route.trunks.size, route.tag != kept, route.tag))
-}
-
-// Applies a row to the model, and returns the name of its outcome.
-fn model_step(fabric: Fabric, edit model: List<Link>, row: ModelRow) -> Text {
-  had = copy model.first_where(link => link.name == row.name)
-  if had is none and row.verb != :reserve { return "rejected" }
-  if row.verb == :cancel {
-    model.retain(link => link.name != row.name)
-    return "canceled"
-  }
-
-  all = samples.all_paths(fabric, row.from, row.to)
-  if all.is_empty() { return "rejected" }
-  if had is some(link) {
-    is_there = link.route.port_a == 2 * row.from and link.route.port_b == 2 * row.to + 1
-    if is_there and link.tags == row.tags { return "unchanged" }
-    if row.verb == :reserve { return "rejected" }
-  }
-
-  free = free_routes(fabric, model, row, tag_of(model, row.name))
-  route = free.first_where(route => route.trunks.size == all[0].size) else return "blocked"
-  model.retain(link => link.name != row.name)
-  model.push(Link { name: row.name, tags: row.tags, route })
-  if had is none { "reserved" } else { "moved" }
-}
-
-fn outcome_name(outcome: Outcome) -> Text {
-  match outcome {
-    :reserved(_) => "reserved"
-    :moved(_) => "moved"
-    :canceled(_) => "canceled"
-    :unchanged(_) => "unchanged"
-    :blocked(_) => "blocked"
-    :rejected(_) => "rejected"
-  }
-}
-
-test "however the tasks interleave, batches end as if their rows had run in order" (mesh: Mesh) {
+test "however the tasks interleave, batches end as if their rows had run in order" (
+  more: Mesh,
+  seed: u64,
+) {
   line: Mesh = [(0, 1), (1, 2), (2, 3)]
-  fabric = samples.fabric_of(line + mesh.first_items(5))
-  batches = List.filled_by(2, _ => List.filled_by(15, _ => random_row()))
-  simulate(only: [], () => {
-    var model = List<Link>(), register = Register.empty()
-    for rows in batches {
-      text = "action,link,port_a,port_b,tags,via\n{rows.map(row => row.text()).join("\n")}"
-      result = run(fabric, register, batch.parse(fabric, text))
-      var kept = List<Int?>()
-      for index, row in rows {
-        kept.push(tag_of(model, row.name))
-        expect outcome_name(result.outcomes[index]) == model_step(fabric, edit model, row)
-      }
+  mesh: Mesh = line + more.first_items(5)
+  cases = random_cases(mesh, seed, 2)
+  simulate(only: [], () => expect_cases(mesh, cases))
+}
 
-      expect result.register.links == model.sorted_by(link => link.name[..])
-      for index, outcome in result.outcomes {
-        :blocked(refusal) = outcome else continue
+test "a long run of batches has every kind of answer, and each is the model's" {
+  mesh: Mesh = [(0, 1), (1, 2), (2, 3), (3, 0), (2, 1)]
+  cases = random_cases(mesh, 1, 150)
+  expect_cases(mesh, cases)
 
-        // Only a move may use what the link of its name holds.
-        row = if rows[index].verb == :move {
-          rows[index]
-        } else {
-          ModelRow { ..rows[index], name: "" }
-        }
-
-        expect refusal.proposal == free_routes(fabric, model, row, kept[index]).first()
-      }
-
-      register = result.register
-    }
-  })
+  reports = cases.map(case => case.report).join("")
+  for words in [
+    ",reserved,",
+    ",moved,",
+    ",canceled,",
+    ",unchanged,",
+    "every candidate tag is taken on trunk",
+    "every remaining candidate tag is taken on trunk",
+    "every candidate tag is taken on port",
+    "every remaining candidate tag is taken on port",
+    "; every",
+    "via isn't a path",
+    "no trunks join",
+    "both ports belong",
+    "another link has that name",
+    "can't change the link's members",
+    "no such link",
+  ] {
+    expect reports.contains(words)
+  }
 }

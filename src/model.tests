@@ -1,0 +1,244 @@
+// A slow model of `apply`, written from README.md and NOTES.md. It runs the rows one by one, tries
+// every path and tag for each, and knows ports and trunks only by their names.
+import random { Rng }
+import ./fabric { Fabric }
+import ./samples { Mesh, SmallSwitch }
+import ./tags { TagRange }
+
+// Each member has a port on each switch, such as b3.
+type Member = a | b | c
+data Port { member: Member, switch: SmallSwitch }
+
+Port is Shown {
+  fn text(self) -> Text { "{@member}{@switch}" }
+}
+
+pub fn ports_csv() -> Text {
+  samples.ports_csv() + List.filled_by(5, i => "c{i},Cy,s{i}\n").join("")
+}
+
+// The names of some trunks, in order.
+type Via = List<Text>
+
+type Verb = reserve | move | cancel
+data Row { verb: Verb, name: Text, from: Port, to: Port, tags: TagRange?, via: Via }
+
+fn Row.text(self) -> Text {
+  range = @tags.map(range => "{range}") else ""
+  "{@verb},{@name},{@from},{@to},{range},{@via.join(" ")}\n"
+}
+
+data Link { name: Text, from: Port, to: Port, via: Via, tag: Int, tags: TagRange }
+
+fn Link.uses(self, segment: Str) -> Bool {
+  segment == "{@from}" or segment == "{@to}" or @via.any(trunk => trunk == segment)
+}
+
+fn Link.has_members_of(self, row: Row) -> Bool {
+  Set.of([@from.member, @to.member]) == Set.of([row.from.member, row.to.member])
+}
+
+fn Link.meets(self, row: Row) -> Bool {
+  is_forward = row.from == @from and row.to == @to
+  if not is_forward and not (row.from == @to and row.to == @from) { return false }
+  if row.tags is some(range) and range != @tags { return false }
+  row.via.is_empty() or row.via == if is_forward { @via } else { @via.reversed() }
+}
+
+// `paths[from][to]` has every path between two switches, the best first.
+pub type Model { paths: List<List<List<Via>>>, links: List<Link> = [] }
+
+pub fn Model.new(mesh: Mesh) -> Model {
+  fabric = samples.fabric_of(mesh)
+  paths = List.filled_by(5, from => List.filled_by(5, to => named_paths(fabric, from, to)))
+  Model { paths }
+}
+
+fn named_paths(fabric: Fabric, from: Size, to: Size) -> List<Via> {
+  samples.all_paths(fabric, from, to).map(path => path.map(id => "{fabric.name_of(id)}"))
+}
+
+fn Model.paths_for(self, row: Row) -> [Via] { @paths[row.from.switch][row.to.switch] }
+
+fn Model.link_named(self, name: Str) -> Link? { @links.first_where(link => link.name == name) }
+
+// What a row asks for. `kept` is the tag that its link had when it ran.
+data Ask { row: Row, tags: TagRange, kept: Int? }
+
+// Six links can't use up the tags to 9, so one of those stands for all that are higher.
+fn Ask.tag_list(self) -> List<Int> {
+  List.filled_by(min(@tags.high, 9) - @tags.low + 1, i => @tags.low + i)
+}
+
+fn is_taken(others: [Link], segment: Str, tag: Int) -> Bool {
+  others.any(link => link.tag == tag and link.uses(segment))
+}
+
+// Returns the best link on these paths that none of the others is in the way of.
+fn best_link(others: [Link], ask: Ask, paths: [Via]) -> Link? {
+  Row { name, from, to, .. } = ask.row
+  var free = List<Link>()
+  for via in paths {
+    for tag in ask.tag_list() {
+      if (via + ["{from}", "{to}"]).any(segment => is_taken(others, segment, tag)) { continue }
+      free.push(Link { name, from, to, via, tag, tags: ask.tags })
+    }
+  }
+
+  free.min_by(link => (link.via.size, link.tag != ask.kept, link.tag))
+}
+
+// Returns the port or trunk where the candidates ran out, and the report's words for that.
+fn ran_out(others: [Link], candidates: [Int], kind: Str, segments: [Text]) -> (Text, Text)? {
+  for segment in segments {
+    if candidates.all(tag => is_taken(others, segment, tag)) {
+      return (segment, "every candidate tag is taken on {kind} {segment}")
+    }
+  }
+
+  var left = copy candidates
+  for segment in segments {
+    left.retain(tag => not is_taken(others, segment, tag))
+    if left.is_empty() {
+      return (segment, "every remaining candidate tag is taken on {kind} {segment}")
+    }
+  }
+
+  none
+}
+
+// Returns a refusal's `trunk` and `reason` cells.
+fn refusal_cells(others: [Link], ask: Ask, path: Via) -> Text {
+  ports: List<Text> = ["{ask.row.from}", "{ask.row.to}"]
+  asked = ask.tag_list()
+  free = asked.filter(tag => ports.all(name => not is_taken(others, name, tag)))
+  at_port = ran_out(others, asked, "port", ports)
+  at_trunk = ran_out(others, if free.is_empty() { asked } else { free }, "trunk", path)
+  reasons = [at_port, at_trunk].filter_map(at => at.map(found => found.1))
+  "{at_trunk.map(found => found.0) else ""},{reasons.join("; ")}"
+}
+
+type Answer = granted(Text, Link) | blocked(Ask, Text) | rejected(Text)
+
+fn Model.run_row(edit self, row: Row) -> Answer {
+  had = @link_named(row.name)
+  others = @links.filter(link => link.name != row.name)
+  if row.verb == :cancel {
+    link = had else return :rejected("there's no such link")
+    @links = others
+    return :granted("canceled", link)
+  }
+
+  if row.from == row.to { return :rejected("a link needs two different ports") }
+  if row.from.member == row.to.member {
+    return :rejected("both ports belong to {["Ann", "Bo", "Cy"][Int(row.from.member)]}")
+  }
+
+  all = copy @paths_for(row)
+  if not row.via.is_empty() and not all.has(row.via) {
+    return :rejected("via isn't a path from switch s{row.from.switch} to switch s{row.to.switch}")
+  }
+
+  if all.is_empty() { return :rejected("no trunks join the two ports' switches") }
+  if had is some(link) {
+    if link.meets(row) { return :granted("unchanged", link) }
+    if row.verb == :reserve { return :rejected("another link has that name") }
+    if not link.has_members_of(row) { return :rejected("a move can't change the link's members") }
+  } else if row.verb == :move {
+    return :rejected("there's no such link")
+  }
+
+  ask = Ask { row, tags: row.tags else had?.tags else tags.all, kept: had?.tag }
+  allowed: List<Via> = if row.via.is_empty() {
+    all.filter(via => via.size == all[0].size)
+  } else {
+    [row.via]
+  }
+
+  placed = best_link(others, ask, allowed)
+    else return :blocked(ask, refusal_cells(others, ask, allowed[0]))
+  @links = others + [placed]
+  :granted(if had is none { "reserved" } else { "moved" }, placed)
+}
+
+// Returns a refusal's last two cells. Only the link that a move would replace isn't in its way.
+fn Model.proposal_cells(self, ask: Ask) -> Text {
+  row = ask.row
+  others = @links.filter(link => {
+    not (row.verb == :move and link.name == row.name and link.has_members_of(row))
+  })
+
+  best_link(others, ask, @paths_for(row)).map(link => "{link.tag},{link.via.join(" ")}") else ","
+}
+
+fn pick<T: Copy>(edit rng: Rng, items: [T]) -> T { items[rng.below(items.size)] }
+
+fn random_port(edit rng: Rng, member: Member) -> Port { Port { member, switch: rng.below(5) } }
+
+// There are few names and tags, so that the rows often meet.
+fn Model.random_row(self, edit rng: Rng) -> Row {
+  name = "x{rng.below(6)}"
+  had = @link_named(name)
+  likely = if had is none { Verb.reserve } else { Verb.move }
+  verb = if rng.chance(0.7) { likely } else { pick(edit rng, Verb.all) }
+
+  var members = copy Member.all[..]
+  rng.shuffle(edit members)
+  var from = random_port(edit rng, members[0])
+  var to = random_port(edit rng, members[if rng.chance(0.95) { 1 } else { 0 }])
+
+  // Most rows for a link keep its members, and many keep its ports.
+  if had is some(link) and rng.chance(0.8) {
+    from = if rng.chance(0.6) { link.from } else { random_port(edit rng, link.from.member) }
+    to = if rng.chance(0.6) { link.to } else { random_port(edit rng, link.to.member) }
+    if rng.chance(0.5) { swap(edit from, edit to) }
+  }
+
+  low = 2 + rng.below(2)
+  range: TagRange? = if rng.chance(0.25) {
+    none
+  } else {
+    TagRange { low, high: low + rng.below(2) }
+  }
+
+  // A few rows have a path between some other switches.
+  start = if rng.chance(0.9) { from.switch } else { rng.below(5) }
+  via = if rng.chance(0.3) { rng.choice(@paths[start][to.switch]) else [] } else { [] }
+  Row { verb, name, from, to, tags: range, via }
+}
+
+// A batch, with the report that it should print and the links.csv that it should leave.
+pub data Case { batch: Text, report: Text, links: Text }
+
+// Draws a batch, and carries it out.
+pub fn Model.next_case(edit self, edit rng: Rng, size: Size) -> Case {
+  var rows = List<Row>(), answers = List<Answer>()
+  for _ in 0..size {
+    row = @random_row(edit rng)
+    answers.push(@run_row(row))
+    rows.push(row)
+  }
+
+  var report = "line,link,result,tag,via,trunk,reason,proposed_tag,proposed_via\n"
+  for i, answer in answers {
+    cells = match answer {
+      :granted(result, link) => "{result},{link.tag},{link.via.join(" ")},,,,"
+      :blocked(ask, why) => "refused,,,{why},{@proposal_cells(ask)}"
+      :rejected(reason) => "refused,,,,{reason},,"
+    }
+
+    report.add("{i + 2},{rows[i].name},{cells}\n")
+  }
+
+  batch = "action,link,port_a,port_b,tags,via\n" + rows.map(row => row.text()).join("")
+  Case { batch, report, links: @links_csv() }
+}
+
+fn Model.links_csv(self) -> Text {
+  var text = "link,port_a,port_b,tag,via,tags\n"
+  for link in @links.sorted_by(link => link.name[..]) {
+    text.add("{link.name},{link.from},{link.to},{link.tag},{link.via.join(" ")},{link.tags}\n")
+  }
+
+  text
+}
