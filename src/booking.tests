@@ -1,5 +1,5 @@
-import random
-import ./model { Case, Model }
+import ./model { Case }
+import ./plans
 import ./report
 import ./samples { Mesh }
 
@@ -90,21 +90,16 @@ test "a trunk holds 4,093 links, from tag 2 to tag 4094, and no more" {
   expect result.outcomes[4093] is :blocked(refusal) and refusal.shortage.at_trunk?.segment == 10
 }
 
-fn random_cases(mesh: Mesh, seed: u64, batches: Size) -> List<Case> {
-  var expected = Model.new(mesh), rng = random.new(seed)
-  List.filled_by(batches, _ => expected.next_case(edit rng, 15))
-}
-
 // Runs the batches one after another, each on the links that the last one saved.
 fn expect_cases(mesh: Mesh, cases: [Case]) {
-  var fabric = Fabric.new(), register = Register.empty()
-  fabric.add_trunks(samples.trunks_csv(mesh))
-  fabric.add_ports(model.ports_csv())
+  fabric = model.fabric_of(mesh)
+  var register = Register.empty()
   for case in cases {
     requests = batch.parse(fabric, case.batch)
     result = run(fabric, register, requests)
     expect report.to_csv(fabric, requests, result.outcomes) == case.report
     expect result.register.to_csv(fabric) == case.links
+    expect plans.to_csv(fabric, result.register) == case.plans
     register = links.parse(fabric, case.links)
   }
 }
@@ -115,13 +110,13 @@ test "however the tasks interleave, batches end as if their rows had run in orde
 ) {
   line: Mesh = [(0, 1), (1, 2), (2, 3)]
   mesh: Mesh = line + more.first_items(5)
-  cases = random_cases(mesh, seed, 2)
+  cases = model.random_cases(mesh, seed, 2)
   simulate(only: [], () => expect_cases(mesh, cases))
 }
 
 test "a long run of batches has every kind of answer, and each is the model's" {
   mesh: Mesh = [(0, 1), (1, 2), (2, 3), (3, 0), (2, 1)]
-  cases = random_cases(mesh, 1, 150)
+  cases = model.random_cases(mesh, 1, 150)
   expect_cases(mesh, cases)
 
   reports = cases.map(case => case.report).join("")

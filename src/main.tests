@@ -3,6 +3,8 @@ import server/scenarios {
   CommandResult, check_all_or_nothing, check_concurrent, read_file, remove_file, run_command,
   start_command, write_file,
 }
+import ./model
+import ./samples { Mesh }
 
 // The short way from west to east is one trunk, and the long way is through north.
 const trunks = "trunk,switch_a,switch_b\nwe,west,east\nwn,west,north\nne,north,east\n"
@@ -66,6 +68,23 @@ test "links last from one batch to the next, and the plans follow them" with sce
     expect read_file("ix/links.csv") == links_header + "y,cy,di2,3,wn,2-4094\n"
     expect read_file("ix/plans/east.csv") == plan_header
     expect read_file("ix/plans/north.csv") == plan_header + "3,y,wn,di2\n"
+  })
+}
+
+test "each batch's report, exit code, links and plans are the model's" (more: Mesh, seed: u64)
+    with scenarios {
+  line: Mesh = [(3, 2), (2, 1), (1, 0)]
+  mesh: Mesh = line + more.first_items(5)
+  with_site(() => {
+    write_file("ix/trunks.csv", samples.trunks_csv(mesh))
+    write_file("ix/ports.csv", model.ports_csv())
+    for case in model.random_cases(mesh, seed, 3) {
+      write_file("batch.csv", case.batch)
+      exit_code: u8 = if case.report.contains(",refused,") { 1 } else { 0 }
+      expect run_command("apply ix batch.csv") == CommandResult { exit_code, stdout: case.report }
+      expect read_file("ix/links.csv") == case.links
+      for i, plan in case.plans { expect read_file("ix/plans/s{i}.csv") == plan }
+    }
   })
 }
 

@@ -17,6 +17,14 @@ pub fn ports_csv() -> Text {
   samples.ports_csv() + List.filled_by(5, i => "c{i},Cy,s{i}\n").join("")
 }
 
+// The ports come first, so that switch s3 has the id 3.
+pub fn fabric_of(mesh: Mesh) -> Fabric {
+  var fabric = Fabric.new()
+  fabric.add_ports(ports_csv())
+  fabric.add_trunks(samples.trunks_csv(mesh))
+  fabric
+}
+
 // The names of some trunks, in order.
 type Via = List<Text>
 
@@ -45,13 +53,22 @@ fn Link.meets(self, row: Row) -> Bool {
   row.via.is_empty() or row.via == if is_forward { @via } else { @via.reversed() }
 }
 
-// `paths[from][to]` has every path between two switches, the best first.
-pub type Model { paths: List<List<List<Via>>>, links: List<Link> = [] }
+type Model {
+  paths: List<List<List<Via>>>,  // every path from one switch to another, the best first
+  attached: List<List<Text>>,    // each switch's ports and trunks
+  links: List<Link> = [],
+}
 
-pub fn Model.new(mesh: Mesh) -> Model {
-  fabric = samples.fabric_of(mesh)
+fn Model.new(mesh: Mesh) -> Model {
+  fabric = fabric_of(mesh)
   paths = List.filled_by(5, from => List.filled_by(5, to => named_paths(fabric, from, to)))
-  Model { paths }
+  var attached = List.filled_by(5, i => Member.all.map(member => "{member}{i}"))
+  for i, (a, b) in mesh.filter(((a, b)) => a != b) {
+    attached[a].push("t{i}")
+    attached[b].push("t{i}")
+  }
+
+  Model { paths, attached }
 }
 
 fn named_paths(fabric: Fabric, from: Size, to: Size) -> List<Via> {
@@ -207,11 +224,17 @@ fn Model.random_row(self, edit rng: Rng) -> Row {
   Row { verb, name, from, to, tags: range, via }
 }
 
-// A batch, with the report that it should print and the links.csv that it should leave.
-pub data Case { batch: Text, report: Text, links: Text }
+// A batch, with the report that it should print, and the links.csv and plans that it should leave.
+pub data Case { batch: Text, report: Text, links: Text, plans: List<Text> }
+
+// Returns batches to run one after another, on a site that starts with no links.
+pub fn random_cases(mesh: Mesh, seed: u64, count: Size) -> List<Case> {
+  var model = Model.new(mesh), rng = random.new(seed)
+  List.filled_by(count, _ => model.next_case(edit rng, 15))
+}
 
 // Draws a batch, and carries it out.
-pub fn Model.next_case(edit self, edit rng: Rng, size: Size) -> Case {
+fn Model.next_case(edit self, edit rng: Rng, size: Size) -> Case {
   var rows = List<Row>(), answers = List<Answer>()
   for _ in 0..size {
     row = @random_row(edit rng)
@@ -231,13 +254,24 @@ pub fn Model.next_case(edit self, edit rng: Rng, size: Size) -> Case {
   }
 
   batch = "action,link,port_a,port_b,tags,via\n" + rows.map(row => row.text()).join("")
-  Case { batch, report, links: @links_csv() }
+  Case { batch, report, links: @links_csv(), plans: @attached.map(own => @plan_csv(own)) }
 }
 
 fn Model.links_csv(self) -> Text {
   var text = "link,port_a,port_b,tag,via,tags\n"
   for link in @links.sorted_by(link => link.name[..]) {
     text.add("{link.name},{link.from},{link.to},{link.tag},{link.via.join(" ")},{link.tags}\n")
+  }
+
+  text
+}
+
+// A switch joins the two of its own ports and trunks that a link uses, if the link uses any.
+fn Model.plan_csv(self, own: [Text]) -> Text {
+  var text = "tag,link,from,to\n"
+  for link in @links.sorted_by(link => (link.tag, link.name[..])) {
+    used = (["{link.from}"] + link.via + ["{link.to}"]).filter(segment => own.has(segment))
+    if not used.is_empty() { text.add("{link.tag},{link.name},{used.join(",")}\n") }
   }
 
   text
