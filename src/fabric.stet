@@ -28,6 +28,25 @@ pub type Fabric {
   switch_ids: Map<Text, SwitchId> = Map(),  // by name, in lower case
   segment_ids: Map<Text, SegmentId> = Map(),
 }
+  // `hops` and `trunks` only repeat what the segments say, and leave nothing out.
+  claim every from, switch in @switches {
+    every hop in switch.hops { far_end(@segments, hop.trunk, from) == hop.to }
+  }
+  claim every trunk, segment in @segments {
+    if segment.kind is :trunk(a, b) {
+      a < @switches.size
+        and b < @switches.size
+        and @switches[a].hops.has(Hop { trunk, to: b })
+        and @switches[b].hops.has(Hop { trunk, to: a })
+        and @trunks.has(trunk)
+    }
+  }
+
+// The switch that a trunk joins to `from`, or none if it isn't a trunk of that switch.
+pub spec fn far_end(segments: [Segment], trunk: Int, from: Int) -> SwitchId? {
+  :trunk(a, b) = (try segments.get(trunk)).kind else return none
+  if from == a { b } else if from == b { a } else { none }
+}
 
 data TrunkRow { trunk: Text, switch_a: Text, switch_b: Text }
 TrunkRow is csv.Csv
@@ -56,10 +75,7 @@ pub fn Fabric.add_trunks(edit self, text: Str) {
       fail Mistake { line, message: "trunk {name} joins a switch to itself" }
     }
 
-    trunk = @add_segment(Segment { name, kind: :trunk(a, b) }, line)
-    @trunks.push(trunk)
-    @switches[a].hops.push(Hop { trunk, to: b })
-    @switches[b].hops.push(Hop { trunk, to: a })
+    @add_segment(Segment { name, kind: :trunk(a, b) }, line)
   }
 }
 
@@ -70,11 +86,11 @@ pub fn Fabric.add_ports(edit self, text: Str) {
     if not sheet.is_name(member) { fail Mistake { line, message: "the member needs a name" } }
     switch = @switch_named(row.cells.switch, line)
     kind = Kind.member_port(Port { member, switch })
-    _ = @add_segment(Segment { name: row.cells.name, kind }, line)
+    @add_segment(Segment { name: row.cells.name, kind }, line)
   }
 }
 
-fn Fabric.add_segment(edit self, take segment: Segment, line: Int) -> SegmentId {
+fn Fabric.add_segment(edit self, take segment: Segment, line: Int) {
   if not sheet.is_name(segment.name) {
     fail Mistake { line, message: "a name can't be blank or have a control character" }
   }
@@ -85,8 +101,13 @@ fn Fabric.add_segment(edit self, take segment: Segment, line: Int) -> SegmentId 
 
   id = @segments.size
   @segment_ids[segment.name] = id
+  if segment.kind is :trunk(a, b) {
+    @trunks.push(id)
+    @switches[a].hops.push(Hop { trunk: id, to: b })
+    @switches[b].hops.push(Hop { trunk: id, to: a })
+  }
+
   @segments.push(segment)
-  id
 }
 
 fn Fabric.switch_named(edit self, name: Str, line: Int) -> SwitchId {
@@ -125,6 +146,8 @@ pub fn Fabric.port_at(self, id: SegmentId) -> read Port {
 
 // Returns the switch at the other end of a trunk, or none if the trunk doesn't touch `from`.
 pub fn Fabric.across(self, trunk: SegmentId, from: SwitchId) -> SwitchId? {
+  claim result == far_end(@segments, trunk, from)
+
   :trunk(a, b) = @segments[trunk].kind else return none
   if from == a { b } else if from == b { a } else { none }
 }

@@ -1,5 +1,5 @@
 // Paths through the fabric, with no regard for which tags are taken.
-import ./fabric { Fabric, SegmentId, SwitchId }
+import ./fabric { Fabric, SegmentId, SwitchId, far_end }
 
 // The part of the fabric in which a link may be placed.
 pub data Corridor {
@@ -47,10 +47,37 @@ fn distances_to(fabric: Fabric, goal: SwitchId) -> List<Int?> {
   distances
 }
 
+// The switch that the trunks lead to, or none if one of them doesn't go on from the one before.
+pub spec fn end_of(fabric: Fabric, from: SwitchId, trunks: [SegmentId]) -> SwitchId? {
+  last = trunks.last() else return from
+  far_end(fabric.segments, last, try end_of(fabric, from, trunks[..trunks.size - 1]))
+}
+
 // Whether the trunks lead in order from one switch to the other, and pass no switch twice.
+pub spec fn leads(fabric: Fabric, from: SwitchId, to: SwitchId, trunks: [SegmentId]) -> Bool {
+  end_of(fabric, from, trunks) == to and every j in 0..=trunks.size {
+    every i in 0..j {
+      end_of(fabric, from, trunks[..i]) != end_of(fabric, from, trunks[..j])
+    }
+  }
+}
+
+pub proof fn no_gap(fabric: Fabric, from: SwitchId, trunks: [SegmentId], n: Int) {
+  require 0 <= n <= trunks.size, end_of(fabric, from, trunks) is not none
+  claim end_of(fabric, from, trunks[..n]) is not none
+}
+
 pub fn is_path(fabric: Fabric, from: SwitchId, to: SwitchId, trunks: [SegmentId]) -> Bool {
+  claim result == leads(fabric, from, to, trunks)
+
   var at = from, passed = Set.of([from])
-  for trunk in trunks {
+  for n, trunk in trunks {
+    invariant leads(fabric, from, at, trunks[..n])
+    invariant every switch: SwitchId {
+      passed.has(switch) == any i in 0..=n { end_of(fabric, from, trunks[..i]) == switch }
+    }
+
+    proof if end_of(fabric, from, trunks) is not none { no_gap(fabric, from, trunks, n + 1) }
     at = fabric.across(trunk, at) else return false
     if not passed.add(at) { return false }
   }
