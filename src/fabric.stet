@@ -144,6 +144,12 @@ pub fn Fabric.port_at(self, id: SegmentId) -> read Port {
   found
 }
 
+// The switch that a port is on, or none if the id isn't a port's.
+pub spec fn Fabric.switch_of(self, id: SegmentId) -> SwitchId? {
+  :member_port(found) = (try @segments.get(id)).kind else return none
+  found.switch
+}
+
 // Returns the switch at the other end of a trunk, or none if the trunk doesn't touch `from`.
 pub fn Fabric.across(self, trunk: SegmentId, from: SwitchId) -> SwitchId? {
   claim result == far_end(@segments, trunk, from)

@@ -1,6 +1,7 @@
 // Looks for a path and a tag that's free along all of it, and says why there's none.
 import bitset { BitSet }
-import ./fabric { Fabric, SegmentId, SwitchId }
+import ./fabric { Fabric, SegmentId, SwitchId, far_end }
+import ./paths { end_of, leads }
 import ./tags { Tag, TagRange }
 
 // The tags that were taken on some segments at one moment. A search uses no other segment.
@@ -16,6 +17,32 @@ pub spec fn Route.crosses(self, id: SegmentId) -> Bool {
   id == @port_a or id == @port_b or @trunks.has(id)
 }
 
+// Whether the trunks are a path from port A's switch to port B's.
+pub spec fn Route.is_path(self, fabric: Fabric) -> Bool {
+  fabric.switch_of(@port_a) is some(from)
+    and fabric.switch_of(@port_b) is some(to)
+    and leads(fabric, from, to, @trunks)
+}
+
+// Whether a route is a path between the wish's ports, on a tag that the wish allows.
+pub spec fn Route.meets(self, fabric: Fabric, wish: Wish) -> Bool {
+  @port_a == wish.port_a
+    and @port_b == wish.port_b
+    and wish.tags.low <= @tag <= wish.tags.high
+    and @is_path(fabric)
+}
+
+// Whether the snapshot shows a route's tag as free on both of its ports and all of its trunks.
+pub spec fn Route.is_free_in(self, taken: Snapshot) -> Bool {
+  is_free(taken, @port_a, @tag)
+    and is_free(taken, @port_b, @tag)
+    and every trunk in @trunks { is_free(taken, trunk, @tag) }
+}
+
+pub spec fn is_free(taken: Snapshot, id: SegmentId, tag: Int) -> Bool {
+  taken.get(id) is some(on_segment) and not on_segment.has(tag)
+}
+
 pub fn Route.segments(self) -> List<SegmentId> {
   claim every id: SegmentId { result.has(id) == @crosses(id) }
 
@@ -29,16 +56,56 @@ pub fn leave_out(edit taken: Snapshot, own: Route) {
   }
 }
 
+// The tags that a search has carried from port B to each switch.
+type Layer = Map<SwitchId, BitSet>
+
+spec fn has_tag(layer: Layer, switch: SwitchId, tag: Int) -> Bool {
+  layer.get(switch) is some(arrived) and arrived.has(tag)
+}
+
+// No tag is at the same switch in two layers.
+spec fn are_disjoint(layers: [Layer]) -> Bool {
+  every j in 0..layers.size {
+    every i in 0..j {
+      every switch: SwitchId {
+        every tag: Int {
+          not (has_tag(layers[i], switch, tag) and has_tag(layers[j], switch, tag))
+        }
+      }
+    }
+  }
+}
+
 // Returns the shortest route with at most `max_trunks` trunks. A tie goes to the current tag, then
 // to the lowest tag, and then to the trunks that the fabric lists first.
-pub fn find_route(fabric: Fabric, taken: Snapshot, wish: Wish, max_trunks: Int) -> Route? {
+pub fn find_route(fabric: Fabric, taken: Snapshot, wish: Wish, max_trunks: Size) -> Route? {
+  claim if result is some(route) {
+    route.meets(fabric, wish) and route.is_free_in(taken) and route.trunks.size <= max_trunks
+  }
+
   (from, to) = (fabric.port_at(wish.port_a).switch, fabric.port_at(wish.port_b).switch)
 
   // This is a breadth-first search from port B, for all the tags at once. `layers[n]` has, for each
   // switch, the tags whose shortest free path from there has n trunks.
-  var layers: List<Map<SwitchId, BitSet>> = [Map.of_pairs([(to, free_on_ports(taken, wish))])]
+  var layers: List<Layer> = [Map.of_pairs([(to, free_on_ports(taken, wish))])]
   var seen = copy layers[0]
+  spec first = layers[0]
   while not seen.has(from) {
+    invariant 1 <= layers.size <= max_trunks + 1 and identical(layers[0], first)
+    invariant if layers.size == 1 { identical(seen, first) }
+    invariant are_disjoint(layers)
+    invariant every layer in layers {
+      every switch: SwitchId {
+        every tag: Int {
+          if has_tag(layer, switch, tag) { has_tag(seen, switch, tag) }
+        }
+      }
+    }
+
+    invariant every i in 0..layers.size - 1 {
+      every tag: Int { not has_tag(layers[i], from, tag) }
+    }
+
     if layers.size > max_trunks { return none }
     next = spread(fabric, taken, layers[layers.size - 1], edit seen)
     if next.is_empty() { return none }
@@ -46,8 +113,35 @@ pub fn find_route(fabric: Fabric, taken: Snapshot, wish: Wish, max_trunks: Int) 
   }
 
   tag = try choose_tag(seen.get(from) else panic("the loop ended there"), wish.current)
+  trunks = walk_back(fabric, taken, layers[..layers.size - 1], from, tag)
+  Route { tag, port_a: wish.port_a, trunks, port_b: wish.port_b }
+}
+
+// Returns the trunks that lead a tag from a switch through each of the layers, the last one first.
+fn walk_back(
+  fabric: Fabric,
+  taken: Snapshot,
+  layers: [Layer],
+  from: SwitchId,
+  tag: Tag,
+) -> List<SegmentId> {
+  proved require are_disjoint(layers)
+  proved require every layer in layers { not has_tag(layer, from, tag) }
+  claim result.size == layers.size and every trunk in result { is_free(taken, trunk, tag) }
+  claim end_of(fabric, from, result) is some(end)
+    and leads(fabric, from, end, result)
+    and if layers.is_empty() { end == from } else { has_tag(layers[0], end, tag) }
+
   var trunks = List<SegmentId>(), at = from
-  for layer in reverse layers[..layers.size - 1] {
+  for left, layer in reverse layers {
+    invariant trunks.size == layers.size - left
+    invariant every trunk in trunks { is_free(taken, trunk, tag) }
+    invariant leads(fabric, from, at, trunks)
+    invariant every i in 1..=trunks.size {
+      end_of(fabric, from, trunks[..i]) is some(switch)
+        and has_tag(layers[layers.size - i], switch, tag)
+    }
+
     hop = fabric.switches[at].hops.first_where(hop => {
       taken.get(hop.trunk)?.has(tag) == false and layer.get(hop.to)?.has(tag) == true
     }) else panic("the tag came from the layer before")
@@ -56,19 +150,20 @@ pub fn find_route(fabric: Fabric, taken: Snapshot, wish: Wish, max_trunks: Int) 
     at = hop.to
   }
 
-  Route { tag, port_a: wish.port_a, trunks, port_b: wish.port_b }
+  trunks
 }
 
 // Carries each of a layer's tags over one more trunk, to the switches that it hasn't reached yet.
-fn spread(
-  fabric: Fabric,
-  taken: Snapshot,
-  layer: Map<SwitchId, BitSet>,
-  edit seen: Map<SwitchId, BitSet>,
-) -> Map<SwitchId, BitSet> {
-  var next = Map<SwitchId, BitSet>()
+fn spread(fabric: Fabric, taken: Snapshot, layer: Layer, edit seen: Layer) -> Layer {
+  claim adds(old seen, result, seen)
+
+  var next: Layer = Map()
   for switch, arrived in layer {
+    invariant adds(old seen, next, seen)
+
     for hop in fabric.switches[switch].hops {
+      invariant adds(old seen, next, seen)
+
       on_trunk = taken.get(hop.trunk) else continue
       var fresh = copy arrived
       fresh.remove_all(on_trunk)
@@ -82,12 +177,29 @@ fn spread(
   next
 }
 
+// `after` is `before` together with `fresh`, and those two have nothing in common.
+spec fn adds(before: Layer, fresh: Layer, after: Layer) -> Bool {
+  every switch: SwitchId {
+    every tag: Int {
+      has_tag(after, switch, tag) == (has_tag(before, switch, tag) or has_tag(fresh, switch, tag))
+        and not (has_tag(before, switch, tag) and has_tag(fresh, switch, tag))
+    }
+  }
+}
+
 fn choose_tag(free: BitSet, current: Tag?) -> Tag? {
   if current is some(tag) and free.has(tag) { return tag }
   Tag(try free.first_from(0))
 }
 
 fn free_on_ports(taken: Snapshot, wish: Wish) -> BitSet {
+  claim every tag: Int {
+    result.has(tag)
+      == (wish.tags.low <= tag <= wish.tags.high
+        and is_free(taken, wish.port_a, tag)
+        and is_free(taken, wish.port_b, tag))
+  }
+
   var free = wish.tags.to_set()
   for id in [wish.port_a, wish.port_b] { free.remove_all(taken_on(taken, id)) }
   free

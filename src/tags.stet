@@ -27,6 +27,8 @@ pub fn parse_range(text: Str) -> TagRange? {
 pub fn TagRange.has(self, tag: Int) -> Bool { @low <= tag <= @high }
 
 pub fn TagRange.to_set(self) -> BitSet {
+  claim every tag: Int { result.has(tag) == (@low <= tag <= @high) }
+
   var set = BitSet.new()
   _ = set.add_range(@low, @high + 1)
   set
