@@ -50,7 +50,7 @@ fn find_clash(links: [Link]) -> Clash? {
 
   var owners = Map<(SegmentId, Tag), Size>()
   for later, link in links {
-    invariant are_apart(links[..later])
+    invariant are_apart(links[..later])  // and `owners` has just what those links hold
     invariant every key, j in owners {
       j < later and links[j].route.crosses(key.0) and links[j].route.tag == key.1
     }

@@ -1,6 +1,8 @@
 // Looks for a path and a tag that's free along all of it, and says why there's none.
+part search_proof
+
 import bitset { BitSet }
-import ./fabric { Fabric, SegmentId, SwitchId, far_end }
+import ./fabric { Fabric, Hop, SegmentId, SwitchId, far_end }
 import ./paths { end_of, leads }
 import ./tags { Tag, TagRange }
 
@@ -59,28 +61,18 @@ pub fn leave_out(edit taken: Snapshot, own: Route) {
 // The tags that a search has carried from port B to each switch.
 type Layer = Map<SwitchId, BitSet>
 
-spec fn has_tag(layer: Layer, switch: SwitchId, tag: Int) -> Bool {
-  layer.get(switch) is some(arrived) and arrived.has(tag)
-}
-
-// No tag is at the same switch in two layers.
-spec fn are_disjoint(layers: [Layer]) -> Bool {
-  every j in 0..layers.size {
-    every i in 0..j {
-      every switch: SwitchId {
-        every tag: Int {
-          not (has_tag(layers[i], switch, tag) and has_tag(layers[j], switch, tag))
-        }
-      }
-    }
-  }
-}
-
 // Returns the shortest route with at most `max_trunks` trunks. A tie goes to the current tag, then
 // to the lowest tag, and then to the trunks that the fabric lists first.
 pub fn find_route(fabric: Fabric, taken: Snapshot, wish: Wish, max_trunks: Size) -> Route? {
   claim if result is some(route) {
     route.meets(fabric, wish) and route.is_free_in(taken) and route.trunks.size <= max_trunks
+  }
+
+  // It misses no route, and no route is shorter.
+  claim every other: Route {
+    if other.meets(fabric, wish) and other.is_free_in(taken) and other.trunks.size <= max_trunks {
+      result is some(route) and route.trunks.size <= other.trunks.size
+    }
   }
 
   (from, to) = (fabric.port_at(wish.port_a).switch, fabric.port_at(wish.port_b).switch)
@@ -90,25 +82,37 @@ pub fn find_route(fabric: Fabric, taken: Snapshot, wish: Wish, max_trunks: Size)
   var layers: List<Layer> = [Map.of_pairs([(to, free_on_ports(taken, wish))])]
   var seen = copy layers[0]
   spec first = layers[0]
+  spec var inner: Layer = Map()  // all but the last layer
   while not seen.has(from) {
     invariant 1 <= layers.size <= max_trunks + 1 and identical(layers[0], first)
     invariant if layers.size == 1 { identical(seen, first) }
-    invariant are_disjoint(layers)
-    invariant every layer in layers {
-      every switch: SwitchId {
-        every tag: Int {
-          if has_tag(layer, switch, tag) { has_tag(seen, switch, tag) }
-        }
+
+    // No tag comes to a switch twice, so no route will.
+    invariant are_disjoint(layers) and every layer in layers { includes(seen, layer) }
+    invariant every layer in layers[..layers.size - 1] { not has_any_tag(layer, from) }
+
+    // The search has followed every free route this far, and none of them was shorter.
+    invariant adds(inner, layers[layers.size - 1], seen) and carries(fabric, taken, inner, seen)
+    invariant has_routes(fabric, taken, wish, seen, layers.size - 1)
+    invariant from == to or not seen.has(from) or has_any_tag(seen, from)
+    invariant every other: Route {
+      if other.meets(fabric, wish) and other.is_free_in(taken) {
+        other.trunks.size >= layers.size - 1
       }
     }
 
-    invariant every i in 0..layers.size - 1 {
-      every tag: Int { not has_tag(layers[i], from, tag) }
+    proof starts_at_port_a(fabric, taken, wish, seen, layers.size - 1)
+    if layers.size > max_trunks { return none }
+    spec inner = seen
+    next = spread(fabric, taken, layers[layers.size - 1], edit seen)
+    prove carries(fabric, taken, inner, seen)
+    if next.is_empty() {
+      proof has_longer_routes(fabric, taken, wish, seen, layers.size - 1, max_trunks)
+      proof starts_at_port_a(fabric, taken, wish, seen, max_trunks)
+      return none
     }
 
-    if layers.size > max_trunks { return none }
-    next = spread(fabric, taken, layers[layers.size - 1], edit seen)
-    if next.is_empty() { return none }
+    proof has_next_routes(fabric, taken, wish, inner, seen, layers.size - 1)
     layers.push(next)
   }
 
@@ -135,7 +139,6 @@ fn walk_back(
   var trunks = List<SegmentId>(), at = from
   for left, layer in reverse layers {
     invariant trunks.size == layers.size - left
-    invariant every trunk in trunks { is_free(taken, trunk, tag) }
     invariant leads(fabric, from, at, trunks)
     invariant every i in 1..=trunks.size {
       end_of(fabric, from, trunks[..i]) is some(switch)
@@ -155,14 +158,24 @@ fn walk_back(
 
 // Carries each of a layer's tags over one more trunk, to the switches that it hasn't reached yet.
 fn spread(fabric: Fabric, taken: Snapshot, layer: Layer, edit seen: Layer) -> Layer {
-  claim adds(old seen, result, seen)
+  claim adds(old seen, result, seen) and carries(fabric, taken, layer, seen)
+  claim adds_no_blank(old seen, seen)
 
   var next: Layer = Map()
   for switch, arrived in layer {
-    invariant adds(old seen, next, seen)
+    invariant adds(old seen, next, seen) and adds_no_blank(old seen, seen)
+    invariant every done, _ in layer {
+      if not _rest.has(done) {
+        done < fabric.switches.size
+          and carries_over(taken, layer, done, fabric.switches[done].hops, seen)
+      }
+    }
 
-    for hop in fabric.switches[switch].hops {
-      invariant adds(old seen, next, seen)
+    spec before = seen
+    for i, hop in fabric.switches[switch].hops {
+      invariant adds(old seen, next, seen) and adds_no_blank(old seen, seen)
+      invariant includes(seen, before)
+      invariant carries_over(taken, layer, switch, fabric.switches[switch].hops[..i], seen)
 
       on_trunk = taken.get(hop.trunk) else continue
       var fresh = copy arrived
@@ -175,16 +188,6 @@ fn spread(fabric: Fabric, taken: Snapshot, layer: Layer, edit seen: Layer) -> La
   }
 
   next
-}
-
-// `after` is `before` together with `fresh`, and those two have nothing in common.
-spec fn adds(before: Layer, fresh: Layer, after: Layer) -> Bool {
-  every switch: SwitchId {
-    every tag: Int {
-      has_tag(after, switch, tag) == (has_tag(before, switch, tag) or has_tag(fresh, switch, tag))
-        and not (has_tag(before, switch, tag) and has_tag(fresh, switch, tag))
-    }
-  }
 }
 
 fn choose_tag(free: BitSet, current: Tag?) -> Tag? {
