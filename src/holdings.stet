@@ -38,3 +38,9 @@ pub fn Holdings.release(edit self, tag: Tag, link: Str) {
   @holders.swap_remove(tag)
   @taken.remove(tag)
 }
+
+pub spec fn Holdings.differs_only_at(self, tag: Tag, before: Holdings) -> Bool {
+  every other: Tag {
+    if other != tag { @holders.get(other) == before.holders.get(other) }
+  }
+}

@@ -20,10 +20,29 @@ pub port Segments {
 pub locked type SegmentTags { holdings: Holdings }
 
 pub SegmentTags is Segments {
-  fn taken(self, _segment: Int) -> BitSet { @holdings.taken }
-  fn can_hold(self, _segment: Int, tag: Tag, link: Str) -> Bool { @holdings.can_hold(tag, link) }
-  fn hold(edit self, _segment: Int, tag: Tag, link: Str) { @holdings.hold(tag, link) }
-  fn release(edit self, _segment: Int, tag: Tag, link: Str) { @holdings.release(tag, link) }
+  fn taken(self, _segment: Int) -> BitSet {
+    claim every tag: Tag { result.has(tag) == @holdings.holders.has(tag) }
+
+    @holdings.taken
+  }
+
+  fn can_hold(self, _segment: Int, tag: Tag, link: Str) -> Bool {
+    claim result == not (@holdings.holders.get(tag) is some(holder) and holder != link)
+
+    @holdings.can_hold(tag, link)
+  }
+
+  fn hold(edit self, _segment: Int, tag: Tag, link: Str) {
+    claim @holdings.holders.get(tag) == link and @holdings.differs_only_at(tag, old @holdings)
+
+    @holdings.hold(tag, link)
+  }
+
+  fn release(edit self, _segment: Int, tag: Tag, link: Str) {
+    claim not @holdings.holders.has(tag) and @holdings.differs_only_at(tag, old @holdings)
+
+    @holdings.release(tag, link)
+  }
 }
 
 // Returns a provider in which every tag is free.
@@ -69,7 +88,38 @@ fn snapshot(segments: [SegmentId], own: Route?) -> Snapshot {
 // Takes the route's tag on all of its segments, and then frees what's left of the route that it
 // replaces. If another link has the tag on any of them, it changes nothing and returns false.
 pub fn reserve(link: Str, route: Route, replaces: Route? = none) -> Bool {
+  // It takes the tag on the whole route and nowhere else, or gives up because the tag is taken.
+  claim before Segments.hold(id, tag, holder) { route.uses_tag(id, tag) and holder == link }
+  claim if result { has_taken(link, route) }
   claim if not result { Segments.hold never called and Segments.release never called }
+  claim result
+    or any Segments.can_hold(id, tag, holder) returned false {
+      route.uses_tag(id, tag) and holder == link
+    }
+
+  // It never takes a tag before it has seen that the whole route is free.
+  claim before Segments.hold(_, _, _) {
+    every id: SegmentId {
+      if route.crosses(id) { Segments.can_hold(id, route.tag, link) returned true }
+    }
+  }
+
+  // It frees just what the link no longer needs, and only once the new route is fully reserved.
+  claim before Segments.release(id, tag, holder) {
+    replaces is some(before)
+      and before.uses_tag(id, tag)
+      and not route.uses_tag(id, tag)
+      and holder == link
+  }
+
+  claim before Segments.release(_, _, _) { has_taken(link, route) }
+  claim if result and replaces is some(before) {
+    every id: SegmentId {
+      if before.crosses(id) and not route.uses_tag(id, before.tag) {
+        Segments.release(id, before.tag, link) returned _
+      }
+    }
+  }
 
   wanted = route.segments()
   leftovers = if replaces is some(before) { left_behind(before, route) } else { [] }
@@ -78,13 +128,17 @@ pub fn reserve(link: Str, route: Route, replaces: Route? = none) -> Bool {
       if not Segments.can_hold(id, route.tag, link) { return false }
     }
 
-    for id in wanted { Segments.hold(id, route.tag, link) }
-    if replaces is some(before) {
-      for id in leftovers { Segments.release(id, before.tag, link) }
-    }
+    hold_on(wanted, route.tag, link)
+    if replaces is some(before) { release_on(leftovers, before.tag, link) }
   }
 
   true
+}
+
+spec fn has_taken(link: Str, route: Route) -> Bool {
+  every id: SegmentId {
+    if route.crosses(id) { Segments.hold(id, route.tag, link) returned _ }
+  }
 }
 
 // Returns the segments on which a link stops holding its old tag when it moves.
@@ -97,9 +151,37 @@ fn left_behind(from: Route, to: Route) -> List<SegmentId> {
   from.segments().filter(id => from.tag != to.tag or not kept.has(id))
 }
 
+// Frees the route's tag on all of its segments, and nothing else.
 pub fn release(link: Str, route: Route) {
+  claim before Segments.release(id, tag, holder) { route.uses_tag(id, tag) and holder == link }
+  claim every id: SegmentId {
+    if route.crosses(id) { Segments.release(id, route.tag, link) returned _ }
+  }
+
+  claim Segments.hold never called
+
   held = route.segments()
-  atomic Segments[..held] {
-    for id in held { Segments.release(id, route.tag, link) }
+  atomic Segments[..held] { release_on(held, route.tag, link) }
+}
+
+fn hold_on(segments: [SegmentId], tag: Tag, link: Str) {
+  claim every id in segments { Segments.hold(id, tag, link) returned _ }
+
+  for i, id in segments {
+    invariant every done in segments[..i] { Segments.hold(done, tag, link) returned _ }
+
+    // allow(slow-guard): it only looks through one route's segments, to see that this one is locked
+    Segments.hold(id, tag, link)
+  }
+}
+
+fn release_on(segments: [SegmentId], tag: Tag, link: Str) {
+  claim every id in segments { Segments.release(id, tag, link) returned _ }
+
+  for i, id in segments {
+    invariant every done in segments[..i] { Segments.release(done, tag, link) returned _ }
+
+    // allow(slow-guard): it only looks through one route's segments, to see that this one is locked
+    Segments.release(id, tag, link)
   }
 }

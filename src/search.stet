@@ -19,6 +19,10 @@ pub spec fn Route.crosses(self, id: SegmentId) -> Bool {
   id == @port_a or id == @port_b or @trunks.has(id)
 }
 
+pub spec fn Route.uses_tag(self, id: Int, tag: Int) -> Bool {
+  tag == @tag and SegmentId.of(id) is some(segment) and @crosses(segment)
+}
+
 // Whether the trunks are a path from port A's switch to port B's.
 pub spec fn Route.is_path(self, fabric: Fabric) -> Bool {
   fabric.switch_of(@port_a) is some(from)
