@@ -57,7 +57,21 @@ pub fn Route.segments(self) -> List<SegmentId> {
 
 // Marks a route's tag as free, since a link that's moving may use what it already holds.
 pub fn leave_out(edit taken: Snapshot, own: Route) {
-  for id in own.segments() {
+  claim every id: SegmentId {
+    taken.has(id) == (old taken).has(id) and every tag: Int {
+      is_taken(taken, id, tag) == (is_taken(old taken, id, tag) and not own.uses_tag(id, tag))
+    }
+  }
+
+  segments = own.segments()
+  for i, id in segments {
+    invariant every other: SegmentId {
+      taken.has(other) == (old taken).has(other) and every tag: Int {
+        is_taken(taken, other, tag)
+          == (is_taken(old taken, other, tag) and not (tag == own.tag and segments[..i].has(other)))
+      }
+    }
+
     if edit taken.get(id) is some(on_segment) { on_segment.remove(own.tag) }
   }
 }
@@ -199,13 +213,14 @@ fn choose_tag(free: BitSet, current: Tag?) -> Tag? {
   Tag(try free.first_from(0))
 }
 
+spec fn is_free_on_ports(taken: Snapshot, wish: Wish, tag: Int) -> Bool {
+  wish.tags.low <= tag <= wish.tags.high
+    and is_free(taken, wish.port_a, tag)
+    and is_free(taken, wish.port_b, tag)
+}
+
 fn free_on_ports(taken: Snapshot, wish: Wish) -> BitSet {
-  claim every tag: Int {
-    result.has(tag)
-      == (wish.tags.low <= tag <= wish.tags.high
-        and is_free(taken, wish.port_a, tag)
-        and is_free(taken, wish.port_b, tag))
-  }
+  claim every tag: Int { result.has(tag) == is_free_on_ports(taken, wish, tag) }
 
   var free = wish.tags.to_set()
   for id in [wish.port_a, wish.port_b] { free.remove_all(taken_on(taken, id)) }
@@ -225,33 +240,80 @@ pub data Blocker {
 // Why a path has no tag. At least one of the two is there.
 pub data Shortage { at_port: Blocker?, at_trunk: Blocker? }
 
-// Says why no tag is free on the wish's ports and all of `path`. On the trunks, the candidates are
-// the tags that the ports leave free, or all that were asked for if the ports leave none.
+// The blocker is the first segment that has every candidate taken. If none has, it's where the last
+// candidate runs out. There's no blocker if a candidate is free on all of the segments.
+spec fn is_blocker(
+  found: Blocker?,
+  taken: Snapshot,
+  candidates: BitSet,
+  segments: [SegmentId],
+) -> Bool {
+  blocker = found else return segments.is_empty() or not uses_up(taken, candidates, segments)
+  any i in 0..segments.size {
+    segments[i] == blocker.segment
+      and if blocker.has_all {
+        is_full(taken, candidates, segments[i])
+          and every id in segments[..i] { not is_full(taken, candidates, id) }
+      } else {
+        uses_up(taken, candidates, segments[..i + 1])
+          and not uses_up(taken, candidates, segments[..i])
+          and every id in segments { not is_full(taken, candidates, id) }
+      }
+  }
+}
+
+spec fn is_full(taken: Snapshot, candidates: BitSet, id: SegmentId) -> Bool {
+  every tag: Int {
+    if candidates.has(tag) { is_taken(taken, id, tag) }
+  }
+}
+
+spec fn uses_up(taken: Snapshot, candidates: BitSet, segments: [SegmentId]) -> Bool {
+  every tag: Int {
+    if candidates.has(tag) {
+      any id in segments { is_taken(taken, id, tag) }
+    }
+  }
+}
+
+// Says why no tag is free on the wish's ports and all of `path`.
 pub fn explain(taken: Snapshot, wish: Wish, path: [SegmentId]) -> Shortage {
-  asked = wish.tags.to_set()
-  at_port = find_blocker(taken, asked, [wish.port_a, wish.port_b])
-  candidates = if at_port is none { free_on_ports(taken, wish) } else { asked }
+  claim is_blocker(result.at_port, taken, wish.tags.to_set(), [wish.port_a, wish.port_b])
+  claim is_blocker(result.at_trunk, taken, trunk_candidates(taken, wish), path)
+
+  // It names something, unless a tag that was asked for is free all the way.
+  claim result.at_port is not none or result.at_trunk is not none or any tag: Int {
+    is_free_on_ports(taken, wish, tag) and every trunk in path { not is_taken(taken, trunk, tag) }
+  }
+
+  at_port = find_blocker(taken, wish.tags.to_set(), [wish.port_a, wish.port_b])
+  candidates = trunk_candidates(taken, wish)
+  prove at_port is not none or any tag: Int { is_free_on_ports(taken, wish, tag) }
   Shortage { at_port, at_trunk: find_blocker(taken, candidates, path) }
+}
+
+// Returns the tags that the ports leave free, or all that were asked for if they leave none.
+fn trunk_candidates(taken: Snapshot, wish: Wish) -> BitSet {
+  claim taken.has(wish.port_a) and taken.has(wish.port_b)
+  claim if any tag: Int { is_free_on_ports(taken, wish, tag) } {
+    every tag: Int { result.has(tag) == is_free_on_ports(taken, wish, tag) }
+  } else {
+    every tag: Int { result.has(tag) == (wish.tags.low <= tag <= wish.tags.high) }
+  }
+
+  free = free_on_ports(taken, wish)
+  if free.is_empty() { wish.tags.to_set() } else { free }
 }
 
 // Returns the first segment where every candidate is taken, or else the one that has the last of
 // them. Returns none if a candidate is free on all of the segments.
 fn find_blocker(taken: Snapshot, candidates: BitSet, segments: [SegmentId]) -> Blocker? {
-  claim if result is some(blocker) { segments.has(blocker.segment) }
-  claim if result is some(blocker) and blocker.has_all {
-    every tag: Int {
-      if candidates.has(tag) { is_taken(taken, blocker.segment, tag) }
-    }
-  }
+  claim is_blocker(result, taken, candidates, segments)
+  claim (result is not none) == (not segments.is_empty() and uses_up(taken, candidates, segments))
 
-  claim (result is not none)
-    == (not segments.is_empty() and every tag: Int {
-      if candidates.has(tag) {
-        any id in segments { is_taken(taken, id, tag) }
-      }
-    })
+  for i, segment in segments {
+    invariant every id in segments[..i] { not is_full(taken, candidates, id) }
 
-  for segment in segments {
     if taken_on(taken, segment).has_all(candidates) { return Blocker { segment, has_all: true } }
   }
 
@@ -261,6 +323,8 @@ fn find_blocker(taken: Snapshot, candidates: BitSet, segments: [SegmentId]) -> B
       blocked.has(tag) == any id in segments[..i] { is_taken(taken, id, tag) }
     }
 
+    invariant segments.is_empty() or not uses_up(taken, candidates, segments[..i])
+
     blocked.add_all(taken_on(taken, segment))
     if blocked.has_all(candidates) { return Blocker { segment, has_all: false } }
   }
@@ -268,6 +332,6 @@ fn find_blocker(taken: Snapshot, candidates: BitSet, segments: [SegmentId]) -> B
   none
 }
 
-spec fn is_taken(taken: Snapshot, id: SegmentId, tag: Int) -> Bool {
+pub spec fn is_taken(taken: Snapshot, id: SegmentId, tag: Int) -> Bool {
   taken.get(id) is some(on_segment) and on_segment.has(tag)
 }
