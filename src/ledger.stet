@@ -61,28 +61,113 @@ pub fn place(
   corridor: Corridor,
   current: Route? = none,
 ) -> Placement {
+  // It returns the one route that it reserved. A link that's blocked keeps what it had.
+  claim before reserve(name, _, replaced) {
+    name == link and replaced == current and reserve never returned true
+  }
+
+  claim if result is :placed(route) {
+    reserve(link, route, current) returned true
+      and route.meets(fabric, wish)
+      and route.trunks.size <= corridor.path.size
+      and every trunk in route.trunks { corridor.trunks.has(trunk) }
+  }
+
+  claim if result is :blocked(_) { reserve never returned true }
+  claim never uses Segments.hold except [reserve]
+  claim never uses Segments.release except [reserve]
+
+  // A refusal explains a snapshot of the whole corridor, in which no route was free.
+  claim before snapshot(ids, own) {
+    ids == [wish.port_a, wish.port_b] + corridor.trunks and own == current
+  }
+
+  claim if result is :blocked(shortage) {
+    last snapshot returned taken
+      and shortage == search.explain(taken, wish, corridor.path)
+      and every route: Route {
+        not (route.meets(fabric, wish)
+          and route.is_free_in(taken)
+          and route.trunks.size <= corridor.path.size)
+      }
+  }
+
   segments = [wish.port_a, wish.port_b] + corridor.trunks
 
   // The search holds no lock, so another link may take the tag first. Then it searches again.
   loop {
+    invariant reserve never returned true
+
     taken = snapshot(segments, current)
     route = search.find_route(fabric, taken, wish, corridor.path.size)
       else return :blocked(search.explain(taken, wish, corridor.path))
+    proof search.has_only_trunks(fabric, route)
     if reserve(link, route, current) { return :placed(route) }
   }
 }
 
 // Returns the shortest route that's free anywhere in the fabric, and doesn't reserve it.
 pub fn propose(fabric: Fabric, wish: Wish, current: Route?) -> Route? {
+  claim before snapshot(ids, own) {
+    ids == [wish.port_a, wish.port_b] + fabric.trunks and own == current
+  }
+
+  claim last snapshot returned taken
+    and if result is some(route) { route.meets(fabric, wish) and route.is_free_in(taken) }
+  claim last snapshot returned taken and every other: Route {
+    if other.meets(fabric, wish) and other.is_free_in(taken) {
+      result is some(route) and route.trunks.size <= other.trunks.size
+    }
+  }
+
+  claim Segments.hold never called and Segments.release never called
+
   taken = snapshot([wish.port_a, wish.port_b] + fabric.trunks, current)
+  prove every other: Route {
+    if other.is_path(fabric) { other.trunks.size <= fabric.trunks.size }
+  } by {
+    search.has_only_trunks(fabric, other)
+  }
+
   search.find_route(fabric, taken, wish, fabric.trunks.size)
 }
 
 // Returns the tags that are taken on these segments at one moment, apart from those of `own`.
 fn snapshot(segments: [SegmentId], own: Route?) -> Snapshot {
-  var taken = atomic Segments[..segments] { Map.of(segments, id => (id, Segments.taken(id))) }
+  claim every id: SegmentId { result.has(id) == segments.has(id) }
+  claim every id in segments {
+    any Segments.taken(asked) returned answer {
+      asked == id and every tag: Int {
+        search.is_taken(result, id, tag)
+          == (answer.has(tag) and not (own is some(route) and route.uses_tag(id, tag)))
+      }
+    }
+  }
+
+  var taken = atomic Segments[..segments] { taken_on(segments) }
   if own is some(route) { search.leave_out(edit taken, route) }
   taken
+}
+
+fn taken_on(segments: [SegmentId]) -> Snapshot {
+  claim every id: SegmentId { result.has(id) == segments.has(id) }
+  claim every id in segments { is_as_read(result, id) }
+
+  var taken: Snapshot = Map()
+  for i, id in segments {
+    invariant every other: SegmentId { taken.has(other) == segments[..i].has(other) }
+    invariant every done in segments[..i] { is_as_read(taken, done) }
+
+    taken[id] = Segments.taken(id)
+  }
+
+  taken
+}
+
+spec fn is_as_read(taken: Snapshot, id: SegmentId) -> Bool {
+  any Segments.taken(asked) returned answer {
+    asked == id and taken.get(id) is some(kept) and identical(kept, answer)
+  }
 }
 
 // Takes the route's tag on all of its segments, and then frees what's left of the route that it

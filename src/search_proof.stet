@@ -161,3 +161,27 @@ proof fn starts_at_port_a(fabric: Fabric, taken: Snapshot, wish: Wish, seen: Lay
     }
   }
 }
+
+// A path is made of the fabric's trunks, and uses each at most once.
+pub proof fn has_only_trunks(fabric: Fabric, route: Route) {
+  require route.is_path(fabric)
+  claim every id in route.trunks { fabric.trunks.has(id) and fabric.switch_of(id) is none }
+  claim route.trunks.size <= fabric.trunks.size
+
+  trunks = route.trunks
+  if fabric.switch_of(route.port_a) is some(from) {
+    prove every i in 0..trunks.size {
+      end_of(fabric, from, trunks[..i]) is some(near)
+        and end_of(fabric, from, trunks[..i + 1]) is some(far)
+        and far_end(fabric.segments, trunks[i], near) == far
+    } by {
+      paths.no_gap(fabric, from, trunks, i + 1)
+    }
+
+    prove every j in 0..trunks.size {
+      every i in 0..j { trunks[i] != trunks[j] }
+    }
+
+    pigeonhole(trunks, id => id, fabric.trunks)
+  }
+}
