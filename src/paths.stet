@@ -1,5 +1,7 @@
 // Paths through the fabric, with no regard for which tags are taken.
-import ./fabric { Fabric, SegmentId, SwitchId, far_end }
+part paths_proof
+
+import ./fabric { Fabric, Hop, SegmentId, SwitchId, far_end }
 
 // The part of the fabric in which a link may be placed.
 pub data Corridor {
@@ -7,41 +9,175 @@ pub data Corridor {
   trunks: List<SegmentId>,  // the trunks of all the choices
 }
 
+// Whether the first choice is a shortest path, and the corridor has every path that's as short.
+pub spec fn Corridor.has_shortest(self, fabric: Fabric, from: SwitchId, to: SwitchId) -> Bool {
+  leads(fabric, from, to, @path) and every other: List<SegmentId> {
+    if leads(fabric, from, to, other) and other.size <= @path.size {
+      other.size == @path.size and every trunk in other { @trunks.has(trunk) }
+    }
+  }
+}
+
 // Returns the corridor of all the shortest paths, or none if no trunks join the two switches.
 pub fn shortest(fabric: Fabric, from: SwitchId, to: SwitchId) -> Corridor? {
+  claim if result is some(corridor) { corridor.has_shortest(fabric, from, to) }
+  claim if result is none {
+    every other: List<SegmentId> { not leads(fabric, from, to, other) }
+  }
+
   distances = distances_to(fabric, to)
+  prove every other: List<SegmentId> {
+    if leads(fabric, from, to, other) {
+      distance_of(distances, from) is some(least)
+        and least <= other.size
+        and if least == other.size { descends(fabric, distances, from, other) }
+    }
+  } by {
+    is_no_shortcut(fabric, distances, from, to, other)
+  }
+
   length = try distances[from]
-  var path = List<SegmentId>(), trunks = List<SegmentId>(), level = Set.of([from])
+  Corridor {
+    path: first_descent(fabric, distances, from, length),
+    trunks: all_descents(fabric, distances, from, length),
+  }
+}
+
+// How many trunks lie between each switch and some goal, or none where it can't be reached.
+type Distances = List<Size?>
+
+// Returns the path that leaves each switch by its first trunk toward the goal.
+fn first_descent(
+  fabric: Fabric,
+  distances: Distances,
+  from: SwitchId,
+  length: Size,
+) -> List<SegmentId> {
+  proved require distance_of(distances, from) == length
+  claim result.size == length and descends(fabric, distances, from, result)
+
+  var path = List<SegmentId>(), at = from
   for left in reverse 0..length {
-    // Both lists keep their order, so each level's first trunk goes on from the last level's.
-    first = trunks.size
-    var next = Set<SwitchId>()
-    for switch in level {
-      for hop in fabric.switches[switch].hops {
-        if distances[hop.to] != left { continue }
-        trunks.push(hop.trunk)
-        next.add(hop.to)
+    invariant path.size == length - left and end_of(fabric, from, path) == at
+    invariant every i in 0..=path.size {
+      is_at_distance(fabric, distances, from, path[..i], length - i)
+    }
+
+    hop = fabric.switches[at].hops.first_where(hop => distances[hop.to] == left)
+      else panic("a switch's distance came from a neighbor's")
+    path.push(hop.trunk)
+    at = hop.to
+  }
+
+  path
+}
+
+// Returns the trunks of all the paths that get nearer to the goal at every switch.
+fn all_descents(
+  fabric: Fabric,
+  distances: Distances,
+  from: SwitchId,
+  length: Size,
+) -> List<SegmentId> {
+  claim every path: List<SegmentId> {
+    if path.size == length and descends(fabric, distances, from, path) {
+      every trunk in path { result.has(trunk) }
+    }
+  }
+
+  var trunks = List<SegmentId>(), level = Set.of([from])
+  for left in reverse 0..length {
+    invariant every path: List<SegmentId> {
+      if path.size == length and descends(fabric, distances, from, path) {
+        has_start(fabric, from, path[..length - left], trunks, level)
       }
     }
 
-    path.push(trunks[first])
+    spec before = trunks
+    next = descend(fabric, distances, level, left, edit trunks)
+    prove every path: List<SegmentId> {
+      if path.size == length and descends(fabric, distances, from, path) {
+        has_start(fabric, from, path[..length - left], trunks, next)
+      }
+    } by {
+      prove has_start(fabric, from, path[..length - left - 1], before, level)
+      prove is_at_distance(fabric, distances, from, path[..length - left], left)
+    }
+
     level = next
   }
 
-  Corridor { path, trunks }
+  trunks
 }
 
-// Returns how many trunks lie between each switch and `goal`, or none where it can't be reached.
-fn distances_to(fabric: Fabric, goal: SwitchId) -> List<Int?> {
-  var distances = List<Int?>.filled(fabric.switches.size, none), waiting = Deque<(SwitchId, Int)>()
+// Adds the trunks from a level's switches to those at the distance `left`, and returns those.
+fn descend(
+  fabric: Fabric,
+  distances: Distances,
+  level: Set<SwitchId>,
+  left: Int,
+  edit trunks: List<SegmentId>,
+) -> Set<SwitchId> {
+  claim every trunk in old trunks { trunks.has(trunk) }
+  claim every switch in level {
+    switch < fabric.switches.size
+      and has_hops(distances, fabric.switches[switch].hops, left, trunks, result)
+  }
+
+  var next = Set<SwitchId>()
+  for switch in level {
+    invariant every trunk in old trunks { trunks.has(trunk) }
+    invariant every done in level {
+      _rest.has(done)
+        or (done < fabric.switches.size
+          and has_hops(distances, fabric.switches[done].hops, left, trunks, next))
+    }
+
+    spec trunks_before = trunks
+    spec next_before = next
+    for i, hop in fabric.switches[switch].hops {
+      invariant every trunk in trunks_before { trunks.has(trunk) }
+      invariant every reached in next_before { next.has(reached) }
+      invariant has_hops(distances, fabric.switches[switch].hops[..i], left, trunks, next)
+
+      if distances[hop.to] != left { continue }
+      trunks.push(hop.trunk)
+      next.add(hop.to)
+    }
+  }
+
+  next
+}
+
+fn distances_to(fabric: Fabric, goal: SwitchId) -> Distances {
+  claim are_distances(fabric, result, goal)
+
+  // `found` is the queue of a breadth-first search, and the first `done` have left it.
+  var distances: Distances = List.filled(fabric.switches.size, none)
+  var found: List<(SwitchId, Size)> = [(goal, 0)], done = 0
   distances[goal] = 0
-  waiting.push_back((goal, 0))
-  while waiting.pop_front() is some((switch, distance)) {
-    for hop in fabric.switches[switch].hops {
+  while done < found.size {
+    invariant distances.size == fabric.switches.size and starts_at(distances, goal)
+    invariant 0 <= done <= found.size and is_queue(distances, found)
+    invariant done == found.size or found[found.size - 1].1 <= found[done].1 + 1
+    invariant every j in 0..done { is_settled(fabric, distances, found[j].0) }
+
+    (switch, distance) = found[done]
+    for i, hop in fabric.switches[switch].hops {
+      invariant distances.size == fabric.switches.size and starts_at(distances, goal)
+      invariant done < found.size
+        and found[done] == (switch, distance)
+        and is_queue(distances, found)
+      invariant found[found.size - 1].1 <= distance + 1
+      invariant every j in 0..done { is_settled(fabric, distances, found[j].0) }
+      invariant are_within(distances, fabric.switches[switch].hops[..i], distance + 1)
+
       if distances[hop.to] is not none { continue }
       distances[hop.to] = distance + 1
-      waiting.push_back((hop.to, distance + 1))
+      found.push((hop.to, distance + 1))
     }
+
+    done += 1
   }
 
   distances
@@ -60,11 +196,6 @@ pub spec fn leads(fabric: Fabric, from: SwitchId, to: SwitchId, trunks: [Segment
       end_of(fabric, from, trunks[..i]) != end_of(fabric, from, trunks[..j])
     }
   }
-}
-
-pub proof fn no_gap(fabric: Fabric, from: SwitchId, trunks: [SegmentId], n: Int) {
-  require 0 <= n <= trunks.size, end_of(fabric, from, trunks) is not none
-  claim end_of(fabric, from, trunks[..n]) is not none
 }
 
 pub fn is_path(fabric: Fabric, from: SwitchId, to: SwitchId, trunks: [SegmentId]) -> Bool {

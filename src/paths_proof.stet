@@ -1,0 +1,138 @@
+// The terms and lemmas that show that `shortest` finds all of the shortest paths.
+part of paths
+
+// If some trunks lead somewhere, so do the first few of them.
+pub proof fn no_gap(fabric: Fabric, from: SwitchId, trunks: [SegmentId], n: Int) {
+  require 0 <= n <= trunks.size, end_of(fabric, from, trunks) is not none
+  claim end_of(fabric, from, trunks[..n]) is not none
+}
+
+spec fn distance_of(distances: Distances, switch: Int) -> Size? { try distances.get(switch) }
+
+// The goal is at distance 0, and no other switch is.
+spec fn starts_at(distances: Distances, goal: SwitchId) -> Bool {
+  goal < distances.size
+    and every switch, distance in distances { (distance == 0) == (switch == goal) }
+}
+
+spec fn are_within(distances: Distances, hops: [Hop], limit: Int) -> Bool {
+  every hop in hops {
+    distance_of(distances, hop.to) is some(distance) and distance <= limit
+  }
+}
+
+// If a switch has a distance, each of its neighbors is at most one trunk further.
+spec fn is_settled(fabric: Fabric, distances: Distances, switch: Int) -> Bool {
+  distance = distance_of(distances, switch) else return true
+  fabric.switches.get(switch) is some(here) and are_within(distances, here.hops, distance + 1)
+}
+
+spec fn are_distances(fabric: Fabric, distances: Distances, goal: SwitchId) -> Bool {
+  starts_at(distances, goal)
+    and every switch in 0..distances.size { is_settled(fabric, distances, switch) }
+}
+
+// `found` has just the switches whose distances are known, the nearest first.
+spec fn is_queue(distances: Distances, found: [(SwitchId, Size)]) -> Bool {
+  (every j in 0..found.size {
+    distance_of(distances, found[j].0) == found[j].1
+      and every i in 0..j { found[i].1 <= found[j].1 }
+  })
+    and every switch, known in distances {
+      known is none or any j in 0..found.size { found[j].0 == switch }
+    }
+}
+
+spec fn is_at_distance(
+  fabric: Fabric,
+  distances: Distances,
+  from: SwitchId,
+  trunks: [SegmentId],
+  left: Int,
+) -> Bool {
+  end_of(fabric, from, trunks) is some(switch)
+    and distance_of(distances, switch) is some(distance)
+    and distance == left
+}
+
+// Each trunk of the path leads one nearer to the goal, and the last one gets there.
+spec fn descends(fabric: Fabric, distances: Distances, from: SwitchId, path: [SegmentId]) -> Bool {
+  every i in 0..=path.size {
+    is_at_distance(fabric, distances, from, path[..i], path.size - i)
+  }
+}
+
+// `trunks` has all of a path's start, and `level` has the switch that it leads to.
+spec fn has_start(
+  fabric: Fabric,
+  from: SwitchId,
+  start: [SegmentId],
+  trunks: [SegmentId],
+  level: Set<SwitchId>,
+) -> Bool {
+  end_of(fabric, from, start) is some(switch)
+    and level.has(switch)
+    and every trunk in start { trunks.has(trunk) }
+}
+
+spec fn has_hops(
+  distances: Distances,
+  hops: [Hop],
+  left: Int,
+  trunks: [SegmentId],
+  next: Set<SwitchId>,
+) -> Bool {
+  every hop in hops {
+    if distance_of(distances, hop.to) is some(distance) and distance == left {
+      trunks.has(hop.trunk) and next.has(hop.to)
+    }
+  }
+}
+
+// A trunk of a path is a hop in both directions.
+proof fn is_hop(fabric: Fabric, from: SwitchId, path: [SegmentId], i: Int) {
+  require 0 <= i < path.size, end_of(fabric, from, path) is not none
+  claim end_of(fabric, from, path[..i]) is some(near)
+    and end_of(fabric, from, path[..i + 1]) is some(far)
+    and near < fabric.switches.size
+    and far < fabric.switches.size
+    and fabric.switches[near].hops.has(Hop { trunk: path[i], to: far })
+    and fabric.switches[far].hops.has(Hop { trunk: path[i], to: near })
+
+  no_gap(fabric, from, path, i + 1)
+}
+
+// No path is shorter than the distance, and one that's no longer gets nearer with each trunk.
+proof fn is_no_shortcut(
+  fabric: Fabric,
+  distances: Distances,
+  from: SwitchId,
+  to: SwitchId,
+  path: [SegmentId],
+) {
+  require are_distances(fabric, distances, to), end_of(fabric, from, path) == to
+  claim distance_of(distances, from) is some(least)
+    and least <= path.size
+    and if least == path.size { descends(fabric, distances, from, path) }
+
+  prove every left in 0..path.size + 1 {
+    end_of(fabric, from, path[..path.size - left]) is some(switch)
+      and distance_of(distances, switch) is some(distance)
+      and distance <= left
+  } by {
+    if left > 0 { is_hop(fabric, from, path, path.size - left) }
+  }
+
+  prove end_of(fabric, from, path[..path.size - path.size]) == from
+
+  if distance_of(distances, from) == path.size {
+    prove every i in 0..path.size + 1 {
+      is_at_distance(fabric, distances, from, path[..i], path.size - i)
+    } by {
+      if i > 0 { is_hop(fabric, from, path, i - 1) }
+      prove end_of(fabric, from, path[..path.size - (path.size - i)]) is some(switch)
+        and distance_of(distances, switch) is some(distance)
+        and distance <= path.size - i
+    }
+  }
+}
