@@ -20,15 +20,44 @@ pub data Order {
   has_via: Bool,  // whether the row chose the path
 }
 
+// The ports are two members', and the corridor is the row's own path or else all the shortest ones.
+spec fn Order.fits(self, fabric: Fabric) -> Bool {
+  fabric.segments.get(@port_a)?.kind is some(:member_port(a))
+    and fabric.segments.get(@port_b)?.kind is some(:member_port(b))
+    and a.member != b.member
+    and if @has_via {
+      paths.leads(fabric, a.switch, b.switch, @corridor.path) and @corridor.trunks == @corridor.path
+    } else {
+      @corridor.has_shortest(fabric, a.switch, b.switch)
+    }
+}
+
+spec fn Action.fits(self, fabric: Fabric) -> Bool {
+  if self is :reserve(order) | :move(order) { order.fits(fabric) } else { true }
+}
+
 data Cells { action: Text, link: Text, port_a: Text, port_b: Text, tags: Text, via: Text = "" }
 Cells is csv.Csv
 
 // The shortest paths that have been found so far. Many requests join the same two switches.
 type Corridors = Map<(SwitchId, SwitchId), Frozen<Corridor>?>
 
+spec fn are_shortest(fabric: Fabric, corridors: Corridors) -> Bool {
+  every ends, known in corridors {
+    if known is some(corridor) { corridor.has_shortest(fabric, ends.0, ends.1) }
+  }
+}
+
 pub fn parse(fabric: Fabric, text: Str) -> List<Request> {
+  claim if succeeds {
+    every request in result { request.action.fits(fabric) }
+  }
+
   var requests = List<Request>(), corridors: Corridors = Map()
   for row in sheet.read<Cells>(text, optional: ["via"]) {
+    invariant are_shortest(fabric, corridors)
+    invariant every request in requests { request.action.fits(fabric) }
+
     action = parse_action(fabric, row.cells, edit corridors) catch Misfit { reason } {
       Action.invalid(reason)
     }
@@ -40,6 +69,9 @@ pub fn parse(fabric: Fabric, text: Str) -> List<Request> {
 }
 
 fn parse_action(fabric: Fabric, cells: Cells, edit corridors: Corridors) -> Action {
+  proved require are_shortest(fabric, corridors)
+  claim are_shortest(fabric, corridors) and if succeeds { result.fits(fabric) }
+
   if not sheet.is_name(cells.link) { fail Misfit { reason: "the link needs a name" } }
   match cells.action.lower_ascii() {
     "reserve" => :reserve(parse_order(fabric, cells, edit corridors))
@@ -50,6 +82,9 @@ fn parse_action(fabric: Fabric, cells: Cells, edit corridors: Corridors) -> Acti
 }
 
 fn parse_order(fabric: Fabric, cells: Cells, edit corridors: Corridors) -> Order {
+  proved require are_shortest(fabric, corridors)
+  claim are_shortest(fabric, corridors) and if succeeds { result.fits(fabric) }
+
   (port_a, port_b) = links.parse_ports(fabric, cells.port_a, cells.port_b)
   (a, b) = (fabric.port_at(port_a), fabric.port_at(port_b))
   if a.member == b.member { fail Misfit { reason: "both ports belong to {a.member}" } }

@@ -9,6 +9,11 @@ import ./tags { Tag, TagRange }
 // `tags` is the range that was asked for, which a later move has to stay in.
 pub data Link { name: Text, tags: TagRange, route: Route }
 
+// Whether a link's trunks are a path between its ports, and its tag is in its range.
+pub spec fn Link.fits(self, fabric: Fabric) -> Bool {
+  @route.is_path(fabric) and @tags.low <= @route.tag <= @tags.high
+}
+
 // Only a Register can be saved or made into plans, so neither can have a clash.
 pub type Register { pub readonly links: List<Link> }
   claim are_apart(@links)
@@ -94,9 +99,15 @@ SavedLink is csv.Csv { is_saved = true }
 // Reads what `Register.to_csv` wrote. The fabric may have been edited since, so each link has to
 // fit it still.
 pub fn parse(fabric: Fabric, text: Str) -> Register {
+  claim if succeeds {
+    every link in result.links { link.fits(fabric) }
+  }
+
   rows = sheet.read<SavedLink>(text)
   var links = List<Link>(), names = Set<Text>()
   for row in rows {
+    invariant every link in links { link.fits(fabric) }
+
     (line, name) = (row.line, row.cells.link)
     if not sheet.is_name(name) { fail Mistake { line, message: "the link needs a name" } }
     if not names.add(name) {
@@ -116,6 +127,8 @@ pub fn parse(fabric: Fabric, text: Str) -> Register {
 }
 
 fn parse_link(fabric: Fabric, saved: SavedLink) -> Link {
+  claim if succeeds { result.fits(fabric) }
+
   (port_a, port_b) = parse_ports(fabric, saved.port_a, saved.port_b)
   trunks = parse_via(fabric, port_a, port_b, saved.via)
   range = parse_tags(saved.tags)
@@ -142,6 +155,12 @@ pub fn parse_via(
   port_b: SegmentId,
   text: Str,
 ) -> List<SegmentId> {
+  claim if succeeds {
+    fabric.switch_of(port_a) is some(from)
+      and fabric.switch_of(port_b) is some(to)
+      and paths.leads(fabric, from, to, result)
+  }
+
   trunks = text.words().map(name => {
     fabric.find_trunk(name) else fail Misfit { reason: "there's no trunk {name}" }
   })
