@@ -97,6 +97,49 @@ fn record(edit book: Book, outcome: Outcome) {
 
 // `current` is the link that has the request's name, if there is one.
 fn carry_out(fabric: Fabric, request: Request, current: Link?) -> Outcome {
+  // Only a cancellation releases a link, and it releases the route that the link has.
+  claim before ledger.release(name, route) {
+    request.action is :cancel
+      and current is some(link)
+      and name == link.name
+      and route == link.route
+  }
+
+  claim if request.action is :cancel and current is some(link) {
+    result == :canceled(link) and ledger.release called
+  }
+
+  claim if result is :canceled(_) { ledger.release called }
+
+  // A link is placed where its row asks, in exchange for the route that it has.
+  claim before ledger.place(_, name, wish, corridor, replaced) {
+    name == request.link
+      and replaced == current?.route
+      and request.action is :reserve(order) | :move(order)
+      and wish.port_a == order.port_a
+      and wish.port_b == order.port_b
+      and wish.tags == (order.tags else current?.tags else tags.all)
+      and corridor.path == order.corridor.path
+      and corridor.trunks == order.corridor.trunks
+  }
+
+  // The outcome has the route that the ledger reserved. Any other outcome reserved nothing.
+  claim if result is :reserved(link) | :moved(link) {
+    link.name == request.link
+      and link.fits(fabric)
+      and ledger.reserve(link.name, link.route, current?.route) returned true
+  } else {
+    ledger.reserve never returned true
+  }
+
+  // No row can take over another link, or hand one to other members.
+  claim if result is :reserved(_) { current is none }
+  claim if result is :moved(link) {
+    request.action is :move(_) and current is some(had) and every member: Text {
+      has_member(fabric, link.route, member) == has_member(fabric, had.route, member)
+    }
+  }
+
   match request.action {
     :invalid(reason) => :rejected(reason)
     :reserve(order) => {
@@ -117,6 +160,12 @@ fn carry_out(fabric: Fabric, request: Request, current: Link?) -> Outcome {
       ledger.release(link.name, link.route)
       :canceled(link)
     }
+  }
+}
+
+spec fn has_member(fabric: Fabric, route: Route, member: Text) -> Bool {
+  any id in [route.port_a, route.port_b] {
+    fabric.segments.get(id)?.kind is some(:member_port(end)) and end.member == member
   }
 }
 

@@ -86,9 +86,11 @@ pub fn place(
     last snapshot returned taken
       and shortage == search.explain(taken, wish, corridor.path)
       and every route: Route {
-        not (route.meets(fabric, wish)
-          and route.is_free_in(taken)
-          and route.trunks.size <= corridor.path.size)
+        if route.meets(fabric, wish)
+            and route.trunks.size <= corridor.path.size
+            and every trunk in route.trunks { corridor.trunks.has(trunk) } {
+          any id: SegmentId { route.crosses(id) and search.is_taken(taken, id, route.tag) }
+        }
       }
   }
 
