@@ -11,6 +11,37 @@ test "saved links read back as they were" {
   expect register.to_csv(line()) == text
 }
 
+// The characters that mean something to CSV or a spreadsheet, and a few that don't.
+const odd_chars: List<Text> = ["a", "é", " ", ",", "\"", "'", "=", "#", ";", "\u{a0}", "\u{feff}"]
+type OddName = List<OddChar> where it.size <= 4
+type OddChar = Size where it < 11
+
+// Returns a quoted cell.
+fn cell_of(name: OddName) -> Text {
+  "\"{name.map(i => odd_chars[i]).join("").replace("\"", "\"\"")}\""
+}
+
+test "whatever names a site accepts, its saved links can be loaded again" (
+  link: OddName,
+  member_port: OddName,
+  trunk: OddName,
+) {
+  var fabric = line()
+  {
+    fabric.add_trunks("trunk,switch_a,switch_b\n{cell_of(trunk)},s2,s3\n")
+    fabric.add_ports("port,member,switch\n{cell_of(member_port)},Cy,s3\n")
+  } catch Mistake { .. } {
+    return
+  }
+
+  name = sheet.read<SavedLink>("{header}{cell_of(link)},,,2,,\n")[0].cells.link
+  if not sheet.is_name(name) { return }
+
+  route = Route { tag: 7, port_a: 2, trunks: [11, 12], port_b: 13 }
+  register = Register.of([Link { name, tags: tags.all, route }])
+  expect parse(fabric, register.to_csv(fabric)).links == register.links
+}
+
 fn complaint(row: Str) -> Text {
   _ = parse(line(), "{header}one,a0,b1,5,t0,2-9\n{row}\n") catch mistake {
     return "{mistake.line}: {mistake.message}"

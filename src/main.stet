@@ -4,6 +4,7 @@ import io
 import system
 import ./batch
 import ./booking
+import ./ledger
 import ./report
 import ./site
 
@@ -17,7 +18,24 @@ Command is cli.Cli
 // A plan never shows a tag that a crash could give to another link.
 claim before site.save_plans(_, _, planned) { site.save_links(register: planned) returned _ }
 
+// A run waits for its turn before it reads the links, and saves them in one piece.
+claim before site.load(_) { site.lock returned _ }
+claim before site.save_links(_, _, _) { site.load returned _ and site.save_links never called }
+claim never uses files except [files.read, site.lock, site.save_links, site.save_plans]
+
+// Tags change hands only by a whole route at a time.
+claim never uses ledger.Segments.hold except [ledger.reserve]
+claim never uses ledger.Segments.release except [ledger.reserve, ledger.release]
+
 fn apply(folder: Path, batch_file: Path) -> u8 {
+  // The batch starts from the saved links, and nothing is reported until its result is saved.
+  claim before booking.run(_, start, _) { last site.load returned loaded and loaded.1 == start }
+  claim before site.save_links(_, _, saved) {
+    last booking.run returned ran and ran.register == saved
+  }
+
+  claim before io.write_stdout(_) { site.save_links returned _ }
+
   lock = site.lock(folder)
   (fabric, before) = site.load(folder)
   requests = site.read_sheet(batch_file, text => batch.parse(fabric, text))
@@ -39,6 +57,8 @@ fn apply(folder: Path, batch_file: Path) -> u8 {
 }
 
 fn plan(folder: Path) -> u8 {
+  claim before site.save_links(_, _, saved) { last site.load returned loaded and loaded.1 == saved }
+
   _lock = site.lock(folder)
   (fabric, register) = site.load(folder)
   site.save_links(folder, fabric, register)  // A new site has no links.csv yet.

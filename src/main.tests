@@ -192,3 +192,31 @@ test "whatever fails, the links are those from before the batch or after it" wit
     check_all_or_nothing("apply ix batch.csv", ignored_files: plan_files)
   })
 }
+
+test "whatever fails in a site's first batch, the next run can go on from there" with scenarios {
+  set_time_limit(120s)
+  with_site(() => {
+    write_file("batch.csv", batch_header + "reserve,x,ann,bo,,wn ne\n")
+
+    // A move to where the link should be changes no link, and its report says whether it's there.
+    write_file("look.csv", batch_header + "move,x,ann,bo,,\n")
+    check_all_or_nothing("apply ix batch.csv", reads: ["apply ix look.csv"])
+  })
+}
+
+test "links that can't be read aren't taken for none, and aren't overwritten" with scenarios {
+  text = each(
+    "",
+    "link,port_a\n",
+    links_header + "x,ann,bo,10,we",
+    links_header + "x,ann,bo,10,we,10\ny,cy,di,10,we,10\n",
+  )
+  command = each("apply ix batch.csv", "plan ix")
+  with_site(() => {
+    write_file("ix/links.csv", text)
+    write_file("batch.csv", batch_header + "reserve,z,ann,bo,,\n")
+    result = run_command(command)
+    expect result.exit_code == 2 and result.stdout == ""
+    expect read_file("ix/links.csv") == text and read_file("ix/plans/west.csv") is none
+  })
+}

@@ -37,6 +37,9 @@ pub fn read_sheet<T: Owned>(path: Path, parse: fn(Str) -> T fails Mistake) -> T 
 
 // A crash leaves all of the old links or all of the new ones.
 pub fn save_links(folder: Path, fabric: Fabric, register: Register) {
+  claim never uses files except [io.save]
+  claim io.save.calls.size <= 1 and if succeeds { io.save returned _ }
+
   io.save("{folder}/links.csv", register.to_csv(fabric)) catch e {
     fail Failure.not_saved("the links may not be saved: {e.unquoted()}")
   }
