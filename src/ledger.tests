@@ -72,6 +72,28 @@ test "a move that meets a taken tag takes nothing, and keeps the old route" {
   }
 }
 
+test "a link isn't refused while another hops between its two paths, since one is always free" {
+  fabric = square()
+  sides = [
+    Route { tag: 2, port_a: 2, trunks: [11], port_b: 4 },
+    Route { tag: 2, port_a: 6, trunks: [12], port_b: 4 },
+  ]
+  wish = Wish { port_a: 0, port_b: 5, tags: TagRange { low: 2, high: 2 } }
+  corridor = paths.shortest(fabric, 0, 2) else panic("the square is connected")
+  simulate(only: [], () => {
+    with Segments = empty(fabric) {
+      expect reserve("green", sides[0])
+      _ = cores.map(["red", "green"], link => {
+        if link == "red" {
+          expect place(fabric, link, wish, corridor) is :placed(_)
+        } else {
+          _ = reserve(link, sides[1], sides[0])
+        }
+      })
+    }
+  })
+}
+
 // The model is each link's route, and knows nothing of the ledger.
 type Model = List<Route?>
 

@@ -1,3 +1,5 @@
+import ./booking
+import ./model
 import ./samples { Mesh }
 
 // Unless a test adds trunks, the switches are in a line from 0 to 4.
@@ -23,6 +25,12 @@ test "a move or a cancellation stays ahead of the rows that may want the tag tha
   expect rounds_for([first, "reserve,y,b0,a1,"], saved: "x,a0,b1,2,t0,2\n") == [[[0, 1]]]
 }
 
+test "a row that may be refused doesn't hide what its link holds from the rows below it" {
+  refused = each("delete,x,,,", "reserve,x,a2,b2,", "move,x,a2,b2,")
+  rows: List<Text> = ["reserve,w,a3,b4,", refused, "move,x,a3,b4,", "reserve,y,b0,a1,"]
+  expect rounds_for(rows, saved: "x,a0,b1,2,t0,2\n") == [[[0], [1]], [[2, 3]]]
+}
+
 test "a link's rows keep their order even if they touch nothing" {
   expect rounds_for(["cancel,x,,,", "reserve,x,a0,b1,"]) == [[[0, 1]]]
 }
@@ -30,4 +38,63 @@ test "a link's rows keep their order even if they touch nothing" {
 test "a request stays ahead of the rows on any of its shortest paths" {
   // From 0 to 2, the first choice is through 1, and the second is through 3.
   expect rounds_for(["reserve,x,a0,b2,", "reserve,y,a3,b0,"], more: [(3, 0)]) == [[[0, 1]]]
+}
+
+// Returns what each request reads or changes when the batch runs: its link's route, and its
+// corridor.
+fn touched(
+  before: Register,
+  requests: [Request],
+  outcomes: [booking.Outcome],
+) -> List<Set<SegmentId>> {
+  var held = Map.of(before.links, link => (link.name, link.route.segments()))
+  List.filled_by(requests.size, i => {
+    var ids = Set<SegmentId>()
+    if requests[i].action is not :invalid(_) and held.get(requests[i].link) is some(route) {
+      ids.extend(route)
+    }
+
+    if requests[i].action is :reserve(order) | :move(order) {
+      ids.extend([order.port_a, order.port_b] + order.corridor.trunks)
+    }
+
+    if outcomes[i] is :reserved(link) | :moved(link) { held[link.name] = link.route.segments() }
+    if outcomes[i] is :canceled(link) { held.swap_remove(link.name) }
+    ids
+  })
+}
+
+// Whether one request has ended before the other starts, however the lanes interleave.
+fn is_ahead(rounds: [Round], first: Size, second: Size) -> Bool {
+  early = rounds.find_where(round => round.flatten().has(first)) else return false
+  late = rounds.find_where(round => round.flatten().has(second)) else return false
+  early < late
+    or rounds[early].any(lane => lane.has(first) and lane.has(second) and lane.is_sorted())
+}
+
+test "each request runs once, and after all the earlier ones that share a link, a port or a trunk" (
+  more: Mesh,
+  seed: u64,
+) {
+  line: Mesh = [(0, 1), (1, 2), (2, 3), (3, 4)]
+  mesh: Mesh = line + more.first_items(3)
+  fabric = model.fabric_of(mesh)
+  var before = Register.empty()
+  for case in model.random_cases(mesh, seed, 4) {
+    requests = batch.parse(fabric, case.batch)
+    rounds = divide(fabric, before, requests)
+    expect rounds.flatten().flatten().sorted() == List.filled_by(requests.size, i => Size(i))
+
+    result = booking.run(fabric, before, requests)
+    ids = touched(before, requests, result.outcomes)
+    for second, request in requests {
+      for first in 0..second {
+        if requests[first].link == request.link or ids[first].has_any(ids[second]) {
+          expect is_ahead(rounds, first, second)
+        }
+      }
+    }
+
+    before = result.register
+  }
 }
