@@ -156,6 +156,7 @@ fn taken_on(segments: [SegmentId]) -> Snapshot {
   claim every id in segments { is_as_read(result, id) }
 
   var taken: Snapshot = Map()
+  taken.reserve(segments.size)
   for i, id in segments {
     invariant every other: SegmentId { taken.has(other) == segments[..i].has(other) }
     invariant every done in segments[..i] { is_as_read(taken, done) }
