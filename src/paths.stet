@@ -53,7 +53,9 @@ fn first_descent(
   from: SwitchId,
   length: Size,
 ) -> List<SegmentId> {
-  proved require distance_of(distances, from) == length
+  proved require distance_of(distances, from) == length and distances.size == fabric.switches.size
+  proved require have_descents(fabric, distances)
+  claim never panics
   claim result.size == length and descends(fabric, distances, from, result)
 
   var path = List<SegmentId>(), at = from
@@ -150,7 +152,8 @@ fn descend(
 }
 
 fn distances_to(fabric: Fabric, goal: SwitchId) -> Distances {
-  claim are_distances(fabric, result, goal)
+  claim are_distances(fabric, result, goal) and have_descents(fabric, result)
+  claim result.size == fabric.switches.size
 
   // `found` is the queue of a breadth-first search, and the first `done` have left it.
   var distances: Distances = List.filled(fabric.switches.size, none)
@@ -158,6 +161,7 @@ fn distances_to(fabric: Fabric, goal: SwitchId) -> Distances {
   distances[goal] = 0
   while done < found.size {
     invariant distances.size == fabric.switches.size and starts_at(distances, goal)
+    invariant have_descents(fabric, distances)
     invariant 0 <= done <= found.size and is_queue(distances, found)
     invariant done == found.size or found[found.size - 1].1 <= found[done].1 + 1
     invariant every j in 0..done { is_settled(fabric, distances, found[j].0) }
@@ -165,6 +169,7 @@ fn distances_to(fabric: Fabric, goal: SwitchId) -> Distances {
     (switch, distance) = found[done]
     for i, hop in fabric.switches[switch].hops {
       invariant distances.size == fabric.switches.size and starts_at(distances, goal)
+      invariant have_descents(fabric, distances)
       invariant done < found.size
         and found[done] == (switch, distance)
         and is_queue(distances, found)
@@ -173,6 +178,7 @@ fn distances_to(fabric: Fabric, goal: SwitchId) -> Distances {
       invariant are_within(distances, fabric.switches[switch].hops[..i], distance + 1)
 
       if distances[hop.to] is not none { continue }
+      prove fabric.switches[hop.to].hops.has(Hop { trunk: hop.trunk, to: switch })
       distances[hop.to] = distance + 1
       found.push((hop.to, distance + 1))
     }

@@ -7,6 +7,13 @@ pub proof fn no_gap(fabric: Fabric, from: SwitchId, trunks: [SegmentId], n: Int)
   claim end_of(fabric, from, trunks[..n]) is not none
 }
 
+// A path stays one if it goes on to a switch that it hasn't passed.
+pub proof fn extends(fabric: Fabric, from: SwitchId, at: SwitchId, trunks: [SegmentId], hop: Hop) {
+  require leads(fabric, from, at, trunks), far_end(fabric.segments, hop.trunk, at) == hop.to
+  require every i in 0..=trunks.size { end_of(fabric, from, trunks[..i]) != hop.to }
+  claim leads(fabric, from, hop.to, trunks + [hop.trunk])
+}
+
 spec fn distance_of(distances: Distances, switch: Int) -> Size? { try distances.get(switch) }
 
 // The goal is at distance 0, and no other switch is.
@@ -30,6 +37,17 @@ spec fn is_settled(fabric: Fabric, distances: Distances, switch: Int) -> Bool {
 spec fn are_distances(fabric: Fabric, distances: Distances, goal: SwitchId) -> Bool {
   starts_at(distances, goal)
     and every switch in 0..distances.size { is_settled(fabric, distances, switch) }
+}
+
+// Every switch with a distance, apart from the goal, has a neighbor that's one nearer.
+spec fn have_descents(fabric: Fabric, distances: Distances) -> Bool {
+  every switch, here in fabric.switches {
+    if distance_of(distances, switch) is some(distance) and distance > 0 {
+      any hop in here.hops {
+        distance_of(distances, hop.to) is some(nearer) and nearer == distance - 1
+      }
+    }
+  }
 }
 
 // `found` has just the switches whose distances are known, the nearest first.

@@ -104,6 +104,7 @@ pub fn find_route(fabric: Fabric, taken: Snapshot, wish: Wish, max_trunks: Size)
   while not seen.has(from) {
     invariant 1 <= layers.size <= max_trunks + 1 and identical(layers[0], first)
     invariant if layers.size == 1 { identical(seen, first) }
+    invariant are_linked(fabric, taken, layers)
 
     // No tag comes to a switch twice, so no route will.
     invariant are_disjoint(layers) and every layer in layers { includes(seen, layer) }
@@ -111,6 +112,7 @@ pub fn find_route(fabric: Fabric, taken: Snapshot, wish: Wish, max_trunks: Size)
 
     // The search has followed every free route this far, and none of them was shorter.
     invariant adds(inner, layers[layers.size - 1], seen) and carries(fabric, taken, inner, seen)
+    invariant not has_any_tag(inner, from)
     invariant has_routes(fabric, taken, wish, seen, layers.size - 1)
     invariant from == to or not seen.has(from) or has_any_tag(seen, from)
     invariant every other: Route {
@@ -135,6 +137,13 @@ pub fn find_route(fabric: Fabric, taken: Snapshot, wish: Wish, max_trunks: Size)
   }
 
   tag = try choose_tag(seen.get(from) else panic("the loop ended there"), wish.current)
+
+  // The tag came to port A's switch in the last layer, since no other layer has a tag there.
+  prove has_tag(seen, from, tag) and has_tag(layers[layers.size - 1], from, tag)
+  prove if layers.size > 1 {
+    leads_into(fabric, taken, from, tag, layers[layers.size - 2])
+  }
+
   trunks = walk_back(fabric, taken, layers[..layers.size - 1], from, tag)
   Route { tag, port_a: wish.port_a, trunks, port_b: wish.port_b }
 }
@@ -147,8 +156,11 @@ fn walk_back(
   from: SwitchId,
   tag: Tag,
 ) -> List<SegmentId> {
-  proved require are_disjoint(layers)
+  proved require are_disjoint(layers) and are_linked(fabric, taken, layers)
+  proved require layers.last() is none
+    or leads_into(fabric, taken, from, tag, layers[layers.size - 1])
   proved require every layer in layers { not has_tag(layer, from, tag) }
+  claim never panics
   claim result.size == layers.size and every trunk in result { is_free(taken, trunk, tag) }
   claim end_of(fabric, from, result) is some(end)
     and leads(fabric, from, end, result)
@@ -157,6 +169,7 @@ fn walk_back(
   var trunks = List<SegmentId>(), at = from
   for left, layer in reverse layers {
     invariant trunks.size == layers.size - left
+    invariant left == 0 or leads_into(fabric, taken, at, tag, layers[left - 1])
     invariant leads(fabric, from, at, trunks)
     invariant every i in 1..=trunks.size {
       end_of(fabric, from, trunks[..i]) is some(switch)
@@ -167,6 +180,11 @@ fn walk_back(
       taken.get(hop.trunk)?.has(tag) == false and layer.get(hop.to)?.has(tag) == true
     }) else panic("the tag came from the layer before")
 
+    // The layers are disjoint, so the path hasn't been to that switch.
+    prove has_tag(layers[left], hop.to, tag)
+      and hop.to != from
+      and every j in left + 1..layers.size { not has_tag(layers[j], hop.to, tag) }
+    proof paths.extends(fabric, from, at, trunks, hop)
     trunks.push(hop.trunk)
     at = hop.to
   }
@@ -177,11 +195,12 @@ fn walk_back(
 // Carries each of a layer's tags over one more trunk, to the switches that it hasn't reached yet.
 fn spread(fabric: Fabric, taken: Snapshot, layer: Layer, edit seen: Layer) -> Layer {
   claim adds(old seen, result, seen) and carries(fabric, taken, layer, seen)
-  claim adds_no_blank(old seen, seen)
+  claim adds_no_blank(old seen, seen) and comes_from(fabric, taken, result, layer)
 
   var next: Layer = Map()
   for switch, arrived in layer {
     invariant adds(old seen, next, seen) and adds_no_blank(old seen, seen)
+    invariant comes_from(fabric, taken, next, layer)
     invariant every done, _ in layer {
       if not _rest.has(done) {
         done < fabric.switches.size
@@ -192,7 +211,7 @@ fn spread(fabric: Fabric, taken: Snapshot, layer: Layer, edit seen: Layer) -> La
     spec before = seen
     for i, hop in fabric.switches[switch].hops {
       invariant adds(old seen, next, seen) and adds_no_blank(old seen, seen)
-      invariant includes(seen, before)
+      invariant includes(seen, before) and comes_from(fabric, taken, next, layer)
       invariant carries_over(taken, layer, switch, fabric.switches[switch].hops[..i], seen)
 
       on_trunk = taken.get(hop.trunk) else continue
@@ -200,6 +219,8 @@ fn spread(fabric: Fabric, taken: Snapshot, layer: Layer, edit seen: Layer) -> La
       fresh.remove_all(on_trunk)
       if seen.get(hop.to) is some(known) { fresh.remove_all(known) }
       if fresh.is_empty() { continue }
+      prove hop.to < fabric.switches.size
+        and fabric.switches[hop.to].hops.has(Hop { trunk: hop.trunk, to: switch })
       seen.get_or_insert(hop.to, BitSet.new()).add_all(fresh)
       next.get_or_insert(hop.to, BitSet.new()).add_all(fresh)
     }

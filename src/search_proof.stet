@@ -27,6 +27,31 @@ spec fn are_disjoint(layers: [Layer]) -> Bool {
   }
 }
 
+// One of the switch's trunks has the tag free, and goes to where `layer` has it.
+spec fn leads_into(
+  fabric: Fabric,
+  taken: Snapshot,
+  switch: SwitchId,
+  tag: Int,
+  layer: Layer,
+) -> Bool {
+  switch < fabric.switches.size and any hop in fabric.switches[switch].hops {
+    is_free(taken, hop.trunk, tag) and has_tag(layer, hop.to, tag)
+  }
+}
+
+spec fn comes_from(fabric: Fabric, taken: Snapshot, outer: Layer, inner: Layer) -> Bool {
+  every switch: SwitchId {
+    every tag: Int {
+      if has_tag(outer, switch, tag) { leads_into(fabric, taken, switch, tag, inner) }
+    }
+  }
+}
+
+spec fn are_linked(fabric: Fabric, taken: Snapshot, layers: [Layer]) -> Bool {
+  every i in 1..layers.size { comes_from(fabric, taken, layers[i], layers[i - 1]) }
+}
+
 // `after` is `before` together with `fresh`, and those two have nothing in common.
 spec fn adds(before: Layer, fresh: Layer, after: Layer) -> Bool {
   every switch: SwitchId {
