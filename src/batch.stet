@@ -55,9 +55,6 @@ pub fn parse(fabric: Fabric, text: Str) -> List<Request> {
 
   var requests = List<Request>(), corridors: Corridors = Map()
   for row in sheet.read<Cells>(text, optional: ["via"]) {
-    invariant are_shortest(fabric, corridors)
-    invariant every request in requests { request.action.fits(fabric) }
-
     action = parse_action(fabric, row.cells, edit corridors) catch Misfit { reason } {
       Action.invalid(reason)
     }

@@ -98,8 +98,6 @@ pub fn place(
 
   // The search holds no lock, so another link may take the tag first. Then it searches again.
   loop {
-    invariant reserve never returned true
-
     taken = snapshot(segments, current)
     route = search.find_route(fabric, taken, wish, corridor.path.size)
       else return :blocked(search.explain(taken, wish, corridor.path))
@@ -157,13 +155,7 @@ fn taken_on(segments: [SegmentId]) -> Snapshot {
 
   var taken: Snapshot = Map()
   taken.reserve(segments.size)
-  for i, id in segments {
-    invariant every other: SegmentId { taken.has(other) == segments[..i].has(other) }
-    invariant every done in segments[..i] { is_as_read(taken, done) }
-
-    taken[id] = Segments.taken(id)
-  }
-
+  for id in segments { taken[id] = Segments.taken(id) }
   taken
 }
 
@@ -255,9 +247,7 @@ pub fn release(link: Str, route: Route) {
 fn hold_on(segments: [SegmentId], tag: Tag, link: Str) {
   claim every id in segments { Segments.hold(id, tag, link) returned _ }
 
-  for i, id in segments {
-    invariant every done in segments[..i] { Segments.hold(done, tag, link) returned _ }
-
+  for id in segments {
     // allow(slow-guard): it only looks through one route's segments, to see that this one is locked
     Segments.hold(id, tag, link)
   }
@@ -266,9 +256,7 @@ fn hold_on(segments: [SegmentId], tag: Tag, link: Str) {
 fn release_on(segments: [SegmentId], tag: Tag, link: Str) {
   claim every id in segments { Segments.release(id, tag, link) returned _ }
 
-  for i, id in segments {
-    invariant every done in segments[..i] { Segments.release(done, tag, link) returned _ }
-
+  for id in segments {
     // allow(slow-guard): it only looks through one route's segments, to see that this one is locked
     Segments.release(id, tag, link)
   }

@@ -106,8 +106,6 @@ pub fn parse(fabric: Fabric, text: Str) -> Register {
   rows = sheet.read<SavedLink>(text)
   var links = List<Link>(), names = Set<Text>()
   for row in rows {
-    invariant every link in links { link.fits(fabric) }
-
     (line, name) = (row.line, row.cells.link)
     if not sheet.is_name(name) { fail Mistake { line, message: "the link needs a name" } }
     if not names.add(name) {

@@ -89,6 +89,7 @@ fn all_descents(
 
   var trunks = List<SegmentId>(), level = Set.of([from])
   for left in reverse 0..length {
+    // Every such path has been followed as far as this level.
     invariant every path: List<SegmentId> {
       if path.size == length and descends(fabric, distances, from, path) {
         has_start(fabric, from, path[..length - left], trunks, level)
@@ -128,17 +129,8 @@ fn descend(
 
   var next = Set<SwitchId>()
   for switch in level {
-    invariant every trunk in old trunks { trunks.has(trunk) }
-    invariant every done in level {
-      _rest.has(done)
-        or (done < fabric.switches.size
-          and has_hops(distances, fabric.switches[done].hops, left, trunks, next))
-    }
-
-    spec trunks_before = trunks
     spec next_before = next
     for i, hop in fabric.switches[switch].hops {
-      invariant every trunk in trunks_before { trunks.has(trunk) }
       invariant every reached in next_before { next.has(reached) }
       invariant has_hops(distances, fabric.switches[switch].hops[..i], left, trunks, next)
 
@@ -161,15 +153,12 @@ fn distances_to(fabric: Fabric, goal: SwitchId) -> Distances {
   distances[goal] = 0
   while done < found.size {
     invariant distances.size == fabric.switches.size and starts_at(distances, goal)
-    invariant have_descents(fabric, distances)
+
+    // The queue is in order, so a neighbor that has a distance already is at most one further.
     invariant 0 <= done <= found.size and is_queue(distances, found)
-    invariant done == found.size or found[found.size - 1].1 <= found[done].1 + 1
-    invariant every j in 0..done { is_settled(fabric, distances, found[j].0) }
 
     (switch, distance) = found[done]
     for i, hop in fabric.switches[switch].hops {
-      invariant distances.size == fabric.switches.size and starts_at(distances, goal)
-      invariant have_descents(fabric, distances)
       invariant done < found.size
         and found[done] == (switch, distance)
         and is_queue(distances, found)

@@ -116,8 +116,6 @@ proof fn is_hop(fabric: Fabric, from: SwitchId, path: [SegmentId], i: Int) {
     and far < fabric.switches.size
     and fabric.switches[near].hops.has(Hop { trunk: path[i], to: far })
     and fabric.switches[far].hops.has(Hop { trunk: path[i], to: near })
-
-  no_gap(fabric, from, path, i + 1)
 }
 
 // No path is shorter than the distance, and one that's no longer gets nearer with each trunk.

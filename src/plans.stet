@@ -57,21 +57,16 @@ fn cross_connects(fabric: Fabric, links: [Link]) -> Plans {
 
   var plans = fabric.switches.map(_ => List<CrossConnect>())
   for i, link in links {
-    invariant plans.size == fabric.switches.size
-    invariant shows_all(fabric, plans, links[..i]) and shows_only(fabric, plans, links)
-
     route = link.route
     start = fabric.port_at(route.port_a).switch
     var at = start, from = route.port_a
     for step, trunk in route.trunks {
-      invariant plans.size == fabric.switches.size
       invariant shows_all(fabric, plans, links[..i]) and shows_only(fabric, plans, links)
       invariant every done in 0..step { shows_step(fabric, plans, link, done) }
       invariant paths.end_of(fabric, start, route.trunks[..step]) == at
       invariant from == (route.trunks.get(step - 1) else route.port_a)
 
       row = CrossConnect { tag: route.tag, link: link.name, from, to: trunk }
-      prove row.is_step(fabric, at, link, step)
       plans[at].push(row)
       at = fabric.across(trunk, at) else panic("a link's trunks are a path")
       from = trunk

@@ -103,7 +103,6 @@ pub fn find_route(fabric: Fabric, taken: Snapshot, wish: Wish, max_trunks: Size)
   spec var inner: Layer = Map()  // all but the last layer
   while not seen.has(from) {
     invariant 1 <= layers.size <= max_trunks + 1 and identical(layers[0], first)
-    invariant if layers.size == 1 { identical(seen, first) }
     invariant are_linked(fabric, taken, layers)
 
     // No tag comes to a switch twice, so no route will.
@@ -111,9 +110,9 @@ pub fn find_route(fabric: Fabric, taken: Snapshot, wish: Wish, max_trunks: Size)
     invariant every layer in layers[..layers.size - 1] { not has_any_tag(layer, from) }
 
     // The search has followed every free route this far, and none of them was shorter.
+    invariant has_routes(fabric, taken, wish, seen, layers.size - 1)
     invariant adds(inner, layers[layers.size - 1], seen) and carries(fabric, taken, inner, seen)
     invariant not has_any_tag(inner, from)
-    invariant has_routes(fabric, taken, wish, seen, layers.size - 1)
     invariant from == to or not seen.has(from) or has_any_tag(seen, from)
     invariant every other: Route {
       if other.meets(fabric, wish) and other.is_free_in(taken) {
@@ -140,10 +139,6 @@ pub fn find_route(fabric: Fabric, taken: Snapshot, wish: Wish, max_trunks: Size)
 
   // The tag came to port A's switch in the last layer, since no other layer has a tag there.
   prove has_tag(seen, from, tag) and has_tag(layers[layers.size - 1], from, tag)
-  prove if layers.size > 1 {
-    leads_into(fabric, taken, from, tag, layers[layers.size - 2])
-  }
-
   trunks = walk_back(fabric, taken, layers[..layers.size - 1], from, tag)
   Route { tag, port_a: wish.port_a, trunks, port_b: wish.port_b }
 }
@@ -199,8 +194,6 @@ fn spread(fabric: Fabric, taken: Snapshot, layer: Layer, edit seen: Layer) -> La
 
   var next: Layer = Map()
   for switch, arrived in layer {
-    invariant adds(old seen, next, seen) and adds_no_blank(old seen, seen)
-    invariant comes_from(fabric, taken, next, layer)
     invariant every done, _ in layer {
       if not _rest.has(done) {
         done < fabric.switches.size
@@ -309,7 +302,6 @@ pub fn explain(taken: Snapshot, wish: Wish, path: [SegmentId]) -> Shortage {
 
   at_port = find_blocker(taken, wish.tags.to_set(), [wish.port_a, wish.port_b])
   candidates = trunk_candidates(taken, wish)
-  prove at_port is not none or any tag: Int { is_free_on_ports(taken, wish, tag) }
   Shortage { at_port, at_trunk: find_blocker(taken, candidates, path) }
 }
 

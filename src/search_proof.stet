@@ -203,6 +203,7 @@ pub proof fn has_only_trunks(fabric: Fabric, route: Route) {
       paths.no_gap(fabric, from, trunks, i + 1)
     }
 
+    // To use a trunk twice, it would have to pass a switch twice.
     prove every j in 0..trunks.size {
       every i in 0..j { trunks[i] != trunks[j] }
     }
