@@ -132,6 +132,15 @@ fn carry_out(fabric: Fabric, request: Request, current: Link?) -> Outcome {
     ledger.reserve never returned true
   }
 
+  // A new link is only refused for lack of a tag, and a refusal gives the ledger's reason.
+  claim if request.action is :reserve(_) and current is none {
+    result is :reserved(_) | :blocked(_)
+  }
+
+  claim if result is :blocked(refusal) {
+    last ledger.place returned :blocked(shortage) and shortage == refusal.shortage
+  }
+
   // No row can take over another link, or hand one to other members.
   claim if result is :reserved(_) { current is none }
   claim if result is :moved(link) {
