@@ -4,6 +4,7 @@
 - **Can a switch carry one tag for two links, on different trunks?** The spec makes a tag unique on each trunk, so this assumes that it can, and a plan lists cross-connects: a tag, and the two ports or trunks that it joins. A switch whose VLANs are switch-wide would join those two links, and would need a stricter rule.
 - **Can two links share a tag on a member's port?** The spec only speaks of trunks. The member's router couldn't tell the two apart, so a tag is unique on each port too, and a refusal may name a port.
 - **Does a port move carry all of the port's links?** The spec speaks of one link, so a move names one link. A port with three links takes three moves.
+- **What if ports.csv gives a port that has links to another member?** links.csv names ports and not members, so the links stay, and then reach the new member. Cancel them first. To refuse such an edit, links.csv would have to save the members too.
 - **What does the portal export?** The spec gives no format, so the CSV files in README.md are this program's own.
 
 ## Rules that must always hold
@@ -19,7 +20,7 @@
 - The shortest path has the fewest trunks. Among the shortest paths, a moving link's own tag wins, then the lowest free tag, and then the trunks that come first in trunks.csv.
 - A longer path is never taken unless `via` asks for it, and a path never passes a switch twice.
 - A refusal's candidates are the tags asked for that both ports have free. If the ports have none, it names a port, and the candidates are all the tags asked for.
-- It names the first trunk that has every candidate taken, on the first of the shortest paths. If no one trunk has them all, it names the one that has the last of them, and says "every remaining candidate tag".
+- It names the first trunk that has every candidate taken, on the row's `via`, or else on the first of the shortest paths. If no one trunk has them all, it names the one that has the last of them, and says "every remaining candidate tag".
 - A proposal is the shortest route that's free once the whole batch has run, so after a later cancellation it may be no longer than the refused one. It holds nothing, so two proposals may want the same tag.
 - Only a move's proposal may use a tag that's held, and only that of the link which the move would replace if it were sent again.
 - A bad row is refused, and the other rows go ahead. Broken CSV or a missing column stops the whole batch. Unknown columns are ignored, and so are a cancellation's other cells.
