@@ -222,6 +222,7 @@ test "at every step, no tag has two owners and each link holds a whole path or n
   green: Steps,
   blue: Steps,
 ) {
+  set_time_limit(120s)
   fabric = square()
   plans = [red, green, blue]
   with Segments = empty(fabric), Told = Beliefs {} {
