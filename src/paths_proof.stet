@@ -107,15 +107,24 @@ spec fn has_hops(
   }
 }
 
-// A trunk of a path is a hop in both directions.
-proof fn is_hop(fabric: Fabric, from: SwitchId, path: [SegmentId], i: Int) {
-  require 0 <= i < path.size, end_of(fabric, from, path) is not none
-  claim end_of(fabric, from, path[..i]) is some(near)
-    and end_of(fabric, from, path[..i + 1]) is some(far)
-    and near < fabric.switches.size
-    and far < fabric.switches.size
-    and fabric.switches[near].hops.has(Hop { trunk: path[i], to: far })
-    and fabric.switches[far].hops.has(Hop { trunk: path[i], to: near })
+// A switch on a path is no further from the goal than the rest of the path is long.
+proof fn is_near_end(
+  fabric: Fabric,
+  distances: Distances,
+  from: SwitchId,
+  to: SwitchId,
+  path: [SegmentId],
+  i: Int,
+) {
+  require are_distances(fabric, distances, to),
+    end_of(fabric, from, path) == to,
+    0 <= i <= path.size
+  claim end_of(fabric, from, path[..i]) is some(switch)
+    and distance_of(distances, switch) is some(distance)
+    and distance <= path.size - i
+  decreases path.size - i
+
+  if i < path.size { is_near_end(fabric, distances, from, to, path, i + 1) }
 }
 
 // No path is shorter than the distance, and one that's no longer gets nearer with each trunk.
@@ -131,24 +140,12 @@ proof fn is_no_shortcut(
     and least <= path.size
     and if least == path.size { descends(fabric, distances, from, path) }
 
-  prove every left in 0..path.size + 1 {
-    end_of(fabric, from, path[..path.size - left]) is some(switch)
-      and distance_of(distances, switch) is some(distance)
-      and distance <= left
-  } by {
-    if left > 0 { is_hop(fabric, from, path, path.size - left) }
-  }
-
-  prove end_of(fabric, from, path[..path.size - path.size]) == from
-
+  is_near_end(fabric, distances, from, to, path, 0)
   if distance_of(distances, from) == path.size {
     prove every i in 0..path.size + 1 {
       is_at_distance(fabric, distances, from, path[..i], path.size - i)
     } by {
-      if i > 0 { is_hop(fabric, from, path, i - 1) }
-      prove end_of(fabric, from, path[..path.size - (path.size - i)]) is some(switch)
-        and distance_of(distances, switch) is some(distance)
-        and distance <= path.size - i
+      is_near_end(fabric, distances, from, to, path, i)
     }
   }
 }

@@ -107,7 +107,6 @@ pub fn find_route(fabric: Fabric, taken: Snapshot, wish: Wish, max_trunks: Size)
 
     // No tag comes to a switch twice, so no route will.
     invariant are_disjoint(layers) and every layer in layers { includes(seen, layer) }
-    invariant every layer in layers[..layers.size - 1] { not has_any_tag(layer, from) }
 
     // The search has followed every free route this far, and none of them was shorter.
     invariant has_routes(fabric, taken, wish, seen, layers.size - 1)
