@@ -21,7 +21,17 @@ claim before site.save_plans(_, _, planned) { site.save_links(register: planned)
 // A run waits for its turn before it reads the links, and saves them in one piece.
 claim before site.load(_) { site.lock returned _ }
 claim before site.save_links(_, _, _) { site.load returned _ and site.save_links never called }
-claim never uses files except [files.read, site.lock, site.save_links, site.save_plans]
+
+// In its turn it reads only the site's files, since whatever writes the batch may need a turn too.
+claim before site.read_batch(_) { site.lock never called }
+
+claim never uses files except [
+  site.read_batch,
+  site.lock,
+  site.load,
+  site.save_links,
+  site.save_plans,
+]
 
 // Tags change hands only by a whole route at a time.
 claim never uses ledger.Segments.hold except [ledger.reserve]
@@ -38,7 +48,7 @@ fn apply(folder: Path, batch_file: Path) -> u8 {
 
   lock = site.lock(folder)
   (fabric, before) = site.load(folder)
-  requests = site.read_sheet(batch_file, text => batch.parse(fabric, text))
+  requests = site.read_batch(batch_file).parse(text => batch.parse(fabric, text))
   result = booking.run(fabric, before, requests)
   site.save_links(folder, fabric, result.register)
 

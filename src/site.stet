@@ -15,9 +15,11 @@ pub fn lock(folder: Path) -> io.Lock {
 }
 
 pub fn load(folder: Path) -> (Fabric, Register) {
+  claim never uses files except [files.read]
+
   var fabric = Fabric.new()
-  read_sheet("{folder}/trunks.csv", text => fabric.add_trunks(text))
-  read_sheet("{folder}/ports.csv", text => fabric.add_ports(text))
+  read_input("{folder}/trunks.csv").parse(text => fabric.add_trunks(text))
+  read_input("{folder}/ports.csv").parse(text => fabric.add_ports(text))
 
   // Links are saved before plans, so plans with no links.csv mean that it was lost. To start from
   // nothing then would give out tags that are in use.
@@ -26,13 +28,29 @@ pub fn load(folder: Path) -> (Fabric, Register) {
   }
 
   if is_new { return (fabric, Register.empty()) }
-  register = read_sheet("{folder}/links.csv", text => links.parse(fabric, text))
+  register = read_input("{folder}/links.csv").parse(text => links.parse(fabric, text))
   (fabric, register)
 }
 
-pub fn read_sheet<T: Owned>(path: Path, parse: fn(Str) -> T fails Mistake) -> T {
+// A file's text, with its path for messages.
+pub type Input { path: Path, text: Text }
+
+// A batch may come through a pipe, so this can wait for as long as another program takes.
+pub fn read_batch(path: Path) -> Input {
+  claim never uses files except [files.read]
+
+  read_input(path)
+}
+
+fn read_input(path: Path) -> Input {
   text = io.read_text(path) catch e { fail Failure.bad_input(e.unquoted()) }
-  parse(text) catch Mistake { line, message } { fail Failure.bad_input("{path}:{line}: {message}") }
+  Input { path, text }
+}
+
+pub fn Input.parse<T: Owned>(take self, parse: fn(Str) -> T fails Mistake) -> T {
+  parse(@text) catch Mistake { line, message } {
+    fail Failure.bad_input("{@path}:{line}: {message}")
+  }
 }
 
 // A crash leaves all of the old links or all of the new ones.

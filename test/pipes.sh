@@ -16,3 +16,12 @@ printf '%s\n' $header reserve,x,ann,bo,7, reserve,y,cy,di,7, > batch.csv
   "$PROGRAM" apply ix /dev/stdin > report.csv
 printf '%s\n' link,port_a,port_b,tag,via,tags x,ann,bo,7,we,7 'y,cy,di,7,wn ne,7' |
   diff - ix/links.csv
+
+# The reader of a report that's too long for the pipe runs `plan` before it reads on.
+awk -v header=$header 'BEGIN { print header; for (i = 0; i < 20000; i++) print "move,x,ann,bo,," }' \
+  > batch.csv
+"$PROGRAM" apply ix batch.csv | {
+  read -r _
+  timeout 30 "$PROGRAM" plan ix
+  [ "$(grep -c ',unchanged,')" -eq 20000 ]
+}
