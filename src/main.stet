@@ -46,9 +46,10 @@ fn apply(folder: Path, batch_file: Path) -> u8 {
 
   claim before io.write_stdout(_) { site.save_links returned _ }
 
+  input = site.read_batch(batch_file)
   lock = site.lock(folder)
   (fabric, before) = site.load(folder)
-  requests = site.read_batch(batch_file).parse(text => batch.parse(fabric, text))
+  requests = input.parse(text => batch.parse(fabric, text))
   result = booking.run(fabric, before, requests)
   site.save_links(folder, fabric, result.register)
 
