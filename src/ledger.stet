@@ -247,17 +247,11 @@ pub fn release(link: Str, route: Route) {
 fn hold_on(segments: [SegmentId], tag: Tag, link: Str) {
   claim every id in segments { Segments.hold(id, tag, link) returned _ }
 
-  for id in segments {
-    // allow(slow-guard): it only looks through one route's segments, to see that this one is locked
-    Segments.hold(id, tag, link)
-  }
+  for id in segments { Segments.hold(id, tag, link) }
 }
 
 fn release_on(segments: [SegmentId], tag: Tag, link: Str) {
   claim every id in segments { Segments.release(id, tag, link) returned _ }
 
-  for id in segments {
-    // allow(slow-guard): it only looks through one route's segments, to see that this one is locked
-    Segments.release(id, tag, link)
-  }
+  for id in segments { Segments.release(id, tag, link) }
 }
