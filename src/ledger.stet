@@ -149,7 +149,9 @@ fn snapshot(segments: [SegmentId], own: Route?) -> Snapshot {
   taken
 }
 
-fn taken_on(segments: [SegmentId]) -> Snapshot {
+// The loops that run in an `atomic` block are inline, so that the compiler can see that their
+// segments are locked. Otherwise each call would search the list of them at run time.
+inline fn taken_on(segments: [SegmentId]) -> Snapshot {
   claim every id: SegmentId { result.has(id) == segments.has(id) }
   claim every id in segments { is_as_read(result, id) }
 
@@ -244,13 +246,13 @@ pub fn release(link: Str, route: Route) {
   atomic Segments[..held] { release_on(held, route.tag, link) }
 }
 
-fn hold_on(segments: [SegmentId], tag: Tag, link: Str) {
+inline fn hold_on(segments: [SegmentId], tag: Tag, link: Str) {
   claim every id in segments { Segments.hold(id, tag, link) returned _ }
 
   for id in segments { Segments.hold(id, tag, link) }
 }
 
-fn release_on(segments: [SegmentId], tag: Tag, link: Str) {
+inline fn release_on(segments: [SegmentId], tag: Tag, link: Str) {
   claim every id in segments { Segments.release(id, tag, link) returned _ }
 
   for id in segments { Segments.release(id, tag, link) }

@@ -3,6 +3,13 @@
 # fabrics makes that thousands in a different way, and takes a few seconds at most.
 set -eu
 
+# A development build keeps even the guards that are proved, so its time says nothing. Unlike the
+# builds of `stet build` and `stet test --thorough --scripts`, it has no .needs file beside it.
+if [ ! -e "$PROGRAM.needs" ]; then
+  echo "it only times an optimized build, so add --thorough" > "$SKIP_FILE"
+  exit 0
+fi
+
 # Runs awk code that calls trunk, port and row to write a site and a batch. Then it applies the
 # batch, and checks how many rows had the given result.
 check() {
