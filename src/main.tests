@@ -147,6 +147,20 @@ test "a batch that isn't valid CSV changes nothing" with scenarios {
   })
 }
 
+test "a portal's own columns are ignored, even if two have the same heading" with scenarios {
+  with_site(() => {
+    write_file(
+      "batch.csv",
+      """
+        action,link,port_a,member,port_b,member,tags
+        reserve,x,ann,Ann,bo,Bo,7
+        """,
+    )
+    expect run_command("apply ix batch.csv")
+      == CommandResult { stdout: report_header + "2,x,reserved,7,we,,,,\n" }
+  })
+}
+
 test "the report is printed even if a plan can't be written" with scenarios {
   with_site(() => {
     write_file("ix/links.csv", links_header)
