@@ -27,3 +27,30 @@ test is_name {
   ""          => false
   "a\nb"      => false
 }
+
+// Some of these are alike, and one takes two lines.
+const other_headings: List<Text> = ["", " ", "note", "Note", "0", "1 note", "\"a,b\"", "\"a\nb\""]
+type Choice = Size where it < 8
+data OtherColumn { heading: Choice, place: Choice }
+type OtherColumns = List<OtherColumn> where it.size <= 6
+
+test "whatever other columns a file has, its rows and their lines are the same" (
+  others: OtherColumns,
+  has_mark: Bool,
+) {
+  var header: List<Text> = ["Left", " right"], row: List<Text> = ["a", "b"]
+  for other in others {
+    at = other.place % (header.size + 1)
+    header.insert(at, other_headings[other.heading])
+    row.insert(at, "other")
+  }
+
+  top = "{if has_mark { "\u{feff}" } else { "" }}\n{header.join(",")}\r\n"
+  expect read<Pair>(top + row.join(","))
+    == [Row { line: top.count("\n") + 1, cells: Pair { left: "a", right: "b" } }]
+}
+
+test "a column that's needed can't be there twice, since either might be meant" {
+  header = each("left,right,left", "left,right, LEFT", "Right,left,right")
+  expect read<Pair>("{header}\na,b,c\n", optional: ["right"]) fails Mistake { line: 1, .. }
+}
