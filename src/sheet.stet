@@ -11,8 +11,9 @@ pub data Row<T> { line: Int, cells: T }
 pub fn read<T: csv.Csv + Owned>(text: Str, optional: [Str] = []) -> List<Row<T>> {
   options = csv.RecordOptions { allow_missing: optional, trim_cells: true }
   {
-    var reader = csv.named_reader(text, ',')
-    reader.rename_columns(name => name.trim().lower_ascii())
+    numbered = number_other_columns(text, csv.column_names<T>())
+    var reader = csv.named_reader(numbered else text, ',')
+    reader.rename_columns(column_name)
     for column in csv.column_names<T>() {
       if not reader.names.has(column) and not optional.has(column) {
         fail Mistake { line: 1, message: "the header has no column called {column}" }
@@ -33,6 +34,24 @@ pub fn read<T: csv.Csv + Owned>(text: Str, optional: [Str] = []) -> List<Row<T>>
       csv.ParseError(bad) => Mistake { line: bad.line, message: "{bad.kind.message()}" }
       csv.RecordError(bad) => Mistake { line: bad.line, message: "{bad.column}: {bad.message}" }
     }
+  }
+}
+
+fn column_name(heading: Str) -> Text { heading.trim().lower_ascii() }
+
+// A named reader refuses a heading that's there twice, even if nothing reads it. So this puts a
+// number before each heading that isn't `known`. It returns none if they all are.
+fn number_other_columns(text: Str, known: [Text]) -> Text? {
+  var header = csv.reader(text, ','), changes = List<csv.Change>()
+  if not header.next() { return none }
+  for i, heading in header.row {
+    if known.has(column_name(heading)) { continue }
+    changes.push(:set(header.row_number, i, "{i} {heading}"))
+  }
+
+  if changes.is_empty() { return none }
+  csv.with_changes(text, csv.Writer.for_programs(','), changes) catch csv.MissingRow { .. } {
+    panic("the header was just read")
   }
 }
 
