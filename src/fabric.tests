@@ -28,3 +28,10 @@ test "a bad port is a mistake on its line" {
   row = each("p,Bo,b", "ab,Bo,b", "q,,b", ",Bo,b", "q,Bo,{"s".repeat(252)}")
   expect parse("ab,a,b\n", "p,Ann,a\n{row}\n") fails Mistake { line: 3, .. }
 }
+
+test "two switches can't have names that some disks take for one file" {
+  (first, second) = each(("Zürich", "ZÜRICH"), ("Київ", "київ"), ("Zürich", "Zu\u{308}rich"))
+  expect parse("t,{first},{second}\n") fails Mistake { line: 2, .. }
+  expect parse("t,{first},Zurich\n", "p,Ann,{second}\n") fails Mistake { line: 2, .. }
+  expect parse("t,{first},Zurich\n", "p,Ann,{first}\n").switches.size == 2
+}
