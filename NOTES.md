@@ -26,7 +26,7 @@
 - A bad row is refused, and the other rows go ahead. Broken CSV or a missing column stops the whole batch. Unknown columns are ignored, and so are a cancellation's other cells.
 - A link joins two different members, and a move can't change them. It can change the ports, the tag range or the path.
 - A reservation or a move that the link already meets is "unchanged". Any other reservation of a name in use is refused, as is a move or a cancellation of an unknown link.
-- Trunks and ports share one set of names. A trunk's name has no spaces. A switch's has to suit a file, and can't differ from another's only in case.
+- Trunks and ports share one set of names. A trunk's name has no spaces. A switch's has to suit a file, and can't differ from another's only in case, or in how an accent is encoded.
 - If an edit of trunks.csv or ports.csv breaks a saved link's path, nothing runs until it's undone. Move or cancel the link first.
 - A batch may be a pipe, such as /dev/stdin. A run that's waiting for its batch, or for its report to be read, holds up no other run.
 - A site that has plans/ but no links.csv is refused, since its links were lost.

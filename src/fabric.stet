@@ -1,5 +1,6 @@
 // The exchange's switches, the trunks between them and the members' ports.
 import csv
+import unicode
 import ./sheet { Mistake }
 
 // An index into `Fabric.switches`.
@@ -25,7 +26,7 @@ pub type Fabric {
   pub readonly switches: List<Switch> = [],
   pub readonly segments: List<Segment> = [],
   pub readonly trunks: List<SegmentId> = [],
-  switch_ids: Map<Text, SwitchId> = Map(),  // by name, in lower case
+  switch_ids: Map<Text, SwitchId> = Map(),  // by `unicode.name_key`
   segment_ids: Map<Text, SegmentId> = Map(),
 }
   // `hops` and `trunks` only repeat what the segments say, and leave nothing out.
@@ -115,10 +116,11 @@ fn Fabric.switch_named(edit self, name: Str, line: Int) -> SwitchId {
     fail Mistake { line, message: "a switch needs a name that a file could have" }
   }
 
-  id = @switch_ids.get_or_insert(name.lower_ascii(), @switches.size)
+  id = @switch_ids.get_or_insert(unicode.name_key(name), @switches.size)
   if id == @switches.size { @switches.push(Switch { name }) }
 
-  // On some disks, two names that differ only in case would share one plan.
+  // On some disks, two names that differ only in case, or in how an accent is encoded, would share
+  // one plan.
   known = @switches[id].name
   if known != name {
     fail Mistake { line, message: "switch {name} is also spelled {known}" }
