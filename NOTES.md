@@ -4,8 +4,10 @@
 - **Can a switch carry one tag for two links, on different trunks?** The spec makes a tag unique on each trunk, so this assumes that it can, and a plan lists cross-connects: a tag, and the two ports or trunks that it joins. A switch whose VLANs are switch-wide would join those two links, and would need a stricter rule.
 - **Can two links share a tag on a member's port?** The spec only speaks of trunks. The member's router couldn't tell the two apart, so a tag is unique on each port too, and a refusal may name a port.
 - **Does a port move carry all of the port's links?** The spec speaks of one link, so a move names one link. A port with three links takes three moves.
-- **What if ports.csv gives a port that has links to another member?** links.csv names ports and not members, so the links stay, and then reach the new member. Cancel them first. To refuse such an edit, links.csv would have to save the members too.
-- **What does the portal export?** The spec gives no format, so the CSV files in README.md are this program's own.
+- **What if ports.csv gives a port that has links to another member?** links.csv names ports and not members, so the links stay, and then reach the new member with no warning. Cancel them first. To refuse such an edit, links.csv would have to save the members too, and a member's change of name would then need a step of its own.
+- **Should a run delete the plan of a switch that's no longer in the fabric?** It's left as it was, so after a switch is renamed, its old plan can show a tag that now belongs to another link. To delete it would also delete any other CSV file that's kept in plans/.
+- **Should links.csv have a row count or a checksum?** The program never leaves it half written. But if a bad copy or restore loses its last rows, the rest loads, and the lost links' tags are given out again. A check would stop anyone from editing it by hand.
+- **What does the portal export?** The spec gives no format, so the CSV files in README.md are this program's own. A batch has no end mark and needs no last newline, so one that's cut short in its last cell can ask for tag 10 in place of 100.
 
 ## Rules that must always hold
 1. Every reserved tag is from 2 to 4094.
@@ -23,11 +25,12 @@
 - It names the first trunk that has every candidate taken, on the row's `via`, or else on the first of the shortest paths. If no one trunk has them all, it names the one that has the last of them, and says "every remaining candidate tag".
 - A proposal is the shortest route that's free once the whole batch has run, so after a later cancellation it may be no longer than the refused one. It holds nothing, so two proposals may want the same tag.
 - Only a move's proposal may use a tag that's held, and only that of the link which the move would replace if it were sent again.
-- A bad row is refused, and the other rows go ahead. Broken CSV or a missing column stops the whole batch. Unknown columns are ignored, and so are a cancellation's other cells.
+- A bad row is refused, and the other rows go ahead. Broken CSV, or a column that's missing or there twice, stops the whole batch. Unknown columns are ignored, and so are a cancellation's other cells.
 - A link joins two different members, and a move can't change them. It can change the ports, the tag range or the path.
 - A reservation or a move that the link already meets is "unchanged". Any other reservation of a name in use is refused, as is a move or a cancellation of an unknown link.
 - Trunks and ports share one set of names. A trunk's name has no spaces. A switch's has to suit a file, and can't differ from another's only in case, or in how an accent is encoded.
 - If an edit of trunks.csv or ports.csv breaks a saved link's path, nothing runs until it's undone. Move or cancel the link first.
 - A batch may be a pipe, such as /dev/stdin. A run that's waiting for its batch, or for its report to be read, holds up no other run.
 - A site that has plans/ but no links.csv is refused, since its links were lost.
-- The plan of a switch that's no longer in the fabric is left as it was.
+- Members' names are compared exactly, so Ann and ANN are two members.
+- The report and the plans are written for programs. A spreadsheet would take a link's name that starts with = for a formula.
