@@ -1,7 +1,7 @@
 // These tests run the real main on a simulated machine.
 import server/scenarios {
-  CommandResult, check_all_or_nothing, check_concurrent, read_file, remove_file, run_command,
-  start_command, write_file,
+  CommandResult, check_all_or_nothing, check_concurrent, main_host, read_file, remove_file,
+  run_command, start_command, write_file,
 }
 import ./model
 import ./samples { Mesh }
@@ -232,5 +232,55 @@ test "links that can't be read aren't taken for none, and aren't overwritten" wi
     result = run_command(command)
     expect result.exit_code == 2 and result.stdout == ""
     expect read_file("ix/links.csv") == text and read_file("ix/plans/west.csv") is none
+  })
+}
+
+// Bo has a second port, which his links can move to.
+const handover_ports =
+  "port,member,switch\nann1,Ann,west\nbo1,Bo,east\nbo2,Bo,north\ncy1,Cy,west\ndi1,Di,east\n"
+
+// Every file on the machine, with its contents.
+fn all_files() -> Map<Text, List<u8>> { main_host().edit_disk(disk => copy disk.files) }
+
+// Runs a command that has to exit with 2, print no report and change nothing. Returns its message.
+fn refusal_of(command: Str) -> Text {
+  before = all_files()
+  result = run_command(command)
+  expect result.exit_code == 2 and result.stdout == ""
+  expect all_files() == before
+  result.stderr
+}
+
+test "a port can't go to another member until its links have left it" with scenarios {
+  with_site(() => {
+    write_file("ix/ports.csv", handover_ports)
+    expect apply_rows("reserve,ab,ann1,bo1,100,\n")
+      == CommandResult { stdout: report_header + "2,ab,reserved,100,we,,,,\n" }
+
+    handed_over = handover_ports.replace("bo1,Bo", "bo1,Eve")
+    write_file("ix/ports.csv", handed_over)
+    write_file("batch.csv", batch_header + "cancel,ab,,,,\n")
+    for command in ["plan ix", "apply ix batch.csv"] {
+      expect refusal_of(command)
+        == "vlans: ix/links.csv:2: link ab: port bo1 was Bo's, but ports.csv gives it to Eve\n"
+    }
+
+    write_file("ix/ports.csv", handover_ports)
+    expect apply_rows("move,ab,bo2,ann1,,\n")
+      == CommandResult { stdout: report_header + "2,ab,moved,100,wn,,,,\n" }
+    expect read_file("ix/links.csv")
+      == "link,port_a,port_b,tag,via,tags,member_a,member_b\nab,bo2,ann1,100,wn,100,Bo,Ann\n"
+
+    write_file("ix/ports.csv", handed_over)
+    expect apply_rows("reserve,ae,ann1,bo1,100-101,\n")
+      == CommandResult { stdout: report_header + "2,ae,reserved,101,we,,,,\n" }
+  })
+}
+
+test "a saved link can't have both of its ends at one member" with scenarios {
+  with_site(() => {
+    write_file("ix/ports.csv", handover_ports.replace("bo1,Bo", "bo1,Ann"))
+    write_file("ix/links.csv", links_header + "ann-bo,ann1,bo1,100,we,100\n")
+    expect refusal_of("plan ix") == "vlans: ix/links.csv:2: link ann-bo: both ports belong to Ann\n"
   })
 }
