@@ -152,6 +152,12 @@ pub spec fn Fabric.switch_of(self, id: SegmentId) -> SwitchId? {
   found.switch
 }
 
+// The member that a port belongs to, or none if the id isn't a port's.
+pub spec fn Fabric.member_of(self, id: SegmentId) -> Text? {
+  :member_port(found) = (try @segments.get(id)).kind else return none
+  found.member
+}
+
 // Returns the switch at the other end of a trunk, or none if the trunk doesn't touch `from`.
 pub fn Fabric.across(self, trunk: SegmentId, from: SwitchId) -> SwitchId? {
   claim result == far_end(@segments, trunk, from)

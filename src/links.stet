@@ -14,6 +14,13 @@ pub spec fn Link.fits(self, fabric: Fabric) -> Bool {
   @route.is_path(fabric) and @tags.low <= @route.tag <= @tags.high
 }
 
+// A link is between two different members.
+spec fn Link.has_two_members(self, fabric: Fabric) -> Bool {
+  fabric.member_of(@route.port_a) is some(a)
+    and fabric.member_of(@route.port_b) is some(b)
+    and a != b
+}
+
 // Only a Register can be saved or made into plans, so neither can have a clash.
 pub type Register { pub readonly links: List<Link> }
   claim are_apart(@links)
@@ -100,7 +107,7 @@ SavedLink is csv.Csv { is_saved = true }
 // fit it still.
 pub fn parse(fabric: Fabric, text: Str) -> Register {
   claim if succeeds {
-    every link in result.links { link.fits(fabric) }
+    every link in result.links { link.fits(fabric) and link.has_two_members(fabric) }
   }
 
   rows = sheet.read<SavedLink>(text)
@@ -125,7 +132,7 @@ pub fn parse(fabric: Fabric, text: Str) -> Register {
 }
 
 fn parse_link(fabric: Fabric, saved: SavedLink) -> Link {
-  claim if succeeds { result.fits(fabric) }
+  claim if succeeds { result.fits(fabric) and result.has_two_members(fabric) }
 
   (port_a, port_b) = parse_ports(fabric, saved.port_a, saved.port_b)
   trunks = parse_via(fabric, port_a, port_b, saved.via)

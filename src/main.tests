@@ -284,3 +284,55 @@ test "a saved link can't have both of its ends at one member" with scenarios {
     expect refusal_of("plan ix") == "vlans: ix/links.csv:2: link ann-bo: both ports belong to Ann\n"
   })
 }
+
+// Some of these differ only in case, or in how an accent is encoded.
+const members: List<Text> = ["Ann", "Bo", "Cy", "ANN", "Zo\u{eb}", "Zoe\u{308}"]
+type Pick = Size where it < 6
+type PortEdit = give(Pick, Pick) | swap_members(Pick, Pick)
+type PortPairs = List<(Pick, Pick)> where it.size <= 3
+type PortEdits = List<PortEdit> where it.size <= 3
+
+// Port p3 belongs to `owners[3]`, and so on.
+fn port_rows(owners: [Text]) -> List<Text> {
+  List.filled_by(6, i => "p{i},{owners[i]},{["west", "east", "north"][i % 3]}\n")
+}
+
+test "whatever ports.csv says next, a run goes ahead just if each link has the members it had" (
+  pairs: PortPairs,
+  edits: PortEdits,
+  is_reordered: Bool,
+  command: Pick,
+) with scenarios {
+  var owners = copy members
+  for change in edits {
+    match change {
+      :give(port, member) => owners[port] = members[member]
+      :swap_members(a, b) => owners.swap(a, b)
+    }
+  }
+
+  ends = pairs.filter(((a, b)) => a != b)
+  with_site(() => {
+    write_file("ix/ports.csv", "port,member,switch\n" + port_rows(members).join(""))
+    rows = List.filled_by(ends.size, i => "reserve,x{i},p{ends[i].0},p{ends[i].1},,\n")
+    expect apply_rows(rows.join("")).exit_code == 0
+    saved = read_file("ix/links.csv")
+
+    edited = if is_reordered { port_rows(owners).reversed() } else { port_rows(owners) }
+    write_file("ix/ports.csv", "port,member,switch\n" + edited.join(""))
+    write_file("empty.csv", batch_header)
+    write_file("cancel.csv", batch_header + "cancel,x0,,,,\n")
+    for i, (a, b) in ends {
+      port = [a, b].first_where(end => owners[end] != members[end]) else continue
+      message = refusal_of(["plan ix", "apply ix empty.csv", "apply ix cancel.csv"][command % 3])
+      for word in ["link x{i}:", "p{port}", members[port], owners[port]] {
+        expect message.contains(word)
+      }
+
+      return
+    }
+
+    expect run_command(["plan ix", "apply ix empty.csv"][command % 2]).exit_code == 0
+    expect read_file("ix/links.csv") == saved
+  })
+}
