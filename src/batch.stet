@@ -83,9 +83,9 @@ fn parse_order(fabric: Fabric, cells: Cells, edit corridors: Corridors) -> Order
   claim are_shortest(fabric, corridors) and if succeeds { result.fits(fabric) }
 
   (port_a, port_b) = links.parse_ports(fabric, cells.port_a, cells.port_b)
-  (a, b) = (fabric.port_at(port_a), fabric.port_at(port_b))
-  if a.member == b.member { fail Misfit { reason: "both ports belong to {a.member}" } }
+  links.check_two_members(fabric, port_a, port_b)
 
+  (a, b) = (fabric.port_at(port_a), fabric.port_at(port_b))
   range: TagRange? = if cells.tags.is_empty() { none } else { links.parse_tags(cells.tags) }
   has_via = not cells.via.is_empty()
   corridor = if has_via {

@@ -29,27 +29,27 @@ test "links take the lowest free tag, and a cancellation frees one for the rows 
     "cancel,x,,,,",
     "reserve,w,c0,a1,,",
   ])
-  expect saved == ["w,c0,a1,2,t0,2-4094", "y,b0,a1,3,t0,2-4094"]
+  expect saved == ["w,c0,a1,2,t0,2-4094,Cy,Ann", "y,b0,a1,3,t0,2-4094,Bo,Ann"]
 }
 
 test "a move keeps its tag if it can, and otherwise stays in the link's range" {
   start: List<Text> = ["reserve,y,a0,b1,7,", "reserve,x,a0,b1,7-9,", "cancel,y,,,,"]
-  expect after(start + ["move,x,a0,b2,,"]).1 == ["x,a0,b2,8,t2,7-9"]
-  expect after(start + ["reserve,z,c0,a2,8,", "move,x,a0,b2,,"]).1[0] == "x,a0,b2,7,t2,7-9"
-  expect after(start + ["move,x,a0,b1,20,t2 t1"]).1 == ["x,a0,b1,20,t2 t1,20"]
+  expect after(start + ["move,x,a0,b2,,"]).1 == ["x,a0,b2,8,t2,7-9,Ann,Bo"]
+  expect after(start + ["reserve,z,c0,a2,8,", "move,x,a0,b2,,"]).1[0] == "x,a0,b2,7,t2,7-9,Ann,Bo"
+  expect after(start + ["move,x,a0,b1,20,t2 t1"]).1 == ["x,a0,b1,20,t2 t1,20,Ann,Bo"]
 }
 
 test "a link whose move is blocked stays where it was, and still holds its tag" {
   rows: List<Text> = ["reserve,x,a0,b1,7,", "reserve,z,c0,a2,7,", "move,x,a0,b2,,"]
   (outcome, saved) = after(rows)
-  expect outcome is :blocked(_) and saved == ["x,a0,b1,7,t0,7", "z,c0,a2,7,t2,7"]
+  expect outcome is :blocked(_) and saved == ["x,a0,b1,7,t0,7,Ann,Bo", "z,c0,a2,7,t2,7,Cy,Ann"]
   expect after(rows + ["reserve,y,b0,a1,7,"]).0 is :blocked(_)
 }
 
 test "a request that's already met changes nothing" {
   row = each("reserve,x,a0,b1,7-9,", "reserve,x,b1,a0,,t1 t2", "move,x,a0,b1,,")
   (outcome, saved) = after(["reserve,x,a0,b1,7-9,t2 t1", row])
-  expect outcome is :unchanged(_) and saved == ["x,a0,b1,7,t2 t1,7-9"]
+  expect outcome is :unchanged(_) and saved == ["x,a0,b1,7,t2 t1,7-9,Ann,Bo"]
 }
 
 test "a request that doesn't fit the links is rejected" {
@@ -61,7 +61,7 @@ test "a request that doesn't fit the links is rejected" {
     ("cancel,y,,,,", "there's no such link"),
   )
   (outcome, saved) = after(["reserve,x,a0,b1,7,", row])
-  expect outcome == :rejected(reason) and saved == ["x,a0,b1,7,t0,7"]
+  expect outcome == :rejected(reason) and saved == ["x,a0,b1,7,t0,7,Ann,Bo"]
 }
 
 // Returns the trunks and the tag that are proposed for one of the rows.

@@ -100,8 +100,25 @@ fn mark_owner(
   for segment in segments { owners[(segment, tag)] = link }
 }
 
-data SavedLink { link: Text, port_a: Text, port_b: Text, tag: Text, via: Text, tags: Text }
+// The members are empty in a file of the older form, which has neither column.
+data SavedLink {
+  link: Text,
+  port_a: Text,
+  port_b: Text,
+  tag: Text,
+  via: Text,
+  tags: Text,
+  member_a: Text = "",
+  member_b: Text = "",
+}
+
 SavedLink is csv.Csv { is_saved = true }
+
+// Each member that the row names still has that end of the link.
+spec fn Link.keeps_members(self, fabric: Fabric, saved: SavedLink) -> Bool {
+  (saved.member_a.is_empty() or fabric.member_of(@route.port_a) == saved.member_a)
+    and (saved.member_b.is_empty() or fabric.member_of(@route.port_b) == saved.member_b)
+}
 
 // Reads what `Register.to_csv` wrote. The fabric may have been edited since, so each link has to
 // fit it still.
@@ -110,13 +127,25 @@ pub fn parse(fabric: Fabric, text: Str) -> Register {
     every link in result.links { link.fits(fabric) and link.has_two_members(fabric) }
   }
 
-  rows = sheet.read<SavedLink>(text)
+  claim if succeeds {
+    last sheet.read<SavedLink>(_, _) returned saved
+      and result.links.size == saved.size
+      and every i, link in result.links { link.keeps_members(fabric, saved[i].cells) }
+  }
+
+  member_columns: List<Str> = ["member_a", "member_b"]
+  has_members = member_columns.any(column => sheet.has_column(text, column))
+  rows = sheet.read<SavedLink>(text, optional: if has_members { [] } else { member_columns })
   var links = List<Link>(), names = Set<Text>()
   for row in rows {
     (line, name) = (row.line, row.cells.link)
     if not sheet.is_name(name) { fail Mistake { line, message: "the link needs a name" } }
     if not names.add(name) {
       fail Mistake { line, message: "link {name} is listed twice" }
+    }
+
+    if has_members and (row.cells.member_a.is_empty() or row.cells.member_b.is_empty()) {
+      fail Mistake { line, message: "link {name}: a member is blank" }
     }
 
     links.push(parse_link(fabric, row.cells) catch Misfit { reason } {
@@ -133,13 +162,26 @@ pub fn parse(fabric: Fabric, text: Str) -> Register {
 
 fn parse_link(fabric: Fabric, saved: SavedLink) -> Link {
   claim if succeeds { result.fits(fabric) and result.has_two_members(fabric) }
+  claim if succeeds { result.keeps_members(fabric, saved) }
 
   (port_a, port_b) = parse_ports(fabric, saved.port_a, saved.port_b)
+  check_saved_member(fabric, port_a, saved.member_a)
+  check_saved_member(fabric, port_b, saved.member_b)
+  check_two_members(fabric, port_a, port_b)
+
   trunks = parse_via(fabric, port_a, port_b, saved.via)
   range = parse_tags(saved.tags)
   tag = tags.parse_tag(saved.tag) else fail Misfit { reason: "its tag isn't from 2 to 4094" }
   if not range.has(tag) { fail Misfit { reason: "its tag isn't in {range}" } }
   Link { name: saved.link, tags: range, route: Route { tag, port_a, trunks, port_b } }
+}
+
+fn check_saved_member(fabric: Fabric, id: SegmentId, saved: Str) {
+  member = fabric.port_at(id).member
+  if not saved.is_empty() and saved != member {
+    name = fabric.name_of(id)
+    fail Misfit { reason: "port {name} was {saved}'s, but ports.csv gives it to {member}" }
+  }
 }
 
 // Why a row's cells don't describe a link in this fabric.
@@ -151,6 +193,13 @@ pub fn parse_ports(fabric: Fabric, a: Str, b: Str) -> (SegmentId, SegmentId) {
   port_b = fabric.find_port(b) else fail Misfit { reason: "there's no port {b}" }
   if port_a == port_b { fail Misfit { reason: "a link needs two different ports" } }
   (port_a, port_b)
+}
+
+pub fn check_two_members(fabric: Fabric, port_a: SegmentId, port_b: SegmentId) {
+  member = fabric.port_at(port_a).member
+  if member == fabric.port_at(port_b).member {
+    fail Misfit { reason: "both ports belong to {member}" }
+  }
 }
 
 // Reads the names of the trunks from one port to the other, with spaces between them.
@@ -199,6 +248,8 @@ pub fn Register.to_csv(self, fabric: Fabric) -> Text {
       tag: "{route.tag}",
       via: via_text(fabric, route.trunks),
       tags: "{link.tags}",
+      member_a: fabric.port_at(route.port_a).member,
+      member_b: fabric.port_at(route.port_b).member,
     }) catch _ {
       panic("a cell can hold any text")
     }

@@ -9,7 +9,8 @@ import ./samples { Mesh }
 // The short way from west to east is one trunk, and the long way is through north.
 const trunks = "trunk,switch_a,switch_b\nwe,west,east\nwn,west,north\nne,north,east\n"
 const ports = "port,member,switch\nann,Ann,west\nbo,Bo,east\ncy,Cy,west\ndi,Di,east\ned,Ed,north\n"
-const links_header = "link,port_a,port_b,tag,via,tags\n"
+const links_header = "link,port_a,port_b,tag,via,tags\n"  // the older form
+const members_header = "link,port_a,port_b,tag,via,tags,member_a,member_b\n"
 const batch_header = "action,link,port_a,port_b,tags,via\n"
 const report_header = "line,link,result,tag,via,trunk,reason,proposed_tag,proposed_via\n"
 const plan_header = "tag,link,from,to\n"
@@ -65,7 +66,7 @@ test "links last from one batch to the next, and the plans follow them" with sce
     rows = "2,x,canceled,2,we,,,,\n3,y,moved,3,wn,,,,\n4,y,unchanged,3,wn,,,,\n"
     expect apply_rows("cancel,x,,,,\nmove,y,cy,di2,,\nmove,y,cy,di2,,\n")
       == CommandResult { stdout: report_header + rows }
-    expect read_file("ix/links.csv") == links_header + "y,cy,di2,3,wn,2-4094\n"
+    expect read_file("ix/links.csv") == members_header + "y,cy,di2,3,wn,2-4094,Cy,Di\n"
     expect read_file("ix/plans/east.csv") == plan_header
     expect read_file("ix/plans/north.csv") == plan_header + "3,y,wn,di2\n"
   })
@@ -224,6 +225,8 @@ test "links that can't be read aren't taken for none, and aren't overwritten" wi
     "link,port_a\n",
     links_header + "x,ann,bo,10,we",
     links_header + "x,ann,bo,10,we,10\ny,cy,di,10,we,10\n",
+    "link,port_a,port_b,tag,via,tags,member_a\nx,ann,bo,10,we,10,Ann\n",
+    members_header + "x,ann,bo,10,we,10,Ann,\n",
   )
   command = each("apply ix batch.csv", "plan ix")
   with_site(() => {
@@ -268,8 +271,7 @@ test "a port can't go to another member until its links have left it" with scena
     write_file("ix/ports.csv", handover_ports)
     expect apply_rows("move,ab,bo2,ann1,,\n")
       == CommandResult { stdout: report_header + "2,ab,moved,100,wn,,,,\n" }
-    expect read_file("ix/links.csv")
-      == "link,port_a,port_b,tag,via,tags,member_a,member_b\nab,bo2,ann1,100,wn,100,Bo,Ann\n"
+    expect read_file("ix/links.csv") == members_header + "ab,bo2,ann1,100,wn,100,Bo,Ann\n"
 
     write_file("ix/ports.csv", handed_over)
     expect apply_rows("reserve,ae,ann1,bo1,100-101,\n")
@@ -282,6 +284,28 @@ test "a saved link can't have both of its ends at one member" with scenarios {
     write_file("ix/ports.csv", handover_ports.replace("bo1,Bo", "bo1,Ann"))
     write_file("ix/links.csv", links_header + "ann-bo,ann1,bo1,100,we,100\n")
     expect refusal_of("plan ix") == "vlans: ix/links.csv:2: link ann-bo: both ports belong to Ann\n"
+  })
+}
+
+test "links that were saved with no members get them from ports.csv, and keep them" with scenarios {
+  command = each("apply ix batch.csv", "plan ix")
+  with_site(() => {
+    write_file("ix/links.csv", links_header + "x,bo,ann,10,we,10\n")
+    write_file("batch.csv", batch_header)
+    expect run_command(command).exit_code == 0
+    expect read_file("ix/links.csv") == members_header + "x,bo,ann,10,we,10,Bo,Ann\n"
+
+    write_file("ix/ports.csv", ports.replace("Ann", "Eve"))
+    expect refusal_of(command).contains("port ann was Ann's")
+  })
+}
+
+test "a member can be renamed in both ports.csv and links.csv" with scenarios {
+  with_site(() => {
+    write_file("ix/ports.csv", handover_ports.replace("Bo", "Bo Networks"))
+    write_file("ix/links.csv", members_header + "ab,ann1,bo1,100,we,100,Ann,Bo Networks\n")
+    expect apply_rows("move,ab,ann1,bo2,,\n")
+      == CommandResult { stdout: report_header + "2,ab,moved,100,wn,,,,\n" }
   })
 }
 

@@ -6,7 +6,12 @@ import ./samples { Mesh, SmallSwitch }
 import ./tags { TagRange }
 
 // Each member has a port on each switch, such as b3.
-type Member = a | b | c
+table Member | title: Str {
+  a          | "Ann"
+  b          | "Bo"
+  c          | "Cy"
+}
+
 data Port { member: Member, switch: SmallSwitch }
 
 Port is Shown {
@@ -148,7 +153,7 @@ fn Model.run_row(edit self, row: Row) -> Answer {
 
   if row.from == row.to { return :rejected("a link needs two different ports") }
   if row.from.member == row.to.member {
-    return :rejected("both ports belong to {["Ann", "Bo", "Cy"][Int(row.from.member)]}")
+    return :rejected("both ports belong to {row.from.member.title}")
   }
 
   all = copy @paths_for(row)
@@ -258,9 +263,10 @@ fn Model.next_case(edit self, edit rng: Rng, size: Size) -> Case {
 }
 
 fn Model.links_csv(self) -> Text {
-  var text = "link,port_a,port_b,tag,via,tags\n"
+  var text = "link,port_a,port_b,tag,via,tags,member_a,member_b\n"
   for link in @links.sorted_by(link => link.name[..]) {
-    text.add("{link.name},{link.from},{link.to},{link.tag},{link.via.join(" ")},{link.tags}\n")
+    text.add("{link.name},{link.from},{link.to},{link.tag},{link.via.join(" ")},{link.tags},")
+    text.add("{link.from.member.title},{link.to.member.title}\n")
   }
 
   text

@@ -37,6 +37,13 @@ pub fn read<T: csv.Csv + Owned>(text: Str, optional: [Str] = []) -> List<Row<T>>
   }
 }
 
+// Whether the header names a column. A header that isn't valid CSV names none, and `read` says why.
+pub fn has_column(text: Str, column: Str) -> Bool {
+  var header = csv.reader(text, ',')
+  has_header = header.next() catch csv.ParseError { .. } { false }
+  has_header and header.row.any(heading => column_name(heading) == column)
+}
+
 fn column_name(heading: Str) -> Text { heading.trim().lower_ascii() }
 
 // A named reader refuses a heading that's there twice, even if nothing reads it. So this puts a

@@ -48,6 +48,7 @@ test "whatever other columns a file has, its rows and their lines are the same" 
   top = "{if has_mark { "\u{feff}" } else { "" }}\n{header.join(",")}\r\n"
   expect read<Pair>(top + row.join(","))
     == [Row { line: top.count("\n") + 1, cells: Pair { left: "a", right: "b" } }]
+  expect has_column(top, "left") and has_column(top, "right") and not has_column(top, "middle")
 }
 
 test "a column that's needed can't be there twice, since either might be meant" {

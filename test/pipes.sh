@@ -14,8 +14,8 @@ printf '%s\n' $header reserve,x,ann,bo,7, reserve,y,cy,di,7, > batch.csv
     BEGIN { print header }
     $3 == "refused" { print "reserve," $2 ",cy,di," $8 "," $9 }' |
   "$PROGRAM" apply ix /dev/stdin > report.csv
-printf '%s\n' link,port_a,port_b,tag,via,tags x,ann,bo,7,we,7 'y,cy,di,7,wn ne,7' |
-  diff - ix/links.csv
+printf '%s\n' link,port_a,port_b,tag,via,tags,member_a,member_b \
+  x,ann,bo,7,we,7,Ann,Bo 'y,cy,di,7,wn ne,7,Cy,Di' | diff - ix/links.csv
 
 # The reader of a report that's too long for the pipe runs `plan` before it reads on.
 awk -v header=$header 'BEGIN { print header; for (i = 0; i < 20000; i++) print "move,x,ann,bo,," }' \
