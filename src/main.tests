@@ -360,3 +360,32 @@ test "whatever ports.csv says next, a run goes ahead just if each link has the m
     expect read_file("ix/links.csv") == saved
   })
 }
+
+// The names of the files in plans/, sorted.
+fn files_in_plans() -> List<Text> {
+  all_files()
+    .keys()
+    .filter_map(path => path.strip_prefix("ix/plans/").map(name => "{name}"))
+    .sorted()
+}
+
+test "a switch that's renamed leaves no plan behind, and other files stay" with scenarios {
+  with_site(() => {
+    write_file("ix/trunks.csv", trunks.replace("east", "east2"))
+    write_file("ix/ports.csv", handover_ports.replace("east", "east2"))
+    write_file("ix/links.csv", links_header + "ab,ann1,bo1,100,we,100\n")
+    (old_plan, contacts) = (plan_header + "100,ab,we,bo1\n", "switch,phone\neast,5550100\n")
+    write_file("ix/plans/east.csv", old_plan)
+    write_file("ix/plans/east.txt", old_plan)
+    write_file("ix/plans/contacts.csv", contacts)
+
+    rows = "2,ab,canceled,100,we,,,,\n3,cd,reserved,100,we,,,,\n"
+    expect apply_rows("cancel,ab,,,,\nreserve,cd,cy1,di1,100,\n")
+      == CommandResult { stdout: report_header + rows }
+    expect read_file("ix/links.csv") == members_header + "cd,cy1,di1,100,we,100,Cy,Di\n"
+    expect files_in_plans() == ["contacts.csv", "east.txt", "east2.csv", "north.csv", "west.csv"]
+    expect read_file("ix/plans/east2.csv") == plan_header + "100,cd,we,di1\n"
+    expect read_file("ix/plans/east.txt") == old_plan
+    expect read_file("ix/plans/contacts.csv") == contacts
+  })
+}
