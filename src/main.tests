@@ -389,3 +389,77 @@ test "a switch that's renamed leaves no plan behind, and other files stay" with 
     expect read_file("ix/plans/contacts.csv") == contacts
   })
 }
+
+// A disk that ignores case takes some of these for one name.
+const switch_names: List<Text> = [
+  "east",
+  "East",
+  "east2",
+  "Z\u{fc}rich",
+  "Z\u{dc}RICH",
+  "Zu\u{308}rich",
+]
+
+table StrayName | path: Str          | suits_plan: Bool {
+  gone          | "gone.csv"         | true
+  hidden        | ".csv"             | true
+  capitals      | "loud.CSV"         | false
+  backup        | "west.csv.bak"     | false
+  no_dot        | "westcsv"          | false
+  below         | "old.csv/west.csv" | false
+}
+
+table StrayText | contents: Str                     | suits_plan: Bool {
+  with_rows     | "tag,link,from,to\n7,x,we,bo\n"   | true
+  no_newline    | "tag,link,from,to"                | true
+  crlf          | "tag,link,from,to\r\n7,x,a,b\r\n" | true
+  empty         | ""                                | false
+  shorter       | "tag,link,from\n"                 | false
+  longer        | "tag,link,from,to,note\n"         | false
+  spaced        | "tag,link,from,to \n"             | false
+  lone_cr       | "tag,link,from,to\rx\n"           | false
+  capitals      | "Tag,link,from,to\n"              | false
+  marked        | "\u{feff}tag,link,from,to\n"      | false
+  second_line   | "\ntag,link,from,to\n"            | false
+}
+
+// Before each run, the far switch gets a name, and a switch with no trunks comes or goes.
+data Refit { name: Pick, has_spare: Bool, is_apply: Bool }
+type Refits = List<Refit> where 1 <= it.size <= 3
+type Strays = List<(StrayName, StrayText)> where it.size <= 6
+
+test "however the switches change, plans/ has just their plans and the files that aren't plans" (
+  refits: Refits,
+  strays: Strays,
+  ignores_case: Bool,
+) with scenarios {
+  with_site(() => {
+    main_host().edit_disk(disk => { disk.ignores_case = ignores_case })
+    write_file("ix/links.csv", members_header + "x,ann,bo,7,we,7,Ann,Bo\n")
+    var kept = Map<Text, Text>(), tag = 7
+    for name, text in Map.of_pairs(strays) {
+      write_file("ix/plans/{name.path}", text.contents)
+      if not (name.suits_plan and text.suits_plan) { kept[name.path] = text.contents }
+    }
+
+    for refit in refits {
+      far = switch_names[refit.name]
+      spare = if refit.has_spare { "cy,Cy,spare\n" } else { "" }
+      write_file("ix/trunks.csv", "trunk,switch_a,switch_b\nwe,west,{far}\n")
+      write_file("ix/ports.csv", "port,member,switch\nann,Ann,west\nbo,Bo,{far}\n{spare}")
+      if refit.is_apply {
+        tag += 1
+        expect apply_rows("move,x,ann,bo,{tag},\n").exit_code == 0
+      } else {
+        expect run_command("plan ix") == CommandResult {}
+      }
+
+      var expected = copy kept
+      expected["west.csv"] = plan_header + "{tag},x,ann,we\n"
+      expected["{far}.csv"] = plan_header + "{tag},x,we,bo\n"
+      if refit.has_spare { expected["spare.csv"] = plan_header }
+      expect files_in_plans() == expected.keys().sorted()
+      for name, text in expected { expect read_file("ix/plans/{name}") == text }
+    }
+  })
+}
