@@ -4,7 +4,6 @@
 - **Can a switch carry one tag for two links, on different trunks?** The spec makes a tag unique on each trunk, so this assumes that it can, and a plan lists cross-connects: a tag, and the two ports or trunks that it joins. A switch whose VLANs are switch-wide would join those two links, and would need a stricter rule.
 - **Can two links share a tag on a member's port?** The spec only speaks of trunks. The member's router couldn't tell the two apart, so a tag is unique on each port too, and a refusal may name a port.
 - **Does a port move carry all of the port's links?** The spec speaks of one link, so a move names one link. A port with three links takes three moves.
-- **Should a run delete the plan of a switch that's no longer in the fabric?** It's left as it was, so after a switch is renamed, its old plan can show a tag that now belongs to another link. To delete it would also delete any other CSV file that's kept in plans/.
 - **Should links.csv have a row count or a checksum?** The program never leaves it half written. But if a bad copy or restore loses its last rows, the rest loads, and the lost links' tags are given out again. A check would stop anyone from editing it by hand.
 - **What does the portal export?** The spec gives no format, so the CSV files in README.md are this program's own. A batch has no end mark and needs no last newline, so one that's cut short in its last cell can ask for tag 10 in place of 100.
 
@@ -17,6 +16,8 @@
 6. A refusal tells the truth: no shortest path had a free tag, the candidates ran out on the trunk that it names, and the path that it proposes is free.
 7. A crash, or a second run at the same time, never loses a link or saves half of a batch.
 8. No edit of ports.csv alone makes a link whose members are saved reach anyone else.
+9. After exit code 0 or 1, every plan in plans/ is a present switch's, and shows the saved links.
+10. A run never removes a file that isn't a plan.
 
 ## Other rules
 - The shortest path has the fewest trunks. Among the shortest paths, a moving link's own tag wins, then the lowest free tag, and then the trunks that come first in trunks.csv.
@@ -33,6 +34,9 @@
 - A links.csv with only one of member_a and member_b, or with a blank member, is refused. In either form, so is one with a link whose two ports belong to one member.
 - A message about links.csv names one fault. If both of a link's ports have changed members, it names port_a.
 - A batch may be a pipe, such as /dev/stdin. A run that's waiting for its batch, or for its report to be read, holds up no other run.
+- A plan's first line may end in LF, CR LF or the end of the file. A file that starts with a byte-order mark isn't a plan, and nor is a symbolic link.
+- If plans/ can't be listed, or a .csv file in it can't be read, an old plan may be left. So that's exit code 3, like a plan that can't be removed.
+- Old plans are removed before the present ones are written, and even if those can't be. The file that has a present switch's name is replaced, whatever it held.
 - A site that has plans/ but no links.csv is refused, since its links were lost.
 - Members' names are compared exactly, so Ann and ANN are two members.
 - The report and the plans are written for programs. A spreadsheet would take a link's name that starts with = for a formula.

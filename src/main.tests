@@ -463,3 +463,80 @@ test "however the switches change, plans/ has just their plans and the files tha
     }
   })
 }
+
+// Gives the site no links, the plans of two switches that are gone, and a batch.
+fn plant_old_plans() {
+  write_file("ix/links.csv", members_header)
+  for name in files_in_plans() { remove_file("ix/plans/{name}") }
+  write_file("ix/plans/gone1.csv", plan_header + "2,x,we,di\n")
+  write_file("ix/plans/gone2.csv", plan_header)
+  write_file("batch.csv", batch_header + "reserve,x,ann,bo,,\n")
+}
+
+test "a run that exits with 2 removes no plan, and one that exits with 1 does" with scenarios {
+  with_site(() => {
+    plant_old_plans()
+    write_file("broken.csv", batch_header + "reserve,y,cy")
+    expect refusal_of("apply ix broken.csv").starts_with("vlans: broken.csv:2: ")
+    expect apply_rows("cancel,y,,,,\n").exit_code == 1
+    expect files_in_plans() == ["east.csv", "north.csv", "west.csv"]
+  })
+}
+
+test "a file that can't be read may be an old plan, so it's named, and the rest goes on"
+    with scenarios {
+  (command, stdout) =
+    each(("plan ix", ""), ("apply ix batch.csv", "{report_header}2,x,reserved,2,we,,,,\n"))
+  with_site(() => {
+    plant_old_plans()
+    main_host().edit_disk(disk => { disk.denied = ["ix/plans/gone1.csv"] })
+    problem = "an old plan may be left: ix/plans/gone1.csv: access is denied"
+    expect run_command(command) == CommandResult {
+      exit_code: 3,
+      stdout,
+      stderr: "vlans: the links are saved, but {problem}\n",
+    }
+
+    expect files_in_plans() == ["east.csv", "gone1.csv", "north.csv", "west.csv"]
+  })
+}
+
+test "old plans go even if a present one can't be written" with scenarios {
+  with_site(() => {
+    plant_old_plans()
+    write_file("ix/plans/west.csv/in-the-way", "")
+    expect run_command("plan ix").exit_code == 3
+    expect files_in_plans() == ["west.csv/in-the-way"]
+  })
+}
+
+test "an old plan that can't be removed is named, and the rest goes on" with scenarios {
+  with_site(() => {
+    // Each change to the disk fails in turn, until it's the first removal that does.
+    for changes in 0..30 {
+      plant_old_plans()
+      main_host().edit_disk(disk => { disk.failing_changes = [changes] })
+      result = run_command("apply ix batch.csv")
+      if read_file("ix/plans/gone1.csv") is none { continue }  // A save survives some failures.
+      expect result.exit_code == 3
+      if read_file("ix/plans/gone2.csv") is not none { continue }
+
+      expect result.stdout == report_header + "2,x,reserved,2,we,,,,\n"
+      expect result.stderr.contains("an old plan may be left: ix/plans/gone1.csv: ")
+      expect files_in_plans() == ["east.csv", "gone1.csv", "north.csv", "west.csv"]
+      expect read_file("ix/plans/east.csv") == plan_header + "2,x,we,bo\n"
+      return
+    }
+
+    panic("no run got as far as the old plans")
+  })
+}
+
+test "whatever fails while old plans go, the next run finishes the job" with scenarios {
+  set_time_limit(120s)
+  with_site(() => {
+    plant_old_plans()
+    write_file("look.csv", batch_header + "move,x,ann,bo,,\n")
+    check_all_or_nothing("apply ix batch.csv", reads: ["apply ix look.csv"])
+  })
+}

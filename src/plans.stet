@@ -5,6 +5,9 @@ import ./links { Link, Register }
 import ./paths
 import ./tags { Tag }
 
+// The first line of every plan.
+pub const header = "tag,link,from,to"
+
 // A switch carries a link's tag between two of its ports or trunks.
 data CrossConnect { tag: Tag, link: Str, from: SegmentId, to: SegmentId }
 
@@ -82,7 +85,7 @@ fn cross_connects(fabric: Fabric, links: [Link]) -> Plans {
 
 fn plan_text(fabric: Fabric, plan: [CrossConnect]) -> Text {
   var out = csv.Writer.for_programs(',', line_ending: :lf)
-  out.write_row(["tag", "link", "from", "to"])
+  out.write_row(header.split(',').map(column => "{column}"))
   for row in plan.sorted_by(row => (row.tag, row.link)) {
     out.write_row(["{row.tag}", row.link, fabric.name_of(row.from), fabric.name_of(row.to)])
   }

@@ -1,5 +1,6 @@
 // A site is a folder with the operator's trunks.csv and ports.csv, and the tool's links.csv and
 // plans/. links.csv is the record, and the plans can always be made again from it.
+import file_details
 import io
 import ./fabric { Fabric }
 import ./links { Register }
@@ -11,6 +12,8 @@ pub type Failure = bad_input(Text) | not_saved(Text)
 
 // Waits for any other run on this site, and keeps others out until the result is dropped.
 pub fn lock(folder: Path) -> io.Lock {
+  claim never uses files except [io.lock]
+
   io.lock("{folder}/") catch e { fail Failure.bad_input(e.unquoted()) }
 }
 
@@ -63,13 +66,63 @@ pub fn save_links(folder: Path, fabric: Fabric, register: Register) {
   }
 }
 
+// Leaves a current plan for each switch, and no other plan.
 pub fn save_plans(folder: Path, fabric: Fabric, register: Register) {
+  // A file is only removed if it has just been read as a plan.
+  claim before io.remove(removed, _) { last is_plan(removed) returned true }
+  claim never uses files except [files.read, io.make_folders, io.save, io.remove]
+
+  // No failure to check, remove or save a file is passed over.
+  claim if succeeds {
+    io.save never failed and io.remove never failed and is_plan never failed
+  }
+
+  var not_removed = List<io.Error>(), problems = List<Text>()
   {
     io.make_folders("{folder}/plans")
+
+    // Old plans go first. On a disk that ignores case, east.csv would later be East's new plan.
+    not_removed = remove_old_plans("{folder}/plans", fabric)
     for id, plan in plans.to_csv(fabric, register) {
       io.save("{folder}/plans/{fabric.switches[id].name}.csv", plan)
     }
   } catch e {
-    fail Failure.not_saved("the links are saved, but some plans aren't: {e.unquoted()}")
+    problems.push("some plans aren't: {e.unquoted()}")
   }
+
+  for e in not_removed { problems.push("an old plan may be left: {e.unquoted()}") }
+  if not problems.is_empty() {
+    fail Failure.not_saved("the links are saved, but {problems.join("; ")}")
+  }
+}
+
+// Removes the plans that aren't a present switch's. It goes on past failures, and returns them.
+fn remove_old_plans(plans_folder: Path, fabric: Fabric) -> List<io.Error> {
+  claim if result.is_empty() { io.remove never failed and is_plan never failed }
+
+  present = Set.of(fabric.switches.map(switch => "{switch.name}.csv"))
+  names = io.list_names(plans_folder) catch e { return [e] }
+  var failures = List<io.Error>()
+  for name in names {
+    invariant if failures.is_empty() { io.remove never failed and is_plan never failed }
+
+    if not name.ends_with(".csv") or present.has(name) { continue }
+    file: Path = "{plans_folder}/{name}"
+    {
+      if is_plan(file) { io.remove(file) }
+    } catch e {
+      failures.push(e)
+    }
+  }
+
+  failures
+}
+
+// Whether a file's first line is a plan's header. A folder, a pipe or a symbolic link is no plan.
+fn is_plan(file: Path) -> Bool {
+  if file_details.metadata(file, follow: false)?.kind is not some(:file) { return false }
+  var start = List.filled(plans.header.size + "\r\n".size, u8(0))
+  size = io.open(file).read_at(0, edit start)
+  rest = start[..size].strip_prefix(plans.header) else return false
+  rest.is_empty() or rest.starts_with("\n") or rest.starts_with("\r\n")
 }
