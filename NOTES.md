@@ -1,11 +1,7 @@
 # Notes
 
 ## Open questions
-- **Can a switch carry one tag for two links, on different trunks?** The spec makes a tag unique on each trunk, so this assumes that it can, and a plan lists cross-connects: a tag, and the two ports or trunks that it joins. A switch whose VLANs are switch-wide would join those two links, and would need a stricter rule.
-- **Can two links share a tag on a member's port?** The spec only speaks of trunks. The member's router couldn't tell the two apart, so a tag is unique on each port too, and a refusal may name a port.
-- **Does a port move carry all of the port's links?** The spec speaks of one link, so a move names one link. A port with three links takes three moves.
-- **Should links.csv have a row count or a checksum?** The program never leaves it half written. But if a bad copy or restore loses its last rows, the rest loads, and the lost links' tags are given out again. A check would stop anyone from editing it by hand.
-- **What does the portal export?** The spec gives no format, so the CSV files in README.md are this program's own. A batch has no end mark and needs no last newline, so one that's cut short in its last cell can ask for tag 10 in place of 100.
+None.
 
 ## Rules that must always hold
 1. Every reserved tag is from 2 to 4094.
@@ -27,6 +23,7 @@
 - A proposal is the shortest route that's free once the whole batch has run, so after a later cancellation it may be no longer than the refused one. It holds nothing, so two proposals may want the same tag.
 - Only a move's proposal may use a tag that's held, and only that of the link which the move would replace if it were sent again.
 - A bad row is refused, and the other rows go ahead. Broken CSV, or a column that's missing or there twice, stops the whole batch. Unknown columns are ignored, and so are a cancellation's other cells.
+- A `move` row names one link, so a port with three links takes three moves.
 - A link joins two different members, and a move can't change them. It can change the ports, the tag range or the path.
 - A reservation or a move that the link already meets is "unchanged". Any other reservation of a name in use is refused, as is a move or a cancellation of an unknown link.
 - Trunks and ports share one set of names. A trunk's name has no spaces. A switch's has to suit a file, and can't differ from another's only in case, or in how an accent is encoded.
