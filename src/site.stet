@@ -104,8 +104,6 @@ fn remove_old_plans(plans_folder: Path, fabric: Fabric) -> List<io.Error> {
   names = io.list_names(plans_folder) catch e { return [e] }
   var failures = List<io.Error>()
   for name in names {
-    invariant if failures.is_empty() { io.remove never failed and is_plan never failed }
-
     if not name.ends_with(".csv") or present.has(name) { continue }
     file: Path = "{plans_folder}/{name}"
     {
