@@ -10,7 +10,8 @@ pub type SwitchId = Size
 pub type SegmentId = Size
 
 // A trunk or a member's port. Each has tags of its own, and a link needs its tag on both kinds.
-pub data Segment { name: Text, kind: Kind }
+// A closed trunk keeps the links that it has, and takes no more.
+pub data Segment { name: Text, kind: Kind, is_closed: Bool = false }
 
 pub type Kind = trunk(SwitchId, SwitchId) | member_port(Port)
 
@@ -49,7 +50,7 @@ pub spec fn far_end(segments: [Segment], trunk: Int, from: Int) -> SwitchId? {
   if from == a { b } else if from == b { a } else { none }
 }
 
-data TrunkRow { trunk: Text, switch_a: Text, switch_b: Text }
+data TrunkRow { trunk: Text, switch_a: Text, switch_b: Text, state: Text = "" }
 TrunkRow is csv.Csv
 
 data PortRow { name: Text, member: Text, switch: Text }
@@ -62,7 +63,7 @@ pub fn Fabric.new() -> Fabric { Fabric {} }
 
 // Adds the trunks that a CSV text lists, and any switch that it's the first to name.
 pub fn Fabric.add_trunks(edit self, text: Str) {
-  for row in sheet.read<TrunkRow>(text) {
+  for row in sheet.read<TrunkRow>(text, optional: ["state"]) {
     (line, name) = (row.line, row.cells.trunk)
 
     // A path is written as its trunks' names with spaces between them.
@@ -76,7 +77,13 @@ pub fn Fabric.add_trunks(edit self, text: Str) {
       fail Mistake { line, message: "trunk {name} joins a switch to itself" }
     }
 
-    @add_segment(Segment { name, kind: :trunk(a, b) }, line)
+    is_closed = match row.cells.state.lower_ascii() {
+      "open" | "" => false
+      "closed" => true
+      else => fail Mistake { line, message: "trunk {name}: its state isn't open or closed" }
+    }
+
+    @add_segment(Segment { name, kind: :trunk(a, b), is_closed }, line)
   }
 }
 
@@ -140,6 +147,8 @@ pub fn Fabric.find_trunk(self, name: Str) -> SegmentId? {
 }
 
 pub fn Fabric.name_of(self, id: SegmentId) -> Str { @segments[id].name }
+
+pub fn Fabric.is_closed(self, id: SegmentId) -> Bool { @segments[id].is_closed }
 
 pub fn Fabric.port_at(self, id: SegmentId) -> read Port {
   :member_port(found) = @segments[id].kind else panic("the id came from find_port")

@@ -35,3 +35,25 @@ test "two switches can't have names that some disks take for one file" {
   expect parse("t,{first},Zurich\n", "p,Ann,{second}\n") fails Mistake { line: 2, .. }
   expect parse("t,{first},Zurich\n", "p,Ann,{first}\n").switches.size == 2
 }
+
+fn state_of(cell: Str) -> Text {
+  var fabric = Fabric.new()
+  fabric.add_trunks("trunk,switch_a,switch_b,State\nab,a,b,{cell}\n") catch mistake {
+    return "{mistake.line}: {mistake.message}"
+  }
+
+  if fabric.is_closed(0) { "closed" } else { "open" }
+}
+
+test state_of {
+  ""         => "open"
+  " "        => "open"
+  "open"     => "open"
+  "OPEN"     => "open"
+  "closed"   => "closed"
+  " cLoSeD " => "closed"
+  "shut"     => "2: trunk ab: its state isn't open or closed"
+  "close"    => "2: trunk ab: its state isn't open or closed"
+}
+
+test "with no state column, every trunk is open" { expect not parse("ab,a,b\n").is_closed(0) }
