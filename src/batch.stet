@@ -16,20 +16,36 @@ pub data Order {
   port_a: SegmentId,
   port_b: SegmentId,
   tags: TagRange?,
-  corridor: Frozen<Corridor>,
-  has_via: Bool,  // whether the row chose the path
+  corridor: Frozen<Corridor>?,  // none if there's no via, and every path has a closed trunk
+  has_via: Bool,                // whether the row chose the path
 }
 
-// The ports are two members', and the corridor is the row's own path or else all the shortest ones.
+// The ports are two members', and the corridor is the row's own path or else all the shortest open
+// ones.
 spec fn Order.fits(self, fabric: Fabric) -> Bool {
   fabric.segments.get(@port_a)?.kind is some(:member_port(a))
     and fabric.segments.get(@port_b)?.kind is some(:member_port(b))
     and a.member != b.member
     and if @has_via {
-      paths.leads(fabric, a.switch, b.switch, @corridor.path) and @corridor.trunks == @corridor.path
+      @corridor is some(via)
+        and paths.leads(fabric, a.switch, b.switch, via.path)
+        and via.trunks == via.path
     } else {
-      @corridor.has_shortest(fabric, a.switch, b.switch)
+      is_shortest(fabric, a.switch, b.switch, @corridor)
     }
+}
+
+spec fn is_shortest(
+  fabric: Fabric,
+  from: SwitchId,
+  to: SwitchId,
+  found: Frozen<Corridor>?,
+) -> Bool {
+  if found is some(corridor) {
+    corridor.has_shortest(fabric, from, to)
+  } else {
+    every other: List<SegmentId> { not paths.is_open_path(fabric, from, to, other) }
+  }
 }
 
 spec fn Action.fits(self, fabric: Fabric) -> Bool {
@@ -39,13 +55,14 @@ spec fn Action.fits(self, fabric: Fabric) -> Bool {
 data Cells { action: Text, link: Text, port_a: Text, port_b: Text, tags: Text, via: Text = "" }
 Cells is csv.Csv
 
+// The shortest open paths between two switches, and whether there's any path, open or not.
+data Reach { corridor: Frozen<Corridor>?, is_joined: Bool }
+
 // The shortest paths that have been found so far. Many requests join the same two switches.
-type Corridors = Map<(SwitchId, SwitchId), Frozen<Corridor>?>
+type Corridors = Map<(SwitchId, SwitchId), Reach>
 
 spec fn are_shortest(fabric: Fabric, corridors: Corridors) -> Bool {
-  every ends, known in corridors {
-    if known is some(corridor) { corridor.has_shortest(fabric, ends.0, ends.1) }
-  }
+  every ends, known in corridors { is_shortest(fabric, ends.0, ends.1, known.corridor) }
 }
 
 pub fn parse(fabric: Fabric, text: Str) -> List<Request> {
@@ -88,15 +105,21 @@ fn parse_order(fabric: Fabric, cells: Cells, edit corridors: Corridors) -> Order
   (a, b) = (fabric.port_at(port_a), fabric.port_at(port_b))
   range: TagRange? = if cells.tags.is_empty() { none } else { links.parse_tags(cells.tags) }
   has_via = not cells.via.is_empty()
-  corridor = if has_via {
+  corridor: Frozen<Corridor>? = if has_via {
     path = links.parse_via(fabric, port_a, port_b, cells.via)
     Frozen.of(Corridor { path, trunks: path })
   } else {
-    shortest = corridors.get_or_insert_by((a.switch, b.switch), () => {
-      paths.shortest(fabric, a.switch, b.switch).map(found => Frozen.of(found))
+    reach = corridors.get_or_insert_by((a.switch, b.switch), () => {
+      shortest = paths.shortest(fabric, a.switch, b.switch).map(found => Frozen.of(found))
+      is_joined = shortest is not none or paths.are_joined(fabric, a.switch, b.switch)
+      Reach { corridor: shortest, is_joined }
     })
 
-    shortest else fail Misfit { reason: "no trunks join the two ports' switches" }
+    if not reach.is_joined {
+      fail Misfit { reason: "no trunks join the two ports' switches" }
+    }
+
+    reach.corridor
   }
 
   Order { port_a, port_b, tags: range, corridor, has_via }

@@ -6,7 +6,8 @@ fn triangle() -> Fabric { samples.fabric_of([(0, 1), (1, 2), (2, 0)]) }
 
 fn summary(order: Order) -> Text {
   range = order.tags.map(range => "{range}") else "any"
-  "{order.port_a} {order.corridor.path} {order.port_b} {range}"
+  corridor = order.corridor else panic("the triangle has no closed trunk")
+  "{order.port_a} {corridor.path} {order.port_b} {range}"
 }
 
 fn read_row(row: Str) -> Text {

@@ -1,7 +1,7 @@
 // Carries out a batch's requests against the ledger, on several cores.
 import cores
 import ./batch { Order, Request }
-import ./fabric { Fabric }
+import ./fabric { Fabric, SegmentId }
 import ./ledger { Segments }
 import ./links { Link, Register }
 import ./schedule { Lane }
@@ -14,12 +14,16 @@ pub type Outcome =
   | canceled(Link)
   | unchanged(Link)  // the link was already as the request asks
   | blocked(Refusal)
+  | closed_trunk(SegmentId)  // the first in the request's via
+  | cut_off                  // every path has a closed trunk
   | rejected(Text)
 
-// A request that found no tag. `proposal` is the shortest route for it that's free after the batch.
+// A request that found no tag. `proposal` is its shortest open route that's free after the batch.
 pub data Refusal { wish: Wish, shortage: Shortage, proposal: Route? = none }
 
-pub fn Outcome.is_refusal(self) -> Bool { self is :blocked(_) | :rejected(_) }
+pub fn Outcome.is_refusal(self) -> Bool {
+  self is :blocked(_) | :closed_trunk(_) | :cut_off | :rejected(_)
+}
 
 // `outcomes` has one item for each request, and `register` has the links that are left.
 pub data Result { outcomes: List<Outcome>, register: Register }
@@ -91,7 +95,7 @@ fn record(edit book: Book, outcome: Outcome) {
   match outcome {
     :reserved(link) | :moved(link) => book[link.name] = link
     :canceled(link) => _ = book.swap_remove(link.name)
-    :unchanged(_) | :blocked(_) | :rejected(_) => {}
+    :unchanged(_) | :blocked(_) | :closed_trunk(_) | :cut_off | :rejected(_) => {}
   }
 }
 
@@ -119,8 +123,9 @@ fn carry_out(fabric: Fabric, request: Request, current: Link?) -> Outcome {
       and wish.port_a == order.port_a
       and wish.port_b == order.port_b
       and wish.tags == (order.tags else current?.tags else tags.all)
-      and corridor.path == order.corridor.path
-      and corridor.trunks == order.corridor.trunks
+      and order.corridor is some(asked)
+      and corridor.path == asked.path
+      and corridor.trunks == asked.trunks
   }
 
   // The outcome has the route that the ledger reserved. Any other outcome reserved nothing.
@@ -132,9 +137,23 @@ fn carry_out(fabric: Fabric, request: Request, current: Link?) -> Outcome {
     ledger.reserve never returned true
   }
 
-  // A new link is only refused for lack of a tag, and a refusal gives the ledger's reason.
+  // No link is put on a closed trunk.
+  claim if result is :reserved(link) | :moved(link) { fabric.are_open(link.route.trunks) }
+
+  // A new link is only refused for a closed trunk or for lack of a tag, and the reason is true.
   claim if request.action is :reserve(_) and current is none {
-    result is :reserved(_) | :blocked(_)
+    result is :reserved(_) | :blocked(_) | :closed_trunk(_) | :cut_off
+  }
+
+  claim if result is :closed_trunk(trunk) {
+    request.action is :reserve(order) | :move(order)
+      and order.corridor is some(asked)
+      and asked.trunks.has(trunk)
+      and not fabric.is_open(trunk)
+  }
+
+  claim if result is :cut_off {
+    request.action is :reserve(order) | :move(order) and order.corridor is none
   }
 
   claim if result is :blocked(refusal) {
@@ -179,8 +198,11 @@ spec fn has_member(fabric: Fabric, route: Route, member: Text) -> Bool {
 }
 
 fn place(fabric: Fabric, name: Str, order: Order, current: Link?) -> Outcome {
+  corridor = order.corridor else return :cut_off
+  if fabric.first_closed(corridor.trunks) is some(trunk) { return :closed_trunk(trunk) }
+
   wish = wish_for(order, current)
-  match ledger.place(fabric, name, wish, order.corridor, current?.route) {
+  match ledger.place(fabric, name, wish, corridor, current?.route) {
     :blocked(shortage) => :blocked(Refusal { wish, shortage })
     :placed(route) => {
       link = Link { name, tags: wish.tags, route }
@@ -199,7 +221,7 @@ fn is_met(order: Order, link: Link) -> Bool {
   route = link.route
   is_same_pair(order.port_a, order.port_b, route.port_a, route.port_b)
     and (order.tags is none or order.tags == link.tags)
-    and (not order.has_via or order.corridor.path.sorted() == route.trunks.sorted())
+    and (not order.has_via or order.corridor?.path.sorted() == route.trunks.sorted())
 }
 
 fn keeps_members(fabric: Fabric, order: Order, link: Link) -> Bool {

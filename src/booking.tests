@@ -92,9 +92,9 @@ test "a trunk holds 4,093 links, from tag 2 to tag 4094, and no more" {
 
 // Runs the batches one after another, each on the links that the last one saved.
 fn expect_cases(mesh: Mesh, cases: [Case]) {
-  fabric = model.fabric_of(mesh)
   var register = Register.empty()
   for case in cases {
+    fabric = model.fabric_of(mesh, case.closed)
     requests = batch.parse(fabric, case.batch)
     result = run(fabric, register, requests)
     expect report.to_csv(fabric, requests, result.outcomes) == case.report
@@ -107,10 +107,11 @@ fn expect_cases(mesh: Mesh, cases: [Case]) {
 test "however the tasks interleave, batches end as if their rows had run in order" (
   more: Mesh,
   seed: u64,
+  closes_trunks: Bool,
 ) {
   line: Mesh = [(0, 1), (1, 2), (2, 3)]
   mesh: Mesh = line + more.first_items(5)
-  cases = model.random_cases(mesh, seed, 2)
+  cases = model.random_cases(mesh, seed, 2, closes_trunks)
   simulate(only: [], () => expect_cases(mesh, cases))
 }
 
@@ -137,6 +138,17 @@ test "a long run of batches has every kind of answer, and each is the model's" {
     "can't change the link's members",
     "no such link",
   ] {
+    expect reports.contains(words)
+  }
+}
+
+test "a long run of batches is the model's while trunks close and reopen" {
+  mesh: Mesh = [(0, 1), (1, 2), (2, 3), (3, 0), (2, 1)]
+  cases = model.random_cases(mesh, 1, 150, closes_trunks: true)
+  expect_cases(mesh, cases)
+
+  reports = cases.map(case => case.report).join("")
+  for words in [" is closed,", "no open trunks join", "no trunks join"] {
     expect reports.contains(words)
   }
 }

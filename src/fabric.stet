@@ -26,11 +26,11 @@ pub data Switch { name: Text, hops: List<Hop> = [] }
 pub type Fabric {
   pub readonly switches: List<Switch> = [],
   pub readonly segments: List<Segment> = [],
-  pub readonly trunks: List<SegmentId> = [],
+  pub readonly open_trunks: List<SegmentId> = [],
   switch_ids: Map<Text, SwitchId> = Map(),  // by `unicode.name_key`
   segment_ids: Map<Text, SegmentId> = Map(),
 }
-  // `hops` and `trunks` only repeat what the segments say, and leave nothing out.
+  // `hops` and `open_trunks` only repeat what the segments say, and leave nothing out.
   claim every from, switch in @switches {
     every hop in switch.hops { far_end(@segments, hop.trunk, from) == hop.to }
   }
@@ -40,9 +40,10 @@ pub type Fabric {
         and b < @switches.size
         and @switches[a].hops.has(Hop { trunk, to: b })
         and @switches[b].hops.has(Hop { trunk, to: a })
-        and @trunks.has(trunk)
+        and (segment.is_closed or @open_trunks.has(trunk))
     }
   }
+  claim every trunk in @open_trunks { trunk < @segments.size and not @segments[trunk].is_closed }
 
 // The switch that a trunk joins to `from`, or none if it isn't a trunk of that switch.
 pub spec fn far_end(segments: [Segment], trunk: Int, from: Int) -> SwitchId? {
@@ -110,7 +111,7 @@ fn Fabric.add_segment(edit self, take segment: Segment, line: Int) {
   id = @segments.size
   @segment_ids[segment.name] = id
   if segment.kind is :trunk(a, b) {
-    @trunks.push(id)
+    if not segment.is_closed { @open_trunks.push(id) }
     @switches[a].hops.push(Hop { trunk: id, to: b })
     @switches[b].hops.push(Hop { trunk: id, to: a })
   }
@@ -149,6 +150,24 @@ pub fn Fabric.find_trunk(self, name: Str) -> SegmentId? {
 pub fn Fabric.name_of(self, id: SegmentId) -> Str { @segments[id].name }
 
 pub fn Fabric.is_closed(self, id: SegmentId) -> Bool { @segments[id].is_closed }
+
+pub spec fn Fabric.is_open(self, id: SegmentId) -> Bool {
+  @segments.get(id) is some(segment) and not segment.is_closed
+}
+
+pub spec fn Fabric.are_open(self, trunks: [SegmentId]) -> Bool {
+  every trunk in trunks { @is_open(trunk) }
+}
+
+pub fn Fabric.first_closed(self, trunks: [SegmentId]) -> SegmentId? {
+  claim (result is none) == @are_open(trunks)
+  claim if result is some(trunk) {
+    not @is_open(trunk)
+      and any i in 0..trunks.size { trunks[i] == trunk and @are_open(trunks[..i]) }
+  }
+
+  trunks.first_where(trunk => @is_closed(trunk))
+}
 
 pub fn Fabric.port_at(self, id: SegmentId) -> read Port {
   :member_port(found) = @segments[id].kind else panic("the id came from find_port")

@@ -106,10 +106,10 @@ pub fn place(
   }
 }
 
-// Returns the shortest route that's free anywhere in the fabric, and doesn't reserve it.
+// Returns the shortest open route that's free anywhere in the fabric, and doesn't reserve it.
 pub fn propose(fabric: Fabric, wish: Wish, current: Route?) -> Route? {
   claim before snapshot(ids, own) {
-    ids == [wish.port_a, wish.port_b] + fabric.trunks and own == current
+    ids == [wish.port_a, wish.port_b] + fabric.open_trunks and own == current
   }
 
   claim last snapshot returned taken
@@ -120,16 +120,19 @@ pub fn propose(fabric: Fabric, wish: Wish, current: Route?) -> Route? {
     }
   }
 
+  claim if result is some(route) { fabric.are_open(route.trunks) }
   claim Segments.hold never called and Segments.release never called
 
-  taken = snapshot([wish.port_a, wish.port_b] + fabric.trunks, current)
+  taken = snapshot([wish.port_a, wish.port_b] + fabric.open_trunks, current)
   prove every other: Route {
-    if other.is_path(fabric) { other.trunks.size <= fabric.trunks.size }
+    if other.is_path(fabric) and other.is_free_in(taken) {
+      other.trunks.size <= fabric.open_trunks.size
+    }
   } by {
     search.has_only_trunks(fabric, other)
   }
 
-  search.find_route(fabric, taken, wish, fabric.trunks.size)
+  search.find_route(fabric, taken, wish, fabric.open_trunks.size)
 }
 
 // Returns the tags that are taken on these segments at one moment, apart from those of `own`.

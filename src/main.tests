@@ -540,3 +540,75 @@ test "whatever fails while old plans go, the next run finishes the job" with sce
     check_all_or_nothing("apply ix batch.csv", reads: ["apply ix look.csv"])
   })
 }
+
+// The site that's under maintenance. Trunk we is closed, and link ab is on it.
+const closed_trunks =
+  "trunk,switch_a,switch_b,state\nwe,west,east,closed\nwn,west,north,open\nne,north,east,\n"
+
+const link_ab = "ab,ann1,bo1,100,we,100-102,Ann,Bo\n"
+
+fn with_closed_trunk(scene: fn()) {
+  with_site(() => {
+    write_file("ix/trunks.csv", closed_trunks)
+    write_file("ix/ports.csv", handover_ports)
+    write_file("ix/links.csv", members_header + link_ab)
+    scene()
+  })
+}
+
+test "a batch keeps off a closed trunk, and a link that's on it can stay or move" with scenarios {
+  with_closed_trunk(() => {
+    result = apply_rows("""
+      reserve,cd,cy1,di1,100,
+      reserve,x,cy1,bo1,,we
+      reserve,ab,ann1,bo1,100-102,we
+      move,ab,ann1,bo1,100,
+      move,ab,ann1,bo1,,wn ne
+      move,zz,ann1,bo1,,we
+      """)
+    expect result.exit_code == 1
+    expect result.stdout.lines()[1..] == [
+      "2,cd,reserved,100,wn ne,,,,",
+      "3,x,refused,,,we,trunk we is closed,,",
+      "4,ab,unchanged,100,we,,,,",
+      "5,ab,refused,,,wn,every candidate tag is taken on trunk wn,,",
+      "6,ab,moved,101,wn ne,,,,",
+      "7,zz,refused,,,,there's no such link,,",
+    ]
+  })
+}
+
+test "a row is refused if every path is closed, unless its link already meets it" with scenarios {
+  with_closed_trunk(() => {
+    write_file(
+      "ix/trunks.csv",
+      "trunk,switch_a,switch_b,state\nwe,west,east,Closed\nwn,west,north,OPEN\nne,north,east,closed\n",
+    )
+    result = apply_rows("""
+      reserve,cd,cy1,di1,,
+      reserve,cb,cy1,bo2,,
+      move,ab,ann1,bo1,,
+      reserve,x,bo2,cy1,,ne we
+      cancel,ab,,,,
+      """)
+    expect result.exit_code == 1
+    expect result.stdout.lines()[1..] == [
+      "2,cd,refused,,,,no open trunks join the two ports' switches,,",
+      "3,cb,reserved,2,wn,,,,",
+      "4,ab,unchanged,100,we,,,,",
+      "5,x,refused,,,ne,trunk ne is closed,,",
+      "6,ab,canceled,100,we,,,,",
+    ]
+  })
+}
+
+test "a closed trunk's link stays in the plans, and each refusal for one is exit 1" with scenarios {
+  row = each("move,ab,ann1,bo1,101,we", "reserve,ae,ann1,eve1,,")
+  with_closed_trunk(() => {
+    write_file("ix/trunks.csv", closed_trunks + "ns,north,south,closed\n")
+    write_file("ix/ports.csv", handover_ports + "eve1,Eve,south\n")
+    expect apply_rows(row).exit_code == 1
+    expect read_file("ix/links.csv") == members_header + link_ab
+    expect read_file("ix/plans/west.csv") == plan_header + "100,ab,ann1,we\n"
+  })
+}

@@ -23,10 +23,10 @@ pub fn ports_csv() -> Text {
 }
 
 // The ports come first, so that switch s3 has the id 3.
-pub fn fabric_of(mesh: Mesh) -> Fabric {
+pub fn fabric_of(mesh: Mesh, closed: [Text] = []) -> Fabric {
   var fabric = Fabric.new()
   fabric.add_ports(ports_csv())
-  fabric.add_trunks(samples.trunks_csv(mesh))
+  fabric.add_trunks(samples.trunks_csv(mesh, closed))
   fabric
 }
 
@@ -62,6 +62,7 @@ type Model {
   paths: List<List<List<Via>>>,  // every path from one switch to another, the best first
   attached: List<List<Text>>,    // each switch's ports and trunks
   links: List<Link> = [],
+  closed: List<Text> = [],
 }
 
 fn Model.new(mesh: Mesh) -> Model {
@@ -81,6 +82,12 @@ fn named_paths(fabric: Fabric, from: Size, to: Size) -> List<Via> {
 }
 
 fn Model.paths_for(self, row: Row) -> [Via] { @paths[row.from.switch][row.to.switch] }
+
+fn Model.is_open(self, via: Via) -> Bool { not via.any(trunk => @closed.has(trunk)) }
+
+fn Model.open_paths(self, from: Port, to: Port) -> List<Via> {
+  @paths[from.switch][to.switch].filter(via => @is_open(via))
+}
 
 fn Model.link_named(self, name: Str) -> Link? { @links.first_where(link => link.name == name) }
 
@@ -140,7 +147,7 @@ fn refusal_cells(others: [Link], ask: Ask, path: Via) -> Text {
   "{at_trunk.map(found => found.0) else ""},{reasons.join("; ")}"
 }
 
-type Answer = granted(Text, Link) | blocked(Ask, Text) | rejected(Text)
+type Answer = granted(Text, Link) | blocked(Ask, Text) | closed(Text) | rejected(Text)
 
 fn Model.run_row(edit self, row: Row) -> Answer {
   had = @link_named(row.name)
@@ -170,9 +177,15 @@ fn Model.run_row(edit self, row: Row) -> Answer {
     return :rejected("there's no such link")
   }
 
+  if row.via.first_where(trunk => @closed.has(trunk)) is some(trunk) { return :closed(trunk) }
+  open = @open_paths(row.from, row.to)
+  if open.is_empty() {
+    return :rejected("no open trunks join the two ports' switches")
+  }
+
   ask = Ask { row, tags: row.tags else had?.tags else tags.all, kept: had?.tag }
   allowed: List<Via> = if row.via.is_empty() {
-    all.filter(via => via.size == all[0].size)
+    open.filter(via => via.size == open[0].size)
   } else {
     [row.via]
   }
@@ -190,7 +203,8 @@ fn Model.proposal_cells(self, ask: Ask) -> Text {
     not (row.verb == :move and link.name == row.name and link.has_members_of(row))
   })
 
-  best_link(others, ask, @paths_for(row)).map(link => "{link.tag},{link.via.join(" ")}") else ","
+  proposal = best_link(others, ask, @open_paths(row.from, row.to))
+  proposal.map(link => "{link.tag},{link.via.join(" ")}") else ","
 }
 
 fn pick<T: Copy>(edit rng: Rng, items: [T]) -> T { items[rng.below(items.size)] }
@@ -229,13 +243,22 @@ fn Model.random_row(self, edit rng: Rng) -> Row {
   Row { verb, name, from, to, tags: range, via }
 }
 
-// A batch, with the report that it should print, and the links.csv and plans that it should leave.
-pub data Case { batch: Text, report: Text, links: Text, plans: List<Text> }
+// A batch and the trunks that are closed for it, with the report that it should print, and the
+// links.csv and plans that it should leave.
+pub data Case { closed: List<Text>, batch: Text, report: Text, links: Text, plans: List<Text> }
 
-// Returns batches to run one after another, on a site that starts with no links.
-pub fn random_cases(mesh: Mesh, seed: u64, count: Size) -> List<Case> {
+// Returns batches to run one after another, on a site that starts with no links. With
+// `closes_trunks`, a different few trunks are closed for each.
+pub fn random_cases(mesh: Mesh, seed: u64, count: Size, closes_trunks: Bool = false) -> List<Case> {
   var model = Model.new(mesh), rng = random.new(seed)
-  List.filled_by(count, _ => model.next_case(edit rng, 15))
+  List.filled_by(count, _ => {
+    if closes_trunks { model.closed = random_trunks(edit rng, mesh) }
+    model.next_case(edit rng, 15)
+  })
+}
+
+fn random_trunks(edit rng: Rng, mesh: Mesh) -> List<Text> {
+  List.filled_by(mesh.size, i => "t{i}").filter(_ => rng.chance(0.25))
 }
 
 // Draws a batch, and carries it out.
@@ -252,6 +275,7 @@ fn Model.next_case(edit self, edit rng: Rng, size: Size) -> Case {
     cells = match answer {
       :granted(result, link) => "{result},{link.tag},{link.via.join(" ")},,,,"
       :blocked(ask, why) => "refused,,,{why},{@proposal_cells(ask)}"
+      :closed(trunk) => "refused,,,{trunk},trunk {trunk} is closed,,"
       :rejected(reason) => "refused,,,,{reason},,"
     }
 
@@ -259,7 +283,8 @@ fn Model.next_case(edit self, edit rng: Rng, size: Size) -> Case {
   }
 
   batch = "action,link,port_a,port_b,tags,via\n" + rows.map(row => row.text()).join("")
-  Case { batch, report, links: @links_csv(), plans: @attached.map(own => @plan_csv(own)) }
+  plans = @attached.map(own => @plan_csv(own))
+  Case { closed: @closed, batch, report, links: @links_csv(), plans }
 }
 
 fn Model.links_csv(self) -> Text {

@@ -9,25 +9,29 @@ pub data Corridor {
   trunks: List<SegmentId>,  // the trunks of all the choices
 }
 
-// Whether the first choice is a shortest path, and the corridor has every path that's as short.
+// Whether the first choice is a shortest open path, and the corridor has every open path that's as
+// short, and no closed trunk.
 pub spec fn Corridor.has_shortest(self, fabric: Fabric, from: SwitchId, to: SwitchId) -> Bool {
-  leads(fabric, from, to, @path) and every other: List<SegmentId> {
-    if leads(fabric, from, to, other) and other.size <= @path.size {
-      other.size == @path.size and every trunk in other { @trunks.has(trunk) }
+  is_open_path(fabric, from, to, @path)
+    and fabric.are_open(@trunks)
+    and every other: List<SegmentId> {
+      if is_open_path(fabric, from, to, other) and other.size <= @path.size {
+        other.size == @path.size and every trunk in other { @trunks.has(trunk) }
+      }
     }
-  }
 }
 
-// Returns the corridor of all the shortest paths, or none if no trunks join the two switches.
+// Returns the corridor of all the shortest open paths, or none if no open trunks join the two
+// switches.
 pub fn shortest(fabric: Fabric, from: SwitchId, to: SwitchId) -> Corridor? {
   claim if result is some(corridor) { corridor.has_shortest(fabric, from, to) }
   claim if result is none {
-    every other: List<SegmentId> { not leads(fabric, from, to, other) }
+    every other: List<SegmentId> { not is_open_path(fabric, from, to, other) }
   }
 
   distances = distances_to(fabric, to)
   prove every other: List<SegmentId> {
-    if leads(fabric, from, to, other) {
+    if is_open_path(fabric, from, to, other) {
       distance_of(distances, from) is some(least)
         and least <= other.size
         and if least == other.size { descends(fabric, distances, from, other) }
@@ -43,10 +47,29 @@ pub fn shortest(fabric: Fabric, from: SwitchId, to: SwitchId) -> Corridor? {
   }
 }
 
-// How many trunks lie between each switch and some goal, or none where it can't be reached.
+// Whether any trunks join two switches, even closed ones.
+pub fn are_joined(fabric: Fabric, from: SwitchId, to: SwitchId) -> Bool {
+  claim if not result {
+    every other: List<SegmentId> { not leads(fabric, from, to, other) }
+  }
+
+  var is_found = List.filled(fabric.switches.size, false), waiting: List<SwitchId> = [from]
+  is_found[from] = true
+  while waiting.pop() is some(switch) {
+    for hop in fabric.switches[switch].hops {
+      if is_found[hop.to] { continue }
+      is_found[hop.to] = true
+      waiting.push(hop.to)
+    }
+  }
+
+  is_found[to]
+}
+
+// How many open trunks lie between each switch and some goal, or none where it can't be reached.
 type Distances = List<Size?>
 
-// Returns the path that leaves each switch by its first trunk toward the goal.
+// Returns the path that leaves each switch by its first open trunk toward the goal.
 fn first_descent(
   fabric: Fabric,
   distances: Distances,
@@ -57,6 +80,7 @@ fn first_descent(
   proved require have_descents(fabric, distances)
   claim never panics
   claim result.size == length and descends(fabric, distances, from, result)
+  claim fabric.are_open(result)
 
   var path = List<SegmentId>(), at = from
   for left in reverse 0..length {
@@ -65,8 +89,10 @@ fn first_descent(
       is_at_distance(fabric, distances, from, path[..i], length - i)
     }
 
-    hop = fabric.switches[at].hops.first_where(hop => distances[hop.to] == left)
-      else panic("a switch's distance came from a neighbor's")
+    hop = fabric.switches[at].hops.first_where(hop => {
+      distances[hop.to] == left and not fabric.is_closed(hop.trunk)
+    }) else panic("a switch's distance came from a neighbor's")
+
     path.push(hop.trunk)
     at = hop.to
   }
@@ -74,7 +100,7 @@ fn first_descent(
   path
 }
 
-// Returns the trunks of all the paths that get nearer to the goal at every switch.
+// Returns the trunks of all the open paths that get nearer to the goal at every switch.
 fn all_descents(
   fabric: Fabric,
   distances: Distances,
@@ -113,7 +139,7 @@ fn all_descents(
   trunks
 }
 
-// Adds the trunks from a level's switches to those at the distance `left`, and returns those.
+// Adds the open trunks from a level's switches to those at the distance `left`, and returns those.
 fn descend(
   fabric: Fabric,
   distances: Distances,
@@ -134,7 +160,7 @@ fn descend(
       invariant every reached in next_before { next.has(reached) }
       invariant has_hops(distances, fabric.switches[switch].hops[..i], left, trunks, next)
 
-      if distances[hop.to] != left { continue }
+      if distances[hop.to] != left or fabric.is_closed(hop.trunk) { continue }
       trunks.push(hop.trunk)
       next.add(hop.to)
     }
@@ -166,7 +192,7 @@ fn distances_to(fabric: Fabric, goal: SwitchId) -> Distances {
       invariant every j in 0..done { is_settled(fabric, distances, found[j].0) }
       invariant are_within(distances, fabric.switches[switch].hops[..i], distance + 1)
 
-      if distances[hop.to] is not none { continue }
+      if distances[hop.to] is not none or fabric.is_closed(hop.trunk) { continue }
       prove fabric.switches[hop.to].hops.has(Hop { trunk: hop.trunk, to: switch })
       distances[hop.to] = distance + 1
       found.push((hop.to, distance + 1))
@@ -191,6 +217,15 @@ pub spec fn leads(fabric: Fabric, from: SwitchId, to: SwitchId, trunks: [Segment
       end_of(fabric, from, trunks[..i]) != end_of(fabric, from, trunks[..j])
     }
   }
+}
+
+pub spec fn is_open_path(
+  fabric: Fabric,
+  from: SwitchId,
+  to: SwitchId,
+  trunks: [SegmentId],
+) -> Bool {
+  leads(fabric, from, to, trunks) and fabric.are_open(trunks)
 }
 
 pub fn is_path(fabric: Fabric, from: SwitchId, to: SwitchId, trunks: [SegmentId]) -> Bool {

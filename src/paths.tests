@@ -1,10 +1,18 @@
 import ./samples { Mesh, SmallSwitch }
 
-test "a corridor has the trunks of all the shortest paths, and no others" (mesh: Mesh) {
-  fabric = samples.fabric_of(mesh)
+type TrunkNumber = Size where it < 9
+
+test "a corridor has the trunks of all the shortest open paths, and no others" (
+  mesh: Mesh,
+  closed: List<TrunkNumber>,
+) {
+  fabric = samples.fabric_of(mesh, closed.first_items(3).map(i => "t{i}"))
   for from in 0..5 {
     for to in 0..5 {
-      all = samples.all_paths(fabric, from, to)
+      open_or_not = samples.all_paths(fabric, from, to)
+      expect are_joined(fabric, from, to) == not open_or_not.is_empty()
+
+      all = open_or_not.filter(path => not path.any(trunk => fabric.is_closed(trunk)))
       found = shortest(fabric, from, to)
       expect found?.path == all.first()
       corridor = found else continue

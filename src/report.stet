@@ -21,6 +21,8 @@ data Row {
 
 Row is csv.Csv
 
+const no_open_path = "no open trunks join the two ports' switches"
+
 pub fn to_csv(fabric: Fabric, requests: [Request], outcomes: [Outcome]) -> Text {
   require outcomes.size == requests.size
 
@@ -44,6 +46,11 @@ fn row_for(fabric: Fabric, request: Request, outcome: Outcome) -> Row {
     :canceled(link) => granted(fabric, row, "canceled", link)
     :unchanged(link) => granted(fabric, row, "unchanged", link)
     :rejected(reason) => Row { ..row, reason: printf.replace_control_chars(reason) }
+    :cut_off => Row { ..row, reason: no_open_path }
+    :closed_trunk(id) => {
+      trunk = fabric.name_of(id)
+      Row { ..row, trunk, reason: "trunk {trunk} is closed" }
+    }
     :blocked(refusal) => Row {
       ..row,
       trunk: refusal.shortage.at_trunk.map(at => "{fabric.name_of(at.segment)}") else "",

@@ -5,9 +5,12 @@ pub type SmallSwitch = Size where it < 5
 pub type Mesh = List<(SmallSwitch, SmallSwitch)> where it.size <= 9
 
 // The trunks are t0, t1 and so on. A pair that names one switch twice is left out.
-pub fn trunks_csv(mesh: Mesh) -> Text {
-  var text = "trunk,switch_a,switch_b\n"
-  for i, (a, b) in mesh.filter(((a, b)) => a != b) { text.add("t{i},s{a},s{b}\n") }
+pub fn trunks_csv(mesh: Mesh, closed: [Text] = []) -> Text {
+  var text = "trunk,switch_a,switch_b,state\n"
+  for i, (a, b) in mesh.filter(((a, b)) => a != b) {
+    text.add("t{i},s{a},s{b},{if closed.has("t{i}") { "closed" } else { "" }}\n")
+  }
+
   text
 }
 
@@ -19,10 +22,10 @@ pub fn ports_csv() -> Text {
 }
 
 // The ports come first, so that switch s3 has the id 3, and its ports have the ids 6 and 7.
-pub fn fabric_of(mesh: Mesh) -> Fabric {
+pub fn fabric_of(mesh: Mesh, closed: [Text] = []) -> Fabric {
   var fabric = Fabric.new()
   fabric.add_ports(ports_csv())
-  fabric.add_trunks(trunks_csv(mesh))
+  fabric.add_trunks(trunks_csv(mesh, closed))
   fabric
 }
 

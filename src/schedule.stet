@@ -28,7 +28,7 @@ pub fn divide(fabric: Fabric, before: Register, requests: [Request]) -> List<Rou
     edit trail = trails.get_or_insert(request.link, Trail {})
     if request.action is :reserve(order) | :move(order) {
       trail.may_hold.extend([order.port_a, order.port_b])
-      trail.may_hold.extend(order.corridor.trunks)
+      if order.corridor is some(corridor) { trail.may_hold.extend(corridor.trunks) }
     }
 
     var earlier = trail.may_hold.filter_map(id => last_use[id])

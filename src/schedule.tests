@@ -55,7 +55,8 @@ fn touched(
     }
 
     if requests[i].action is :reserve(order) | :move(order) {
-      ids.extend([order.port_a, order.port_b] + order.corridor.trunks)
+      ids.extend([order.port_a, order.port_b])
+      if order.corridor is some(corridor) { ids.extend(corridor.trunks) }
     }
 
     if outcomes[i] is :reserved(link) | :moved(link) { held[link.name] = link.route.segments() }

@@ -190,8 +190,11 @@ proof fn starts_at_port_a(fabric: Fabric, taken: Snapshot, wish: Wish, seen: Lay
 // A path is made of the fabric's trunks, and uses each at most once.
 pub proof fn has_only_trunks(fabric: Fabric, route: Route) {
   require route.is_path(fabric)
-  claim every id in route.trunks { fabric.trunks.has(id) and fabric.switch_of(id) is none }
-  claim route.trunks.size <= fabric.trunks.size
+  claim every id in route.trunks {
+    fabric.switch_of(id) is none and fabric.open_trunks.has(id) == fabric.is_open(id)
+  }
+
+  claim if fabric.are_open(route.trunks) { route.trunks.size <= fabric.open_trunks.size }
 
   trunks = route.trunks
   if fabric.switch_of(route.port_a) is some(from) {
@@ -208,6 +211,6 @@ pub proof fn has_only_trunks(fabric: Fabric, route: Route) {
       every i in 0..j { trunks[i] != trunks[j] }
     }
 
-    pigeonhole(trunks, id => id, fabric.trunks)
+    if fabric.are_open(trunks) { pigeonhole(trunks, id => id, fabric.open_trunks) }
   }
 }
