@@ -4,6 +4,7 @@ import io
 import system
 import ./batch
 import ./booking
+import ./drain
 import ./ledger
 import ./report
 import ./site
@@ -11,7 +12,8 @@ import ./site
 // Reserves VLAN tags for private links between an exchange's members.
 type Command =
   | apply(site: cli.File, batch: cli.File)  // carry out a batch of requests, and write the plans
-  | plan(site: cli.File)                    // write each switch's plan again from the saved links
+  | drain(site: cli.File)  // move every link off the closed trunks, or else move none
+  | plan(site: cli.File)  // write each switch's plan again from the saved links
 
 Command is cli.Cli
 
@@ -67,6 +69,33 @@ fn apply(folder: Path, batch_file: Path) -> u8 {
   exit_code
 }
 
+fn drain_site(folder: Path) -> u8 {
+  // The drain starts from the saved links, and nothing is reported until its result is saved.
+  claim before drain.run(_, start) { last site.load returned loaded and loaded.1 == start }
+  claim before site.save_links(_, _, saved) {
+    last drain.run returned ran and ran.register == saved
+  }
+
+  claim before io.write_stdout(_) { site.save_links returned _ }
+
+  lock = site.lock(folder)
+  (fabric, before) = site.load(folder)
+  result = drain.run(fabric, before)
+  site.save_links(folder, fabric, result.register)
+
+  var exit_code: u8 = if result.outcome is :stuck(_) { 1 } else { 0 }
+  site.save_plans(folder, fabric, result.register) catch failure {
+    exit_code = report_failure(failure)
+  }
+
+  _ = take lock  // A slow reader of the report mustn't hold up other runs.
+  io.write_stdout(report.drain_to_csv(fabric, result.outcome)) catch e {
+    fail site.Failure.not_saved("the links are saved, but the report was lost: {e.unquoted()}")
+  }
+
+  exit_code
+}
+
 fn plan(folder: Path) -> u8 {
   claim before site.save_links(_, _, saved) { last site.load returned loaded and loaded.1 == saved }
 
@@ -89,6 +118,7 @@ fn main() -> u8 {
   {
     match command {
       :apply(folder, batch_file) => apply(folder.path(), batch_file.path())
+      :drain(folder) => drain_site(folder.path())
       :plan(folder) => plan(folder.path())
     }
   } catch failure {

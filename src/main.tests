@@ -13,6 +13,7 @@ const links_header = "link,port_a,port_b,tag,via,tags\n"  // the older form
 const members_header = "link,port_a,port_b,tag,via,tags,member_a,member_b\n"
 const batch_header = "action,link,port_a,port_b,tags,via\n"
 const report_header = "line,link,result,tag,via,trunk,reason,proposed_tag,proposed_via\n"
+const drain_header = "link,result,member_a,member_b,old_tag,tag,old_via,via,reason\n"
 const plan_header = "tag,link,from,to\n"
 
 fn with_site(scene: fn()) {
@@ -228,7 +229,7 @@ test "links that can't be read aren't taken for none, and aren't overwritten" wi
     "link,port_a,port_b,tag,via,tags,member_a\nx,ann,bo,10,we,10,Ann\n",
     members_header + "x,ann,bo,10,we,10,Ann,\n",
   )
-  command = each("apply ix batch.csv", "plan ix")
+  command = each("apply ix batch.csv", "plan ix", "drain ix")
   with_site(() => {
     write_file("ix/links.csv", text)
     write_file("batch.csv", batch_header + "reserve,z,ann,bo,,\n")
@@ -263,7 +264,7 @@ test "a port can't go to another member until its links have left it" with scena
     handed_over = handover_ports.replace("bo1,Bo", "bo1,Eve")
     write_file("ix/ports.csv", handed_over)
     write_file("batch.csv", batch_header + "cancel,ab,,,,\n")
-    for command in ["plan ix", "apply ix batch.csv"] {
+    for command in ["plan ix", "apply ix batch.csv", "drain ix"] {
       expect refusal_of(command)
         == "vlans: ix/links.csv:2: link ab: port bo1 was Bo's, but ports.csv gives it to Eve\n"
     }
@@ -288,7 +289,7 @@ test "a saved link can't have both of its ends at one member" with scenarios {
 }
 
 test "links that were saved with no members get them from ports.csv, and keep them" with scenarios {
-  command = each("apply ix batch.csv", "plan ix")
+  command = each("apply ix batch.csv", "plan ix", "drain ix")
   with_site(() => {
     write_file("ix/links.csv", links_header + "x,bo,ann,10,we,10\n")
     write_file("batch.csv", batch_header)
@@ -610,5 +611,74 @@ test "a closed trunk's link stays in the plans, and each refusal for one is exit
     expect apply_rows(row).exit_code == 1
     expect read_file("ix/links.csv") == members_header + link_ab
     expect read_file("ix/plans/west.csv") == plan_header + "100,ab,ann1,we\n"
+  })
+}
+
+test "a state that isn't open or closed stops every command" with scenarios {
+  with_closed_trunk(() => {
+    write_file("ix/trunks.csv", closed_trunks + "spare9,west,east,shut\n")
+    write_file("batch.csv", batch_header)
+    for command in ["drain ix", "plan ix", "apply ix batch.csv"] {
+      expect refusal_of(command)
+        == "vlans: ix/trunks.csv:5: trunk spare9: its state isn't open or closed\n"
+    }
+  })
+}
+
+test "a drain moves a link and its plan rows, and reopening moves nothing back" with scenarios {
+  with_closed_trunk(() => {
+    expect run_command("drain ix")
+      == CommandResult { stdout: drain_header + "ab,moved,Ann,Bo,100,100,we,wn ne,\n" }
+    for now in [closed_trunks, trunks] {
+      write_file("ix/trunks.csv", now)
+      expect run_command("drain ix") == CommandResult { stdout: drain_header }
+      expect read_file("ix/links.csv") == members_header + "ab,ann1,bo1,100,wn ne,100-102,Ann,Bo\n"
+      expect read_file("ix/plans/north.csv") == plan_header + "100,ab,wn,ne\n"
+    }
+  })
+}
+
+// Link cb has ab's tag on the only other path. Link cd could move.
+const crowded_links =
+  members_header + link_ab + "cb,cy1,bo2,100,wn,100,Cy,Bo\ncd,cy1,di1,101,we,101,Cy,Di\n"
+
+test "if one link is stuck, none moves, but the plans are still brought up to date" with scenarios {
+  with_closed_trunk(() => {
+    plant_old_plans()
+    write_file("ix/links.csv", crowded_links)
+    stdout = drain_header + "ab,stuck,Ann,Bo,100,,we,,no open path has its tag free\n"
+    expect run_command("drain ix") == CommandResult { exit_code: 1, stdout }
+    expect read_file("ix/links.csv") == crowded_links
+    expect files_in_plans() == ["east.csv", "north.csv", "west.csv"]
+    expect read_file("ix/plans/east.csv") == plan_header + "100,ab,we,bo1\n101,cd,we,di1\n"
+  })
+}
+
+test "a drain's report is printed even if a plan can't be written" with scenarios {
+  with_closed_trunk(() => {
+    write_file("ix/plans", "a file is in the way")
+    result = run_command("drain ix")
+    expect result.exit_code == 3
+    expect result.stdout == drain_header + "ab,moved,Ann,Bo,100,100,we,wn ne,\n"
+    expect result.stderr.starts_with("vlans: the links are saved, but some plans aren't: ")
+  })
+}
+
+test "a drain and another run at once act as if one ran after the other" with scenarios {
+  set_time_limit(120s)
+  other = each("drain ix", "apply ix batch.csv")
+  with_closed_trunk(() => {
+    write_file("batch.csv", batch_header + "reserve,cd,cy1,di1,100,\n")
+    check_concurrent("drain ix", other)
+  })
+}
+
+test "whatever fails, a drain moves all of its links or none" with scenarios {
+  set_time_limit(120s)
+  with_closed_trunk(() => {
+    write_file("ix/links.csv", members_header + link_ab + "cd,cy1,di1,101,we,101,Cy,Di\n")
+    expect run_command("plan ix") == CommandResult {}
+    plan_files: List<Text> = ["ix/plans/west.csv", "ix/plans/north.csv", "ix/plans/east.csv"]
+    check_all_or_nothing("drain ix", ignored_files: plan_files)
   })
 }

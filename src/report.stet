@@ -1,8 +1,9 @@
-// What became of each request, as CSV.
+// What became of each request of a batch, or each link of a drain, as CSV.
 import csv
 import printf
 import ./batch { Request }
 import ./booking { Outcome }
+import ./drain { Obstacle }
 import ./fabric { Fabric }
 import ./links { Link }
 import ./search { Blocker, Shortage }
@@ -75,4 +76,55 @@ fn shortage_text(fabric: Fabric, shortage: Shortage) -> Text {
 fn blocker_text(fabric: Fabric, kind: Str, blocker: Blocker) -> Text {
   which = if blocker.has_all { "every candidate tag" } else { "every remaining candidate tag" }
   "{which} is taken on {kind} {fabric.name_of(blocker.segment)}"
+}
+
+data DrainRow {
+  link: Text,
+  result: Text,
+  member_a: Text,
+  member_b: Text,
+  old_tag: Int,
+  tag: Int? = none,
+  old_via: Text,
+  via: Text = "",
+  reason: Text = "",
+}
+
+DrainRow is csv.Csv
+
+pub fn drain_to_csv(fabric: Fabric, outcome: drain.Outcome) -> Text {
+  rows = match outcome {
+    :drained(moves) => moves.map(move => {
+      via = links.via_text(fabric, move.to.trunks)
+      DrainRow { ..drain_row(fabric, move.link, "moved"), tag: move.to.tag, via }
+    })
+    :stuck(left) => left.map(stuck => {
+      DrainRow { ..drain_row(fabric, stuck.link, "stuck"), reason: obstacle_text(stuck.obstacle) }
+    })
+  }
+
+  var out = csv.Writer.for_programs(',', line_ending: :lf)
+  out.write_header<DrainRow>()
+  for row in rows {
+    out.write_record(row) catch _ { panic("a cell can hold any text") }
+  }
+
+  out.take_text()
+}
+
+// Returns a row with the cells that say what the link was before the drain.
+fn drain_row(fabric: Fabric, link: Link, result: Str) -> DrainRow {
+  DrainRow {
+    link: link.name,
+    result,
+    member_a: fabric.port_at(link.route.port_a).member,
+    member_b: fabric.port_at(link.route.port_b).member,
+    old_tag: link.route.tag,
+    old_via: links.via_text(fabric, link.route.trunks),
+  }
+}
+
+table obstacle_text(obstacle: Obstacle) -> Str {
+  :cut_off   => no_open_path
+  :tag_taken => "no open path has its tag free"
 }
