@@ -12,10 +12,15 @@ import ./site
 // Reserves VLAN tags for private links between an exchange's members.
 type Command =
   | apply(site: cli.File, batch: cli.File)  // carry out a batch of requests, and write the plans
-  | drain(site: cli.File)  // move every link off the closed trunks, or else move none
-  | plan(site: cli.File)  // write each switch's plan again from the saved links
+  | drain(site: cli.File, DrainOptions)     // move every link off the closed trunks, or none
+  | plan(site: cli.File)                    // write each switch's plan again from the saved links
+
+data DrainOptions {
+  retag: Bool,  // give a link another tag of its range if it can't keep its own
+}
 
 Command is cli.Cli
+DrainOptions is cli.Cli
 
 // A plan never shows a tag that a crash could give to another link.
 claim before site.save_plans(_, _, planned) { site.save_links(register: planned) returned _ }
@@ -69,9 +74,12 @@ fn apply(folder: Path, batch_file: Path) -> u8 {
   exit_code
 }
 
-fn drain_site(folder: Path) -> u8 {
+fn drain_site(folder: Path, options: DrainOptions) -> u8 {
   // The drain starts from the saved links, and nothing is reported until its result is saved.
-  claim before drain.run(_, start) { last site.load returned loaded and loaded.1 == start }
+  claim before drain.run(_, start, may_retag) {
+    may_retag == options.retag and last site.load returned loaded and loaded.1 == start
+  }
+
   claim before site.save_links(_, _, saved) {
     last drain.run returned ran and ran.register == saved
   }
@@ -80,7 +88,7 @@ fn drain_site(folder: Path) -> u8 {
 
   lock = site.lock(folder)
   (fabric, before) = site.load(folder)
-  result = drain.run(fabric, before)
+  result = drain.run(fabric, before, options.retag)
   site.save_links(folder, fabric, result.register)
 
   var exit_code: u8 = if result.outcome is :stuck(_) { 1 } else { 0 }
@@ -118,7 +126,7 @@ fn main() -> u8 {
   {
     match command {
       :apply(folder, batch_file) => apply(folder.path(), batch_file.path())
-      :drain(folder) => drain_site(folder.path())
+      :drain(folder, options) => drain_site(folder.path(), options)
       :plan(folder) => plan(folder.path())
     }
   } catch failure {

@@ -676,9 +676,87 @@ test "a drain and another run at once act as if one ran after the other" with sc
 test "whatever fails, a drain moves all of its links or none" with scenarios {
   set_time_limit(120s)
   with_closed_trunk(() => {
-    write_file("ix/links.csv", members_header + link_ab + "cd,cy1,di1,101,we,101,Cy,Di\n")
+    write_file("ix/links.csv", crowded_links)
     expect run_command("plan ix") == CommandResult {}
     plan_files: List<Text> = ["ix/plans/west.csv", "ix/plans/north.csv", "ix/plans/east.csv"]
-    check_all_or_nothing("drain ix", ignored_files: plan_files)
+    check_all_or_nothing("drain ix --retag", ignored_files: plan_files)
+  })
+}
+
+const retag_report =
+  drain_header + "ab,retagged,Ann,Bo,100,102,we,wn ne,\ncd,moved,Cy,Di,101,101,we,wn ne,\n"
+
+test "a link only gets a new tag after the links that can keep theirs have moved" with scenarios {
+  with_closed_trunk(() => {
+    write_file("ix/links.csv", crowded_links)
+    expect run_command("drain ix --retag") == CommandResult { stdout: retag_report }
+    expect read_file("ix/links.csv") == """
+      link,port_a,port_b,tag,via,tags,member_a,member_b
+      ab,ann1,bo1,102,wn ne,100-102,Ann,Bo
+      cb,cy1,bo2,100,wn,100,Cy,Bo
+      cd,cy1,di1,101,wn ne,101,Cy,Di
+
+      """
+    expect read_file("ix/plans/west.csv")
+      == plan_header + "100,cb,cy1,wn\n101,cd,cy1,wn\n102,ab,ann1,wn\n"
+    expect read_file("ix/plans/east.csv") == plan_header + "101,cd,ne,di1\n102,ab,ne,bo1\n"
+  })
+}
+
+test "a link waits for a later round, or takes a long path, to keep its tag" with scenarios {
+  with_site(() => {
+    write_file(
+      "ix/trunks.csv",
+      """
+        trunk,switch_a,switch_b,state
+        we,west,east,closed
+        wn,west,north,
+        ne,north,east,
+        ns,north,south,closed
+        ws,west,south,
+        sf,south,far,
+        fe,far,east,
+        """,
+    )
+    write_file("ix/ports.csv", handover_ports + "eve1,Eve,south\nfay1,Fay,far\n")
+    write_file(
+      "ix/links.csv",
+      members_header + """
+        a,ann1,bo1,100,we,2-4094,Ann,Bo
+        b,cy1,eve1,100,wn ns,100,Cy,Eve
+        c,di1,ann1,200,we,2-4094,Di,Ann
+        d,cy1,bo2,200,wn,200,Cy,Bo
+        e,fay1,di1,100,fe,100,Fay,Di
+        """,
+    )
+    rows = """
+      a,moved,Ann,Bo,100,100,we,wn ne,
+      b,moved,Cy,Eve,100,100,wn ns,ws,
+      c,moved,Di,Ann,200,200,we,fe sf ws,
+      """
+    expect run_command("drain ix --retag") == CommandResult { stdout: "{drain_header}{rows}\n" }
+  })
+}
+
+test "a drain that's stuck even with new tags lists just the stuck links, and why" with scenarios {
+  with_site(() => {
+    write_file("ix/trunks.csv", closed_trunks + "ns,north,south,closed\n")
+    write_file("ix/ports.csv", handover_ports + "eve1,Eve,south\n")
+    saved = members_header + """
+      ab,ann1,bo1,100,we,100-101,Ann,Bo
+      ad,ann1,di1,300,we,300,Ann,Di
+      be,bo2,eve1,7,ns,2-4094,Bo,Eve
+      cb,cy1,bo2,100,wn,100,Cy,Bo
+      db,di1,bo2,101,ne,101,Di,Bo
+
+      """
+    write_file("ix/links.csv", saved)
+    rows = """
+      ab,stuck,Ann,Bo,100,,we,,no open path has a free tag in its range
+      be,stuck,Bo,Eve,7,,ns,,no open trunks join the two ports' switches
+      """
+    expect run_command("drain ix --retag")
+      == CommandResult { exit_code: 1, stdout: "{drain_header}{rows}\n" }
+    expect read_file("ix/links.csv") == saved
   })
 }

@@ -95,8 +95,9 @@ DrainRow is csv.Csv
 pub fn drain_to_csv(fabric: Fabric, outcome: drain.Outcome) -> Text {
   rows = match outcome {
     :drained(moves) => moves.map(move => {
+      result = if move.to.tag == move.link.route.tag { "moved" } else { "retagged" }
       via = links.via_text(fabric, move.to.trunks)
-      DrainRow { ..drain_row(fabric, move.link, "moved"), tag: move.to.tag, via }
+      DrainRow { ..drain_row(fabric, move.link, result), tag: move.to.tag, via }
     })
     :stuck(left) => left.map(stuck => {
       DrainRow { ..drain_row(fabric, stuck.link, "stuck"), reason: obstacle_text(stuck.obstacle) }
@@ -125,6 +126,7 @@ fn drain_row(fabric: Fabric, link: Link, result: Str) -> DrainRow {
 }
 
 table obstacle_text(obstacle: Obstacle) -> Str {
-  :cut_off   => no_open_path
-  :tag_taken => "no open path has its tag free"
+  :cut_off     => no_open_path
+  :tag_taken   => "no open path has its tag free"
+  :range_taken => "no open path has a free tag in its range"
 }
