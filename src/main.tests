@@ -760,3 +760,24 @@ test "a drain that's stuck even with new tags lists just the stuck links, and wh
     expect read_file("ix/links.csv") == saved
   })
 }
+
+test "each drain's report, exit code, links and plans are the model's" (
+  more: Mesh,
+  seed: u64,
+  may_retag: Bool,
+) with scenarios {
+  ring: Mesh = [(0, 1), (1, 2), (2, 3), (3, 4), (4, 0)]
+  mesh: Mesh = more.first_items(4) + ring
+  command = if may_retag { "drain ix --retag" } else { "drain ix" }
+  with_site(() => {
+    write_file("ix/ports.csv", model.ports_csv())
+    for case in model.random_drains(mesh, seed, 2, may_retag) {
+      write_file("ix/trunks.csv", samples.trunks_csv(mesh, case.closed))
+      write_file("ix/links.csv", case.before)
+      exit_code: u8 = if case.report.contains(",stuck,") { 1 } else { 0 }
+      expect run_command(command) == CommandResult { exit_code, stdout: case.report }
+      expect read_file("ix/links.csv") == case.links
+      for i, plan in case.plans { expect read_file("ix/plans/s{i}.csv") == plan }
+    }
+  })
+}

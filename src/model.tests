@@ -1,9 +1,9 @@
-// A slow model of `apply`, written from README.md and NOTES.md. It runs the rows one by one, tries
-// every path and tag for each, and knows ports and trunks only by their names.
+// A slow model of `apply` and `drain`, written from README.md and NOTES.md. It takes the rows or
+// links one by one, tries every path and tag for each, and knows ports and trunks only by name.
 import random { Rng }
 import ./fabric { Fabric }
 import ./samples { Mesh, SmallSwitch }
-import ./tags { TagRange }
+import ./tags { Tag, TagRange }
 
 // Each member has a port on each switch, such as b3.
 table Member | title: Str {
@@ -287,9 +287,11 @@ fn Model.next_case(edit self, edit rng: Rng, size: Size) -> Case {
   Case { closed: @closed, batch, report, links: @links_csv(), plans }
 }
 
-fn Model.links_csv(self) -> Text {
+fn Model.links_csv(self) -> Text { csv_of(@links.sorted_by(link => link.name[..])) }
+
+fn csv_of(links: [Link]) -> Text {
   var text = "link,port_a,port_b,tag,via,tags,member_a,member_b\n"
-  for link in @links.sorted_by(link => link.name[..]) {
+  for link in links {
     text.add("{link.name},{link.from},{link.to},{link.tag},{link.via.join(" ")},{link.tags},")
     text.add("{link.from.member.title},{link.to.member.title}\n")
   }
@@ -306,4 +308,119 @@ fn Model.plan_csv(self, own: [Text]) -> Text {
   }
 
   text
+}
+
+// Returns the link on the best open path that has one of these tags free.
+fn Model.rerouted(self, link: Link, candidates: TagRange) -> Link? {
+  others = @links.filter(other => other.name != link.name)
+  var free = List<Link>()
+  for via in @open_paths(link.from, link.to) {
+    segments = via + ["{link.from}", "{link.to}"]
+    for tag in candidates.low..=candidates.high {
+      if segments.any(segment => is_taken(others, segment, tag)) { continue }
+      free.push(Link { ..link, via, tag })
+    }
+  }
+
+  free.min_by(option => (option.via.size, option.tag))
+}
+
+fn Model.on_closed_trunks(self) -> List<Link> {
+  @links.filter(link => not @is_open(link.via)).sorted_by(link => link.name.bytes)
+}
+
+// Returns whether the round moved any link.
+fn Model.drain_round(edit self, may_retag: Bool) -> Bool {
+  var has_moved = false
+  for link in @on_closed_trunks() {
+    var found = @rerouted(link, TagRange { low: Tag(link.tag), high: Tag(link.tag) })
+    if found is none and may_retag { found = @rerouted(link, link.tags) }
+    moved = found else continue
+    @links = @links.filter(other => other.name != link.name) + [moved]
+    has_moved = true
+  }
+
+  has_moved
+}
+
+// Carries out a drain, and returns its report.
+fn Model.drain(edit self, may_retag: Bool) -> Text {
+  (before, affected) = (copy @links, @on_closed_trunks())
+  while @drain_round(may_retag: false) {}
+  while may_retag and @drain_round(may_retag: true) {}
+
+  stuck = @on_closed_trunks()
+  if not stuck.is_empty() { @links = before }
+
+  var report = "link,result,member_a,member_b,old_tag,tag,old_via,via,reason\n"
+  for link in if stuck.is_empty() { affected } else { stuck } {
+    now = @link_named(link.name) else panic("a drain keeps every link")
+    (result, tag, via, reason) = if stuck.is_empty() {
+      (if now.tag == link.tag { "moved" } else { "retagged" }, "{now.tag}", now.via.join(" "), "")
+    } else if @open_paths(link.from, link.to).is_empty() {
+      ("stuck", "", "", "no open trunks join the two ports' switches")
+    } else if may_retag {
+      ("stuck", "", "", "no open path has a free tag in its range")
+    } else {
+      ("stuck", "", "", "no open path has its tag free")
+    }
+
+    report.add("{link.name},{result},{link.from.member.title},{link.to.member.title},")
+    report.add("{link.tag},{tag},{link.via.join(" ")},{via},{reason}\n")
+  }
+
+  report
+}
+
+// Their byte order isn't a dictionary's, or that of their numbers.
+const link_names: List<Text> = [
+  "a",
+  "B",
+  "b",
+  "x9",
+  "x10",
+  "x",
+  "\u{e9}",
+  "Z",
+  "z",
+  "_",
+  "7",
+  "a b",
+]
+
+// Adds a link on any path, however long, unless it would clash. There are few tags, so that the
+// links are often in each other's way.
+fn Model.add_random_link(edit self, edit rng: Rng, name: Str) {
+  members = rng.sample(Member.all, 2)
+  (from, to) = (random_port(edit rng, members[0]), random_port(edit rng, members[1]))
+  via = rng.choice(@paths[from.switch][to.switch]) else return
+  (low, size) = (2 + rng.below(3), 1 + rng.below(4))
+  tag = low + rng.below(size)
+  if (via + ["{from}", "{to}"]).any(segment => is_taken(@links, segment, tag)) { return }
+  @links.push(Link { name, from, to, via, tag, tags: TagRange { low, high: low + size - 1 } })
+}
+
+// A site's closed trunks and links.csv, with the report that a drain should print, and the
+// links.csv and plans that it should leave.
+pub data DrainCase {
+  closed: List<Text>,
+  before: Text,
+  report: Text,
+  links: Text,
+  plans: List<Text>,
+}
+
+// Each case is a site of its own.
+pub fn random_drains(mesh: Mesh, seed: u64, count: Size, may_retag: Bool) -> List<DrainCase> {
+  var model = Model.new(mesh), rng = random.new(seed)
+  List.filled_by(count, _ => {
+    model.closed = random_trunks(edit rng, mesh)
+    model.links = []
+    for name in rng.sample(link_names, 3 + rng.below(10)) { model.add_random_link(edit rng, name) }
+
+    before = csv_of(model.links)
+    report = model.drain(may_retag)
+    plans = model.attached.map(own => model.plan_csv(own))
+    DrainCase { closed: model.closed, before, report, links: model.links_csv(), plans }
+  })
 }
