@@ -16,7 +16,8 @@ type Command =
   | plan(site: cli.File)                    // write each switch's plan again from the saved links
 
 data DrainOptions {
-  retag: Bool,  // give a link another tag of its range if it can't keep its own
+  retag: Bool,    // give a link another tag of its range if it can't keep its own
+  dry_run: Bool,  // print the report, and change no file
 }
 
 Command is cli.Cli
@@ -38,6 +39,7 @@ claim never uses files except [
   site.load,
   site.save_links,
   site.save_plans,
+  site.check_plans,
 ]
 
 // Tags change hands only by a whole route at a time.
@@ -84,21 +86,33 @@ fn drain_site(folder: Path, options: DrainOptions) -> u8 {
     last drain.run returned ran and ran.register == saved
   }
 
-  claim before io.write_stdout(_) { site.save_links returned _ }
+  claim before io.write_stdout(_) { options.dry_run or site.save_links returned _ }
+
+  // These are the only two that write or remove a file.
+  claim if options.dry_run {
+    site.save_links never called and site.save_plans never called
+  }
 
   lock = site.lock(folder)
   (fabric, before) = site.load(folder)
   result = drain.run(fabric, before, options.retag)
-  site.save_links(folder, fabric, result.register)
+  if not options.dry_run { site.save_links(folder, fabric, result.register) }
 
   var exit_code: u8 = if result.outcome is :stuck(_) { 1 } else { 0 }
-  site.save_plans(folder, fabric, result.register) catch failure {
+  {
+    if options.dry_run {
+      site.check_plans(folder, fabric)
+    } else {
+      site.save_plans(folder, fabric, result.register)
+    }
+  } catch failure {
     exit_code = report_failure(failure)
   }
 
   _ = take lock  // A slow reader of the report mustn't hold up other runs.
   io.write_stdout(report.drain_to_csv(fabric, result.outcome)) catch e {
-    fail site.Failure.not_saved("the links are saved, but the report was lost: {e.unquoted()}")
+    done = if options.dry_run { "nothing has changed" } else { "the links are saved" }
+    fail site.Failure.not_saved("{done}, but the report was lost: {e.unquoted()}")
   }
 
   exit_code

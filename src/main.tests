@@ -618,7 +618,7 @@ test "a state that isn't open or closed stops every command" with scenarios {
   with_closed_trunk(() => {
     write_file("ix/trunks.csv", closed_trunks + "spare9,west,east,shut\n")
     write_file("batch.csv", batch_header)
-    for command in ["drain ix", "plan ix", "apply ix batch.csv"] {
+    for command in ["drain ix", "drain ix --dry-run", "plan ix", "apply ix batch.csv"] {
       expect refusal_of(command)
         == "vlans: ix/trunks.csv:5: trunk spare9: its state isn't open or closed\n"
     }
@@ -666,7 +666,7 @@ test "a drain's report is printed even if a plan can't be written" with scenario
 
 test "a drain and another run at once act as if one ran after the other" with scenarios {
   set_time_limit(120s)
-  other = each("drain ix", "apply ix batch.csv")
+  other = each("drain ix", "drain ix --dry-run", "apply ix batch.csv")
   with_closed_trunk(() => {
     write_file("batch.csv", batch_header + "reserve,cd,cy1,di1,100,\n")
     check_concurrent("drain ix", other)
@@ -683,12 +683,22 @@ test "whatever fails, a drain moves all of its links or none" with scenarios {
   })
 }
 
+// Runs a command with --dry-run, which has to change no file.
+fn dry_run(command: Str) -> CommandResult {
+  before = all_files()
+  result = run_command("{command} --dry-run")
+  expect all_files() == before
+  result
+}
+
 const retag_report =
   drain_header + "ab,retagged,Ann,Bo,100,102,we,wn ne,\ncd,moved,Cy,Di,101,101,we,wn ne,\n"
 
 test "a link only gets a new tag after the links that can keep theirs have moved" with scenarios {
   with_closed_trunk(() => {
     write_file("ix/links.csv", crowded_links)
+    expect dry_run("drain ix --retag") == CommandResult { stdout: retag_report }
+    expect read_file("ix/links.csv") == crowded_links
     expect run_command("drain ix --retag") == CommandResult { stdout: retag_report }
     expect read_file("ix/links.csv") == """
       link,port_a,port_b,tag,via,tags,member_a,member_b
@@ -775,9 +785,59 @@ test "each drain's report, exit code, links and plans are the model's" (
       write_file("ix/trunks.csv", samples.trunks_csv(mesh, case.closed))
       write_file("ix/links.csv", case.before)
       exit_code: u8 = if case.report.contains(",stuck,") { 1 } else { 0 }
+      expect dry_run(command) == CommandResult { exit_code, stdout: case.report }
       expect run_command(command) == CommandResult { exit_code, stdout: case.report }
       expect read_file("ix/links.csv") == case.links
       for i, plan in case.plans { expect read_file("ix/plans/s{i}.csv") == plan }
     }
+  })
+}
+
+test "a dry run doesn't start a new site, upgrade its links or remove old plans" with scenarios {
+  with_site(() => {
+    expect dry_run("drain ix") == CommandResult { stdout: drain_header }
+
+    // If it had made plans/, the site would now seem to have lost its links.
+    expect run_command("plan ix") == CommandResult {}
+    plant_old_plans()
+    write_file("ix/links.csv", links_header + "x,bo,ann,10,we,10\n")
+    expect dry_run("drain ix") == CommandResult { stdout: drain_header }
+  })
+}
+
+test "a dry run exits with 3 where the real one would fail to read plans/" with scenarios {
+  unreadable = each("ix/plans/gone1.csv", "ix/plans")
+  with_closed_trunk(() => {
+    plant_old_plans()
+    write_file("ix/links.csv", crowded_links)
+    main_host().edit_disk(disk => { disk.denied = [unreadable] })
+    problem = "an old plan might be left: {unreadable}: access is denied"
+    expect dry_run("drain ix --retag") == CommandResult {
+      exit_code: 3,
+      stdout: retag_report,
+      stderr: "vlans: nothing has changed, but in a real run {problem}\n",
+    }
+
+    real = run_command("drain ix --retag")
+    expect real.exit_code == 3 and real.stdout == retag_report
+  })
+}
+
+test "a dry run takes it that the real one's writes would succeed" with scenarios {
+  in_the_way = each("ix/plans", "ix/plans/west.csv/file")
+  with_closed_trunk(() => {
+    write_file("ix/links.csv", crowded_links)
+    write_file(in_the_way, "")
+    expect dry_run("drain ix --retag") == CommandResult { stdout: retag_report }
+  })
+}
+
+test "a drain's report that nobody reads is an error, even in a dry run" with scenarios {
+  (command, has_moved) = each(("drain ix", true), ("drain ix --dry-run", false))
+  with_closed_trunk(() => {
+    process = start_command(command)
+    process.close_output()
+    expect process.wait_for_exit(1m) == 3
+    expect read_file("ix/links.csv")?.contains("wn ne") == has_moved
   })
 }

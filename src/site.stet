@@ -96,15 +96,35 @@ pub fn save_plans(folder: Path, fabric: Fabric, register: Register) {
   }
 }
 
+// Does the reading that `save_plans` would, and fails where that would.
+pub fn check_plans(folder: Path, fabric: Fabric) {
+  claim never uses files except [files.read]
+
+  plans_folder: Path = "{folder}/plans"
+  var failures = List<io.Error>()
+  names = stray_names(plans_folder, fabric) catch e {
+    // To make the folder is a write, which a dry run takes to succeed.
+    if e.reason is not :missing | :not_folder { failures.push(e) }
+    []
+  }
+
+  for name in names {
+    _ = is_plan("{plans_folder}/{name}") catch e { failures.push(e) }
+  }
+
+  if not failures.is_empty() {
+    problems = failures.map(e => "an old plan might be left: {e.unquoted()}")
+    fail Failure.not_saved("nothing has changed, but in a real run {problems.join("; ")}")
+  }
+}
+
 // Removes the plans that aren't a present switch's. It goes on past failures, and returns them.
 fn remove_old_plans(plans_folder: Path, fabric: Fabric) -> List<io.Error> {
   claim if result.is_empty() { io.remove never failed and is_plan never failed }
 
-  present = Set.of(fabric.switches.map(switch => "{switch.name}.csv"))
-  names = io.list_names(plans_folder) catch e { return [e] }
+  names = stray_names(plans_folder, fabric) catch e { return [e] }
   var failures = List<io.Error>()
   for name in names {
-    if not name.ends_with(".csv") or present.has(name) { continue }
     file: Path = "{plans_folder}/{name}"
     {
       if is_plan(file) { io.remove(file) }
@@ -114,6 +134,12 @@ fn remove_old_plans(plans_folder: Path, fabric: Fabric) -> List<io.Error> {
   }
 
   failures
+}
+
+// Returns the names in plans/ that an old plan could have.
+fn stray_names(plans_folder: Path, fabric: Fabric) -> List<Text> {
+  present = Set.of(fabric.switches.map(switch => "{switch.name}.csv"))
+  io.list_names(plans_folder).filter(name => name.ends_with(".csv") and not present.has(name))
 }
 
 // Whether a file's first line is a plan's header. A folder, a pipe or a symbolic link is no plan.
