@@ -70,40 +70,85 @@ fn mark_taken(edit taken: Snapshot, route: Route) {
   }
 }
 
+// A link that's on a closed trunk, by its index, and what was in its way when it was last tried.
+data Waiter { index: Size, wall: BitSet? = none }
+
+// The tags that some moves have left, and the segments that they've left them on.
+data Freed { tags: BitSet = BitSet.new(), segments: BitSet = BitSet.new() }
+
+fn Freed.add(edit self, route: Route) {
+  @tags.add(route.tag)
+  for id in route.segments() { @segments.add(id) }
+}
+
+// Whether these moves could have let a wish through its wall.
+fn Freed.may_open(self, wall: BitSet, wish: Wish) -> Bool {
+  @tags.first_from(wish.tags.low) is some(tag)
+    and tag <= wish.tags.high
+    and (@segments.has(wish.port_a) or @segments.has(wish.port_b) or @segments.has_any(wall))
+}
+
 // Goes through the links that are on closed trunks, in order, until a round moves none.
+//
+// There may be a round for each link, so it passes over those that no move could have helped.
 fn move_in_rounds(fabric: Fabric, edit links: List<Link>, edit taken: Snapshot, may_retag: Bool) {
-  var waiting = List<Size>()
-  for i, link in links {
-    if is_on_closed_trunk(fabric, link) { waiting.push(i) }
+  var waiting = List<Waiter>()
+  for index, link in links {
+    if is_on_closed_trunk(fabric, link) { waiting.push(Waiter { index }) }
   }
 
+  var recent = Freed {}  // by this round and the one before
   loop {
-    var left = List<Size>()
-    for i in waiting {
-      if not try_move(fabric, edit links[i], edit taken, may_retag) { left.push(i) }
+    var left = List<Waiter>(), this_round = Freed {}
+    for waiter in take waiting {
+      index = waiter.index
+      if waiter.wall is some(wall)
+          and not recent.may_open(wall, wish_for(links[index], may_retag)) {
+        left.push(waiter)
+        continue
+      }
+
+      from = copy links[index].route
+      if try_move(fabric, edit links[index], edit taken, may_retag) is some(wall) {
+        left.push(Waiter { index, wall })
+      } else {
+        recent.add(from)
+        this_round.add(from)
+      }
     }
 
-    if left.size == waiting.size { return }
+    if this_round.tags.is_empty() { return }
     waiting = left
+    recent = this_round
   }
 }
 
-// Gives a link its best open route. If there's none, it changes nothing and returns false.
-fn try_move(fabric: Fabric, edit link: Link, edit taken: Snapshot, may_retag: Bool) -> Bool {
+// Gives a link its best open route. If there's none, it changes nothing and returns the wall.
+fn try_move(fabric: Fabric, edit link: Link, edit taken: Snapshot, may_retag: Bool) -> BitSet? {
   search.leave_out(edit taken, link.route)
-  found = best_route(fabric, taken, link, may_retag)
-  if found is some(route) { link.route = route }
+  wall = search.find_wall(fabric, taken, wish_for(link, may_retag))
+  if wall is none {
+    // A path with the link's own tag, however long, is better than any that needs a new one.
+    keeps_tag = not may_retag or search.find_wall(fabric, taken, wish_for(link, false)) is none
+    link.route = search.find_route(
+      fabric,
+      taken,
+      wish_for(link, not keeps_tag),
+      fabric.open_trunks.size,
+    ) else panic("a wish with no wall has a route")
+  }
+
   mark_taken(edit taken, link.route)
-  found is not none
+  wall
 }
 
-// A path with the link's own tag, however long, is better than any that needs a new one.
-fn best_route(fabric: Fabric, taken: Snapshot, link: Link, may_retag: Bool) -> Route? {
+fn wish_for(link: Link, may_retag: Bool) -> Wish {
   Route { tag, port_a, port_b, .. } = link.route
-  own_tag = Wish { port_a, port_b, tags: TagRange { low: tag, high: tag } }
-  kept = search.find_route(fabric, taken, own_tag, fabric.open_trunks.size)
-  if kept is not none or not may_retag { return kept }
-  search.find_route(fabric, taken, Wish { ..own_tag, tags: link.tags }, fabric.open_trunks.size)
+  Wish {
+    port_a,
+    port_b,
+    tags: if may_retag { link.tags } else { TagRange { low: tag, high: tag } },
+  }
 }
 
 fn obstacle_for(fabric: Fabric, link: Link, may_retag: Bool) -> Obstacle {

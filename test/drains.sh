@@ -1,0 +1,85 @@
+#!/bin/sh
+# A drain of thousands of links should take seconds at most, even if it needs thousands of rounds.
+set -eu
+
+# As in shapes.sh, a development build's time says nothing.
+if [ ! -e "$PROGRAM.needs" ]; then
+  echo "it only times an optimized build, so add --thorough" > "$SKIP_FILE"
+  exit 0
+fi
+
+# Runs awk code that calls trunk, port and link to write a site. Then it drains the site, and checks
+# that the report has just so many rows with the given result, as the dry run's has.
+check() {
+  name=$1 result=$2 count=$3 code=$4
+  mkdir "$name"
+  (cd "$name" && awk '
+    function trunk(id, a, b, state) { print id ",s" a ",s" b "," state > "trunks.csv" }
+    function port(id, at) { print id ",m" id ",s" at > "ports.csv" }
+    function link(id, a, b, tag, via, tags) {
+      print id "," a "," b "," tag "," via "," tags > "links.csv"
+    }
+    function x(i) { return sprintf("x%04d", i) }
+    BEGIN {
+      print "trunk,switch_a,switch_b,state" > "trunks.csv"
+      print "port,member,switch" > "ports.csv"
+      print "link,port_a,port_b,tag,via,tags" > "links.csv"
+      '"$code"'
+    }')
+
+  expected=0
+  [ "$result" != stuck ] || expected=1
+  for option in --dry-run ""; do
+    status=0
+    timeout 30 "$PROGRAM" drain "$name" --retag $option > "report$option.csv" || status=$?
+    [ "$status" = "$expected" ] || { echo "$name: exit code $status" >&2; exit 1; }
+  done
+
+  cmp report.csv report--dry-run.csv
+  found=$(grep -c ",$result," report.csv)
+  [ "$found" = "$count" ] || { echo "$name: $found rows were $result" >&2; exit 1; }
+
+  # The closed trunks' names start with "shut".
+  if [ "$result" != stuck ] && grep -q shut "$name/links.csv" "$name"/plans/*.csv; then
+    echo "$name: a closed trunk still has a link" >&2
+    exit 1
+  fi
+}
+
+# A full trunk closes, and each search may look at 4,949 others.
+check mesh moved 4093 '
+  trunk("shut", 0, 1, "closed")
+  for (a = 2; a < 100; a++) for (b = 0; b < a; b++) trunk("t" a "-" b, a, b)
+  port("a", 0); port("b", 1)
+  for (i = 2; i <= 4094; i++) link(x(i), "a", "b", i, "shut", "2-4094")'
+
+# The same, but every other way to port a is full.
+check full stuck 4093 '
+  trunk("shut", 0, 1, "closed"); trunk("t", 0, 2)
+  for (a = 2; a < 100; a++) for (b = 1; b < a; b++) trunk("t" a "-" b, a, b)
+  port("a", 0); port("b", 1); port("c", 0); port("d", 2)
+  for (i = 2; i <= 4094; i++) {
+    link(x(i), "a", "b", i, "shut", "2-4094")
+    link("y" i, "c", "d", i, "t", i)
+  }'
+
+# Each link needs the tag that the next one has on their shared port, so a round moves just one.
+check tags retagged 4000 '
+  port("a", 2); port("c", 2)
+  for (side = 0; side < 2; side++) {
+    trunk("shut" side, 2, side, "closed"); trunk("t" side, 2, side)
+    port("b" side, side); port("d" side, side)
+  }
+  for (i = 2; i < 4002; i++) {
+    link(x(i), "a", "b" i % 2, i, "shut" i % 2, i "-" i + 1)
+    link("y" i, "c", "d" i % 2, i, "t" i % 2, i)
+  }'
+
+# All have one tag, and each needs the trunk to the hub that the next one is on.
+check hub moved 3000 '
+  trunk("t0", 0, "hub")
+  for (i = 1; i <= 3000; i++) {
+    trunk("t" i, i, "hub"); trunk("shut" i, i, i - 1, "closed")
+    port("a" i, i); port("b" i, "hub")
+    link(x(i), "a" i, "b" i, 100, "shut" i " t" i - 1, 100)
+  }'
