@@ -32,16 +32,37 @@ test "many drains have every kind of answer, and each is the model's" {
   for words in kinds { expect reports.contains(words) }
 }
 
+// Returns the report's rows, for a drain with --retag.
+fn report_for(mesh: Mesh, closed: List<Text>, saved: Str) -> List<Text> {
+  fabric = model.fabric_of(mesh, closed)
+  before = links.parse(fabric, "link,port_a,port_b,tag,via,tags\n{saved}\n")
+  outcome = run(fabric, before, may_retag: true).outcome
+  report.drain_to_csv(fabric, outcome).lines()[1..].map(line => "{line}")
+}
+
 test "a link keeps a tag that a retagged link has left, though a new one has a shorter path" {
   // Link w makes y give up tag 5, which frees it on t2 for the other link to go around v. Link x
   // has to wait a round for that, and z could take another tag on t1.
-  (row, rows_after) = each(
+  (row, expected) = each(
     ("x,c0,a1,5,t0,5", ["x,moved,Cy,Ann,5,5,t0,t2 t3,", "y,retagged,Ann,Bo,5,6,t2 t4,t5,"]),
     ("z,c0,a1,5,t0,2-9", ["y,retagged,Ann,Bo,5,6,t2 t4,t5,", "z,moved,Cy,Ann,5,5,t0,t2 t3,"]),
   )
-  fabric = model.fabric_of([(0, 1), (0, 1), (0, 2), (2, 1), (2, 3), (0, 3), (4, 0)], ["t0", "t4"])
-  others = "v,a4,b1,5,t6 t1,5\nw,b0,a3,5,t5,5\ny,a0,b3,5,t2 t4,5-6\n"
-  before = links.parse(fabric, "link,port_a,port_b,tag,via,tags\n{others}{row}\n")
-  outcome = run(fabric, before, may_retag: true).outcome
-  expect report.drain_to_csv(fabric, outcome).lines()[1..] == rows_after
+  mesh: Mesh = [(0, 1), (0, 1), (0, 2), (2, 1), (2, 3), (0, 3), (4, 0)]
+  saved = "v,a4,b1,5,t6 t1,5\nw,b0,a3,5,t5,5\ny,a0,b3,5,t2 t4,5-6\n{row}"
+  expect report_for(mesh, ["t0", "t4"], saved) == expected.map(line => "{line}")
+}
+
+test "a link takes a tag that a later link has left on either of its ports" {
+  (ports, members) = each(("a0,b1", "Ann,Bo"), ("b1,a0", "Bo,Ann"))
+  saved = "v,b0,c1,5,t1,5\nw,a1,c2,6,t3,6\nx,{ports},5,t0,5-6\ny,b1,a2,6,t2,6-7"
+  expect report_for([(0, 1), (0, 1), (1, 2), (1, 2)], ["t0", "t2"], saved)
+    == ["x,retagged,{members},5,6,t0,t1,", "y,retagged,Bo,Ann,6,7,t2,t3,"]
+}
+
+test "what a link leaves in a later round goes to the next in that round, not to the first" {
+  // Links w and y both need t2. Link x leaves it in the second round, once z has left t4.
+  mesh: Mesh = [(0, 1), (0, 1), (0, 1), (0, 2), (1, 2), (1, 3), (2, 3)]
+  saved = "w,a1,b0,5,t0,5\nx,c1,a2,5,t2 t3,5\ny,b1,a0,5,t1,5\nz,b2,a3,5,t4 t5,5"
+  expect report_for(mesh, ["t0", "t1", "t3", "t5"], saved)
+    == ["w,stuck,Ann,Bo,5,,t0,,no open path has a free tag in its range"]
 }
