@@ -125,11 +125,12 @@ pub fn propose(fabric: Fabric, wish: Wish, current: Route?) -> Route? {
 
   taken = snapshot([wish.port_a, wish.port_b] + fabric.open_trunks, current)
   prove every other: Route {
-    if other.is_path(fabric) and other.is_free_in(taken) {
+    if other.meets(fabric, wish) and other.is_free_in(taken) {
       other.trunks.size <= fabric.open_trunks.size
     }
   } by {
     search.has_only_trunks(fabric, other)
+    prove fabric.are_open(other.trunks)
   }
 
   search.find_route(fabric, taken, wish, fabric.open_trunks.size)

@@ -56,11 +56,29 @@ pub fn are_joined(fabric: Fabric, from: SwitchId, to: SwitchId) -> Bool {
   var is_found = List.filled(fabric.switches.size, false), waiting: List<SwitchId> = [from]
   is_found[from] = true
   while waiting.pop() is some(switch) {
-    for hop in fabric.switches[switch].hops {
+    invariant is_found.size == fabric.switches.size and is_found.get(from) == true
+    invariant every id, here in fabric.switches {
+      not is_found[id] or waiting.has(id) or are_found(is_found, here.hops)
+    }
+
+    for i, hop in fabric.switches[switch].hops {
+      invariant is_found.size == fabric.switches.size and is_found.get(from) == true
+      invariant every id, here in fabric.switches {
+        id == switch or not is_found[id] or waiting.has(id) or are_found(is_found, here.hops)
+      }
+
+      invariant are_found(is_found, fabric.switches[switch].hops[..i])
+
       if is_found[hop.to] { continue }
       is_found[hop.to] = true
       waiting.push(hop.to)
     }
+  }
+
+  prove every other: List<SegmentId> {
+    if leads(fabric, from, to, other) { is_found.get(to) == true }
+  } by {
+    stays_inside(fabric, is_found, from, other)
   }
 
   is_found[to]
@@ -80,11 +98,11 @@ fn first_descent(
   proved require have_descents(fabric, distances)
   claim never panics
   claim result.size == length and descends(fabric, distances, from, result)
-  claim fabric.are_open(result)
 
   var path = List<SegmentId>(), at = from
   for left in reverse 0..length {
     invariant path.size == length - left and end_of(fabric, from, path) == at
+    invariant fabric.are_open(path)
     invariant every i in 0..=path.size {
       is_at_distance(fabric, distances, from, path[..i], length - i)
     }
@@ -107,6 +125,7 @@ fn all_descents(
   from: SwitchId,
   length: Size,
 ) -> List<SegmentId> {
+  claim fabric.are_open(result)
   claim every path: List<SegmentId> {
     if path.size == length and descends(fabric, distances, from, path) {
       every trunk in path { result.has(trunk) }
@@ -148,9 +167,10 @@ fn descend(
   edit trunks: List<SegmentId>,
 ) -> Set<SwitchId> {
   claim every trunk in old trunks { trunks.has(trunk) }
+  claim if fabric.are_open(old trunks) { fabric.are_open(trunks) }
   claim every switch in level {
     switch < fabric.switches.size
-      and has_hops(distances, fabric.switches[switch].hops, left, trunks, result)
+      and has_hops(fabric, distances, fabric.switches[switch].hops, left, trunks, result)
   }
 
   var next = Set<SwitchId>()
@@ -158,7 +178,7 @@ fn descend(
     spec next_before = next
     for i, hop in fabric.switches[switch].hops {
       invariant every reached in next_before { next.has(reached) }
-      invariant has_hops(distances, fabric.switches[switch].hops[..i], left, trunks, next)
+      invariant has_hops(fabric, distances, fabric.switches[switch].hops[..i], left, trunks, next)
 
       if distances[hop.to] != left or fabric.is_closed(hop.trunk) { continue }
       trunks.push(hop.trunk)
@@ -190,7 +210,7 @@ fn distances_to(fabric: Fabric, goal: SwitchId) -> Distances {
         and is_queue(distances, found)
       invariant found[found.size - 1].1 <= distance + 1
       invariant every j in 0..done { is_settled(fabric, distances, found[j].0) }
-      invariant are_within(distances, fabric.switches[switch].hops[..i], distance + 1)
+      invariant are_within(fabric, distances, fabric.switches[switch].hops[..i], distance + 1)
 
       if distances[hop.to] is not none or fabric.is_closed(hop.trunk) { continue }
       prove fabric.switches[hop.to].hops.has(Hop { trunk: hop.trunk, to: switch })

@@ -22,16 +22,19 @@ spec fn starts_at(distances: Distances, goal: SwitchId) -> Bool {
     and every switch, distance in distances { (distance == 0) == (switch == goal) }
 }
 
-spec fn are_within(distances: Distances, hops: [Hop], limit: Int) -> Bool {
+spec fn are_within(fabric: Fabric, distances: Distances, hops: [Hop], limit: Int) -> Bool {
   every hop in hops {
-    distance_of(distances, hop.to) is some(distance) and distance <= limit
+    if fabric.is_open(hop.trunk) {
+      distance_of(distances, hop.to) is some(distance) and distance <= limit
+    }
   }
 }
 
-// If a switch has a distance, each of its neighbors is at most one trunk further.
+// If a switch has a distance, each neighbor across an open trunk is at most one further.
 spec fn is_settled(fabric: Fabric, distances: Distances, switch: Int) -> Bool {
   distance = distance_of(distances, switch) else return true
-  fabric.switches.get(switch) is some(here) and are_within(distances, here.hops, distance + 1)
+  fabric.switches.get(switch) is some(here)
+    and are_within(fabric, distances, here.hops, distance + 1)
 }
 
 spec fn are_distances(fabric: Fabric, distances: Distances, goal: SwitchId) -> Bool {
@@ -39,12 +42,14 @@ spec fn are_distances(fabric: Fabric, distances: Distances, goal: SwitchId) -> B
     and every switch in 0..distances.size { is_settled(fabric, distances, switch) }
 }
 
-// Every switch with a distance, apart from the goal, has a neighbor that's one nearer.
+// Every switch with a distance, apart from the goal, has an open trunk that leads one nearer.
 spec fn have_descents(fabric: Fabric, distances: Distances) -> Bool {
   every switch, here in fabric.switches {
     if distance_of(distances, switch) is some(distance) and distance > 0 {
       any hop in here.hops {
-        distance_of(distances, hop.to) is some(nearer) and nearer == distance - 1
+        fabric.is_open(hop.trunk)
+          and distance_of(distances, hop.to) is some(nearer)
+          and nearer == distance - 1
       }
     }
   }
@@ -73,9 +78,9 @@ spec fn is_at_distance(
     and distance == left
 }
 
-// Each trunk of the path leads one nearer to the goal, and the last one gets there.
+// Each trunk of the path is open and leads one nearer to the goal, and the last one gets there.
 spec fn descends(fabric: Fabric, distances: Distances, from: SwitchId, path: [SegmentId]) -> Bool {
-  every i in 0..=path.size {
+  fabric.are_open(path) and every i in 0..=path.size {
     is_at_distance(fabric, distances, from, path[..i], path.size - i)
   }
 }
@@ -94,6 +99,7 @@ spec fn has_start(
 }
 
 spec fn has_hops(
+  fabric: Fabric,
   distances: Distances,
   hops: [Hop],
   left: Int,
@@ -101,13 +107,15 @@ spec fn has_hops(
   next: Set<SwitchId>,
 ) -> Bool {
   every hop in hops {
-    if distance_of(distances, hop.to) is some(distance) and distance == left {
+    if fabric.is_open(hop.trunk)
+        and distance_of(distances, hop.to) is some(distance)
+        and distance == left {
       trunks.has(hop.trunk) and next.has(hop.to)
     }
   }
 }
 
-// A switch on a path is no further from the goal than the rest of the path is long.
+// A switch on an open path is no further from the goal than the rest of the path is long.
 proof fn is_near_end(
   fabric: Fabric,
   distances: Distances,
@@ -118,6 +126,7 @@ proof fn is_near_end(
 ) {
   require are_distances(fabric, distances, to),
     end_of(fabric, from, path) == to,
+    fabric.are_open(path),
     0 <= i <= path.size
   claim end_of(fabric, from, path[..i]) is some(switch)
     and distance_of(distances, switch) is some(distance)
@@ -127,7 +136,7 @@ proof fn is_near_end(
   if i < path.size { is_near_end(fabric, distances, from, to, path, i + 1) }
 }
 
-// No path is shorter than the distance, and one that's no longer gets nearer with each trunk.
+// No open path is shorter than the distance, and one that's no longer gets nearer with each trunk.
 proof fn is_no_shortcut(
   fabric: Fabric,
   distances: Distances,
@@ -135,7 +144,9 @@ proof fn is_no_shortcut(
   to: SwitchId,
   path: [SegmentId],
 ) {
-  require are_distances(fabric, distances, to), end_of(fabric, from, path) == to
+  require are_distances(fabric, distances, to),
+    end_of(fabric, from, path) == to,
+    fabric.are_open(path)
   claim distance_of(distances, from) is some(least)
     and least <= path.size
     and if least == path.size { descends(fabric, distances, from, path) }
@@ -148,4 +159,23 @@ proof fn is_no_shortcut(
       is_near_end(fabric, distances, from, to, path, i)
     }
   }
+}
+
+spec fn are_found(is_found: [Bool], hops: [Hop]) -> Bool {
+  every hop in hops { is_found.get(hop.to) == true }
+}
+
+// No trunk leads out of the switches that have been found.
+spec fn is_sealed(fabric: Fabric, is_found: [Bool]) -> Bool {
+  every switch, here in fabric.switches {
+    if is_found.get(switch) == true { are_found(is_found, here.hops) }
+  }
+}
+
+proof fn stays_inside(fabric: Fabric, is_found: [Bool], from: SwitchId, path: [SegmentId]) {
+  require is_sealed(fabric, is_found), is_found.get(from) == true
+  claim if end_of(fabric, from, path) is some(end) { is_found.get(end) == true }
+  decreases path.size
+
+  if not path.is_empty() { stays_inside(fabric, is_found, from, path[..path.size - 1]) }
 }
