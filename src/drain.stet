@@ -3,7 +3,7 @@
 // Each link's path depends on all the moves before it, anywhere in the fabric, so a drain is one
 // task. It works on its own copy of the links, which is what lets it give up.
 import bitset { BitSet }
-import ./fabric { Fabric }
+import ./fabric { Fabric, SegmentId }
 import ./links { Link, Register }
 import ./paths
 import ./search { Route, Snapshot, Wish }
@@ -21,8 +21,54 @@ pub type Outcome = drained(List<Move>) | stuck(List<Stuck>)
 
 pub data Result { outcome: Outcome, register: Register }
 
+// All that a drain may do to a link. It only moves one that's on a closed trunk, and to open ones.
+spec fn may_become(fabric: Fabric, was: Link, now: Link, may_retag: Bool) -> Bool {
+  now == was or (not fabric.are_open(was.route.trunks) and is_rerouted(fabric, was, now, may_retag))
+}
+
+spec fn is_rerouted(fabric: Fabric, was: Link, now: Link, may_retag: Bool) -> Bool {
+  now.name == was.name
+    and now.tags == was.tags
+    and now.route.port_a == was.route.port_a
+    and now.route.port_b == was.route.port_b
+    and now.route.is_path(fabric)
+    and fabric.are_open(now.route.trunks)
+    and (now.route.tag == was.route.tag
+      or (may_retag and was.tags.low <= now.route.tag <= was.tags.high))
+}
+
+spec fn may_all_become(fabric: Fabric, was: [Link], now: [Link], may_retag: Bool) -> Bool {
+  now.size == was.size and every i in 0..was.size { may_become(fabric, was[i], now[i], may_retag) }
+}
+
+spec fn has_only_open(fabric: Fabric, taken: Snapshot) -> Bool {
+  every id: SegmentId {
+    if taken.has(id) { fabric.is_open(id) }
+  }
+}
+
 pub fn run(fabric: Fabric, before: Register, may_retag: Bool) -> Result {
-  start = before.links.sorted_by(link => link.name[..])
+  claim may_all_become(fabric, by_name(before), result.register.links, may_retag)
+
+  // It empties every closed trunk, or else it moves nothing and names a link that's on one.
+  claim match result.outcome {
+    :drained(_) => every link in result.register.links { fabric.are_open(link.route.trunks) }
+    :stuck(left) => result.register.links == by_name(before)
+      and not left.is_empty()
+      and every stuck in left {
+        by_name(before).has(stuck.link) and not fabric.are_open(stuck.link.route.trunks)
+      }
+  }
+
+  // No link changes without a move that says so, since that's how its members get to hear of it.
+  claim if result.outcome is :drained(moves) {
+    every i, link in by_name(before) {
+      result.register.links[i] == link
+        or moves.has(Move { link, to: result.register.links[i].route })
+    }
+  }
+
+  start = by_name(before)
   var links = copy start, taken = tags_taken(fabric, start)
 
   // A new tag makes work for the link's members, so no link gets one while any can move without.
@@ -45,6 +91,8 @@ pub fn run(fabric: Fabric, before: Register, may_retag: Bool) -> Result {
   Result { outcome: :drained(moves), register: register_of(links) }
 }
 
+fn by_name(register: Register) -> List<Link> { register.links.sorted_by(link => link.name[..]) }
+
 fn is_on_closed_trunk(fabric: Fabric, link: Link) -> Bool {
   fabric.first_closed(link.route.trunks) is not none
 }
@@ -55,6 +103,8 @@ fn register_of(take links: List<Link>) -> Register {
 
 // Returns a snapshot of the ports and the open trunks, so that no search uses a closed one.
 fn tags_taken(fabric: Fabric, links: [Link]) -> Snapshot {
+  claim has_only_open(fabric, result)
+
   var taken: Snapshot = Map()
   for id, segment in fabric.segments {
     if not segment.is_closed { taken[id] = BitSet.new() }
@@ -65,6 +115,8 @@ fn tags_taken(fabric: Fabric, links: [Link]) -> Snapshot {
 }
 
 fn mark_taken(edit taken: Snapshot, route: Route) {
+  claim every id: SegmentId { taken.has(id) == (old taken).has(id) }
+
   for id in route.segments() {
     if edit taken.get(id) is some(on_segment) { on_segment.add(route.tag) }
   }
@@ -72,6 +124,12 @@ fn mark_taken(edit taken: Snapshot, route: Route) {
 
 // A link that's on a closed trunk, by its index, and what was in its way when it was last tried.
 data Waiter { index: Size, wall: BitSet? = none }
+
+spec fn were_on_closed_trunks(fabric: Fabric, links: [Link], waiting: [Waiter]) -> Bool {
+  every waiter in waiting {
+    links.get(waiter.index) is some(link) and not fabric.are_open(link.route.trunks)
+  }
+}
 
 // The tags that some moves have left, and the segments that they've left them on.
 data Freed { tags: BitSet = BitSet.new(), segments: BitSet = BitSet.new() }
@@ -92,6 +150,9 @@ fn Freed.may_open(self, wall: BitSet, wish: Wish) -> Bool {
 //
 // There may be a round for each link, so it passes over those that no move could have helped.
 fn move_in_rounds(fabric: Fabric, edit links: List<Link>, edit taken: Snapshot, may_retag: Bool) {
+  proved require has_only_open(fabric, taken)
+  claim has_only_open(fabric, taken) and may_all_become(fabric, old links, links, may_retag)
+
   var waiting = List<Waiter>()
   for index, link in links {
     if is_on_closed_trunk(fabric, link) { waiting.push(Waiter { index }) }
@@ -99,8 +160,14 @@ fn move_in_rounds(fabric: Fabric, edit links: List<Link>, edit taken: Snapshot, 
 
   var recent = Freed {}  // by this round and the one before
   loop {
+    invariant has_only_open(fabric, taken) and may_all_become(fabric, old links, links, may_retag)
+    invariant were_on_closed_trunks(fabric, old links, waiting)
+
     var left = List<Waiter>(), this_round = Freed {}
     for waiter in take waiting {
+      invariant has_only_open(fabric, taken) and may_all_become(fabric, old links, links, may_retag)
+      invariant were_on_closed_trunks(fabric, old links, left)
+
       index = waiter.index
       if waiter.wall is some(wall)
           and not recent.may_open(wall, wish_for(links[index], may_retag)) {
@@ -125,6 +192,14 @@ fn move_in_rounds(fabric: Fabric, edit links: List<Link>, edit taken: Snapshot, 
 
 // Gives a link its best open route. If there's none, it changes nothing and returns the wall.
 fn try_move(fabric: Fabric, edit link: Link, edit taken: Snapshot, may_retag: Bool) -> BitSet? {
+  proved require has_only_open(fabric, taken)
+  claim has_only_open(fabric, taken)
+  claim if result is none {
+    is_rerouted(fabric, old link, link, may_retag)
+  } else {
+    link == old link
+  }
+
   search.leave_out(edit taken, link.route)
   wall = search.find_wall(fabric, taken, wish_for(link, may_retag))
   if wall is none {

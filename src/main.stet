@@ -88,6 +88,11 @@ fn drain_site(folder: Path, options: DrainOptions) -> u8 {
 
   claim before io.write_stdout(_) { options.dry_run or site.save_links returned _ }
 
+  // Exit code 0 tells the operator that the closed trunks are empty.
+  claim if succeeds and result <= 1 {
+    last drain.run returned ran and (result == 1) == (ran.outcome is :stuck(_))
+  }
+
   // These are the only two that write or remove a file.
   claim if options.dry_run {
     site.save_links never called and site.save_plans never called
