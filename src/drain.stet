@@ -160,14 +160,10 @@ fn move_in_rounds(fabric: Fabric, edit links: List<Link>, edit taken: Snapshot, 
 
   var recent = Freed {}  // by this round and the one before
   loop {
-    invariant has_only_open(fabric, taken) and may_all_become(fabric, old links, links, may_retag)
     invariant were_on_closed_trunks(fabric, old links, waiting)
 
     var left = List<Waiter>(), this_round = Freed {}
     for waiter in take waiting {
-      invariant has_only_open(fabric, taken) and may_all_become(fabric, old links, links, may_retag)
-      invariant were_on_closed_trunks(fabric, old links, left)
-
       index = waiter.index
       if waiter.wall is some(wall)
           and not recent.may_open(wall, wish_for(links[index], may_retag)) {

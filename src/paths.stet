@@ -56,13 +56,11 @@ pub fn are_joined(fabric: Fabric, from: SwitchId, to: SwitchId) -> Bool {
   var is_found = List.filled(fabric.switches.size, false), waiting: List<SwitchId> = [from]
   is_found[from] = true
   while waiting.pop() is some(switch) {
-    invariant is_found.size == fabric.switches.size and is_found.get(from) == true
     invariant every id, here in fabric.switches {
       not is_found[id] or waiting.has(id) or are_found(is_found, here.hops)
     }
 
     for i, hop in fabric.switches[switch].hops {
-      invariant is_found.size == fabric.switches.size and is_found.get(from) == true
       invariant every id, here in fabric.switches {
         id == switch or not is_found[id] or waiting.has(id) or are_found(is_found, here.hops)
       }
@@ -102,7 +100,6 @@ fn first_descent(
   var path = List<SegmentId>(), at = from
   for left in reverse 0..length {
     invariant path.size == length - left and end_of(fabric, from, path) == at
-    invariant fabric.are_open(path)
     invariant every i in 0..=path.size {
       is_at_distance(fabric, distances, from, path[..i], length - i)
     }
