@@ -71,7 +71,7 @@ pub fn run(fabric: Fabric, before: Register, may_retag: Bool) -> Result {
   start = by_name(before)
   var links = copy start, taken = tags_taken(fabric, start)
 
-  // A new tag makes work for the link's members, so no link gets one while any can move without.
+  // A new tag makes work for the link's members, so the links that can keep theirs go first.
   move_in_rounds(fabric, edit links, edit taken, may_retag: false)
   if may_retag {
     move_in_rounds(fabric, edit links, edit taken, may_retag: true)
@@ -91,7 +91,11 @@ pub fn run(fabric: Fabric, before: Register, may_retag: Bool) -> Result {
   Result { outcome: :drained(moves), register: register_of(links) }
 }
 
-fn by_name(register: Register) -> List<Link> { register.links.sorted_by(link => link.name[..]) }
+fn by_name(register: Register) -> List<Link> {
+  claim is_permutation(result, register.links)
+
+  register.links.sorted_by(link => link.name[..])
+}
 
 fn is_on_closed_trunk(fabric: Fabric, link: Link) -> Bool {
   fabric.first_closed(link.route.trunks) is not none
