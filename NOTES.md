@@ -1,7 +1,8 @@
 # Notes
 
 ## Open questions
-None.
+- **With `--accept`, what should a row get if an earlier accepted row has taken its proposal?** The ticket grants each row "that proposal", but two proposals may want the same tag, and rule 2 forbids that. For now the later row gets a new proposal in its turn, and is granted that one, since the operator said yes without seeing either. It could stay refused instead.
+- **With `--accept`, should a row that stays refused still show a proposal that an accepted row has taken?** The ticket reports other rows "as today", but rule 6 says that a proposal is free. For now such a row gets a new proposal, or none.
 
 ## Rules that must always hold
 1. Every reserved tag is from 2 to 4094.
@@ -18,14 +19,19 @@ None.
 12. A drain empties every closed trunk or moves nothing, even if it crashes, and changes no tag without `--retag`.
 13. A drained link keeps its name, ports and tag range, and no other link changes.
 14. A dry run changes no file, and gives the report and exit code that the real run would, if its writes succeeded.
+15. `--accept` never changes what a row gets if that row is granted without it, and no proposal is granted without `--accept`.
+16. The report shows a row as accepted only if its link is saved with that tag and path.
+17. `--accept` never grants a proposal to a row with a `via`, or to one whose link is named by any later row, even a bad one.
 
 ## Other rules
 - The shortest path has the fewest trunks, all of them open. Among the shortest paths, a moving link's own tag wins, then the lowest free tag, and then the trunks that come first in trunks.csv.
-- `apply` never takes a longer path unless `via` asks for it, and a path never passes a switch twice.
+- `apply` never takes a longer path unless `via` or `--accept` asks for it, and a path never passes a switch twice.
 - A refusal's candidates are the tags asked for that both ports have free. If the ports have none, it names a port, and the candidates are all the tags asked for.
 - It names the first trunk that has every candidate taken, on the row's `via`, or else on the first of the shortest paths. If no one trunk has them all, it names the one that has the last of them, and says "every remaining candidate tag".
 - A proposal is the shortest route that's free once the whole batch has run, so after a later cancellation it may be no longer than the refused one. It holds nothing, so two proposals may want the same tag.
 - Only a move's proposal may use a tag that's held, and only that of the link which the move would replace if it were sent again.
+- `--accept` grants proposals in row order, once all of them have been made. A proposal that's still free stands, even if an accepted move has since freed a shorter route. A row that had none gets none.
+- If an accepted row takes another row's proposal, that row gets the shortest route that's still free instead. One that can be accepted is granted it in its turn, or stays refused with no proposal if there's none then. Any other is proposed it after the last acceptance. A refusal's trunk and reason don't change.
 - A bad row is refused, and the other rows go ahead. Broken CSV, or a column that's missing or there twice, stops the whole batch. Unknown columns are ignored, and so are a cancellation's other cells.
 - A `move` row names one link, so a port with three links takes three moves.
 - A link joins two different members, and a move can't change them. It can change the ports, the tag range or the path.
