@@ -1,7 +1,7 @@
 # Notes
 
 ## Open questions
-- **With `--accept`, what should a row get if an earlier accepted row has taken its proposal?** The ticket grants each row "that proposal", but two proposals may want the same tag, and rule 2 forbids that. For now the later row gets a new proposal in its turn, and is granted that one, since the operator said yes without seeing either. It could stay refused instead.
+- **With `--accept`, what should a row get if an earlier accepted row has taken its proposal?** The ticket grants each row "that proposal", but two proposals may want the same tag, and rule 2 forbids that. For now the later row gets a new proposal once the other rows have had theirs, and is granted that one, since the operator said yes without seeing either. It could stay refused instead.
 - **With `--accept`, should a row that stays refused still show a proposal that an accepted row has taken?** The ticket reports other rows "as today", but rule 6 says that a proposal is free. For now such a row gets a new proposal, or none.
 
 ## Rules that must always hold
@@ -31,7 +31,7 @@
 - A proposal is the shortest route that's free once the whole batch has run, so after a later cancellation it may be no longer than the refused one. It holds nothing, so two proposals may want the same tag.
 - Only a move's proposal may use a tag that's held, and only that of the link which the move would replace if it were sent again.
 - `--accept` grants proposals in row order, once all of them have been made. A proposal that's still free stands, even if an accepted move has since freed a shorter route. A row that had none gets none.
-- If an accepted row takes another row's proposal, that row gets the shortest route that's still free instead. One that can be accepted is granted it in its turn, or stays refused with no proposal if there's none then. Any other is proposed it after the last acceptance. A refusal's trunk and reason don't change.
+- If an accepted row takes another row's proposal, that row gets the shortest route that's still free instead. Those that can be accepted are granted theirs in a second round, in row order, or stay refused with no proposal if there's none in their turn. Any other row is proposed it after that round. A refusal's trunk and reason don't change.
 - A bad row is refused, and the other rows go ahead. Broken CSV, or a column that's missing or there twice, stops the whole batch. Unknown columns are ignored, and so are a cancellation's other cells.
 - A `move` row names one link, so a port with three links takes three moves.
 - A link joins two different members, and a move can't change them. It can change the ports, the tag range or the path.

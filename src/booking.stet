@@ -13,6 +13,7 @@ pub type Outcome =
   | moved(Link)
   | canceled(Link)
   | unchanged(Link)  // the link was already as the request asks
+  | accepted(Link)   // the request was blocked, and has been granted its proposal
   | blocked(Refusal)
   | closed_trunk(SegmentId)  // the first in the request's via
   | cut_off                  // every path has a closed trunk
@@ -31,7 +32,12 @@ pub data Result { outcomes: List<Outcome>, register: Register }
 // The links that exist, by name.
 type Book = Map<Text, Link>
 
-pub fn run(fabric: Fabric, before: Register, requests: [Request]) -> Result {
+pub fn run(
+  fabric: Fabric,
+  before: Register,
+  requests: [Request],
+  may_accept: Bool = false,
+) -> Result {
   with Segments = ledger.empty(fabric) {
     for link in before.links {
       if not ledger.reserve(link.name, link.route) { panic("a register's links don't clash") }
@@ -57,12 +63,60 @@ pub fn run(fabric: Fabric, before: Register, requests: [Request]) -> Result {
       }
     }
 
+    if may_accept { accept_proposals(fabric, edit book, requests, edit outcomes) }
+
     register = Register.of(book.values().sorted_by(link => link.name[..])) catch _ {
       panic("the ledger gave one tag to two links")
     }
 
     Result { outcomes, register }
   }
+}
+
+// Grants the blocked requests their proposals, in row order. It passes over a row that chose its
+// path, and one whose link is named again by a later row.
+fn accept_proposals(
+  fabric: Fabric,
+  edit book: Book,
+  requests: [Request],
+  edit outcomes: List<Outcome>,
+) {
+  var last_rows = Map<Text, Size>()
+  for index, request in requests { last_rows[request.link] = index }
+
+  var outbid = List<Size>()  // the rows whose proposal an earlier row has taken
+  for index, request in requests {
+    :blocked(refusal) = outcomes[index] else continue
+    if refusal.proposal is none or has_via(request) { continue }
+    if last_rows.get(request.link) != index { continue }
+
+    outcomes[index] = accept(fabric, edit book, request, refusal)
+    if outcomes[index] is :blocked(_) { outbid.push(index) }
+  }
+
+  // These wait until now, so that a new proposal doesn't take one that a later row was to get.
+  for index in outbid {
+    request = requests[index]
+    :blocked(refusal) = outcomes[index] else panic("an outbid row is still blocked")
+    own = route_to_replace(fabric, request, book.get(request.link))
+    proposal = ledger.propose(fabric, refusal.wish, own)
+    outcomes[index] = accept(fabric, edit book, request, Refusal { ..refusal, proposal })
+  }
+}
+
+fn has_via(request: Request) -> Bool {
+  request.action is :reserve(order) | :move(order) and order.has_via
+}
+
+// Gives a request's link its proposal, if there is one and it's still free.
+fn accept(fabric: Fabric, edit book: Book, request: Request, refusal: Refusal) -> Outcome {
+  route = refusal.proposal else return :blocked(refusal)
+  own = route_to_replace(fabric, request, book.get(request.link))
+  if not ledger.reserve(request.link, route, own) { return :blocked(refusal) }
+
+  outcome = Outcome.accepted(Link { name: request.link, tags: refusal.wish.tags, route })
+  record(edit book, outcome)
+  outcome
 }
 
 // Returns the route that a request would give up if it were sent again. A later row may have given
@@ -93,7 +147,7 @@ fn run_lane(fabric: Fabric, book: Book, requests: [Request], lane: Lane) -> List
 
 fn record(edit book: Book, outcome: Outcome) {
   match outcome {
-    :reserved(link) | :moved(link) => book[link.name] = link
+    :reserved(link) | :moved(link) | :accepted(link) => book[link.name] = link
     :canceled(link) => _ = book.swap_remove(link.name)
     :unchanged(_) | :blocked(_) | :closed_trunk(_) | :cut_off | :rejected(_) => {}
   }

@@ -11,9 +11,14 @@ import ./site
 
 // Reserves VLAN tags for private links between an exchange's members.
 type Command =
-  | apply(site: cli.File, batch: cli.File)  // carry out a batch of requests, and write the plans
-  | drain(site: cli.File, DrainOptions)     // move every link off the closed trunks, or none
-  | plan(site: cli.File)                    // write each switch's plan again from the saved links
+  // carry out a batch of requests, and write the plans
+  | apply(site: cli.File, batch: cli.File, ApplyOptions)
+  | drain(site: cli.File, DrainOptions)  // move every link off the closed trunks, or none
+  | plan(site: cli.File)                 // write each switch's plan again from the saved links
+
+data ApplyOptions {
+  accept: Bool,  // grant refused rows their proposals, once the batch has run
+}
 
 data DrainOptions {
   retag: Bool,    // give a link another tag of its range if it can't keep its own
@@ -21,6 +26,7 @@ data DrainOptions {
 }
 
 Command is cli.Cli
+ApplyOptions is cli.Cli
 DrainOptions is cli.Cli
 
 // A plan never shows a tag that a crash could give to another link.
@@ -46,9 +52,12 @@ claim never uses files except [
 claim never uses ledger.Segments.hold except [ledger.reserve]
 claim never uses ledger.Segments.release except [ledger.reserve, ledger.release]
 
-fn apply(folder: Path, batch_file: Path) -> u8 {
+fn apply(folder: Path, batch_file: Path, options: ApplyOptions) -> u8 {
   // The batch starts from the saved links, and nothing is reported until its result is saved.
-  claim before booking.run(_, start, _) { last site.load returned loaded and loaded.1 == start }
+  claim before booking.run(_, start, _, may_accept) {
+    may_accept == options.accept and last site.load returned loaded and loaded.1 == start
+  }
+
   claim before site.save_links(_, _, saved) {
     last booking.run returned ran and ran.register == saved
   }
@@ -59,7 +68,7 @@ fn apply(folder: Path, batch_file: Path) -> u8 {
   lock = site.lock(folder)
   (fabric, before) = site.load(folder)
   requests = input.parse(text => batch.parse(fabric, text))
-  result = booking.run(fabric, before, requests)
+  result = booking.run(fabric, before, requests, options.accept)
   site.save_links(folder, fabric, result.register)
 
   // The batch has happened now, so the operator gets its report even if a plan can't be written.
@@ -144,7 +153,7 @@ fn main() -> u8 {
   command = cli.read<Command>("vlans") catch e { return cli.report(e) }
   {
     match command {
-      :apply(folder, batch_file) => apply(folder.path(), batch_file.path())
+      :apply(folder, batch_file, options) => apply(folder.path(), batch_file.path(), options)
       :drain(folder, options) => drain_site(folder.path(), options)
       :plan(folder) => plan(folder.path())
     }

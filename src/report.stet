@@ -46,6 +46,10 @@ fn row_for(fabric: Fabric, request: Request, outcome: Outcome) -> Row {
     :moved(link) => granted(fabric, row, "moved", link)
     :canceled(link) => granted(fabric, row, "canceled", link)
     :unchanged(link) => granted(fabric, row, "unchanged", link)
+    :accepted(link) => {
+      result = if request.action is :move(_) { "moved" } else { "reserved" }
+      Row { ..granted(fabric, row, result, link), reason: "accepted the proposal" }
+    }
     :rejected(reason) => Row { ..row, reason: printf.replace_control_chars(reason) }
     :cut_off => Row { ..row, reason: no_open_path }
     :closed_trunk(id) => {
