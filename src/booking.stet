@@ -63,7 +63,10 @@ pub fn run(
       }
     }
 
-    if may_accept { accept_proposals(fabric, edit book, requests, edit outcomes) }
+    if may_accept {
+      accept_proposals(fabric, edit book, requests, edit outcomes)
+      renew_proposals(fabric, book, requests, edit outcomes)
+    }
 
     register = Register.of(book.values().sorted_by(link => link.name[..])) catch _ {
       panic("the ledger gave one tag to two links")
@@ -117,6 +120,19 @@ fn accept(fabric: Fabric, edit book: Book, request: Request, refusal: Refusal) -
   outcome = Outcome.accepted(Link { name: request.link, tags: refusal.wish.tags, route })
   record(edit book, outcome)
   outcome
+}
+
+// Replaces each proposal that an accepted row has taken, since a refusal only proposes what's free.
+fn renew_proposals(fabric: Fabric, book: Book, requests: [Request], edit outcomes: List<Outcome>) {
+  for index, request in requests {
+    if edit outcomes[index] is :blocked(refusal) {
+      route = refusal.proposal else continue
+      own = route_to_replace(fabric, request, book.get(request.link))
+      if not ledger.is_free(route, own) {
+        refusal.proposal = ledger.propose(fabric, refusal.wish, own)
+      }
+    }
+  }
 }
 
 // Returns the route that a request would give up if it were sent again. A later row may have given

@@ -136,6 +136,13 @@ pub fn propose(fabric: Fabric, wish: Wish, current: Route?) -> Route? {
   search.find_route(fabric, taken, wish, fabric.open_trunks.size)
 }
 
+// Whether a route is free for a link that has the `current` one.
+pub fn is_free(route: Route, current: Route?) -> Bool {
+  segments = route.segments()
+  taken = snapshot(segments, current)
+  segments.all(id => taken.get(id)?.has(route.tag) == false)
+}
+
 // Returns the tags that are taken on these segments at one moment, apart from those of `own`.
 fn snapshot(segments: [SegmentId], own: Route?) -> Snapshot {
   claim every id: SegmentId { result.has(id) == segments.has(id) }

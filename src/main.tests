@@ -987,6 +987,39 @@ test "a move whose proposal is taken keeps its old route" with scenarios {
   })
 }
 
+test "a row that stays refused isn't proposed what an accepted row has taken" with scenarios {
+  with_links(link_a1 + link_a2, () => {
+    result = accept_rows("""
+      reserve,x,cy1,di1,100-101,we
+      reserve,y,cy1,di1,100,
+      reserve,y,cy1,di1,100,
+      """)
+    expect result == reports(1, """
+      2,x,refused,,,we,every candidate tag is taken on trunk we,101,wn ne
+      3,y,refused,,,we,every candidate tag is taken on trunk we,,
+      4,y,reserved,100,wn ne,,accepted the proposal,,
+      """)
+  })
+}
+
+test "what an accepted move frees changes no proposal that's still free, and adds none"
+    with scenarios {
+  with_links(link_a1 + "cd,cy1,di1,101,we,101,Cy,Di\n", () => {
+    write_file("ix/ports.csv", handover_ports + "eve1,Eve,west\nfay1,Fay,east\n")
+    result = accept_rows("""
+      move,a1,ann1,bo1,101,
+      reserve,y,eve1,fay1,100,
+      reserve,z,ann1,di1,100,
+      """)
+    expect result.stdout.lines()[1..] == [
+      "2,a1,moved,101,wn ne,,accepted the proposal,,",
+      "3,y,reserved,100,wn ne,,accepted the proposal,,",
+      "4,z,refused,,,we,every candidate tag is taken on port ann1; "
+        + "every candidate tag is taken on trunk we,,",
+    ]
+  })
+}
+
 test "only apply takes --accept" with scenarios {
   with_links(link_a1, () => {
     for command in ["drain", "plan"] {
