@@ -91,12 +91,12 @@ test "a trunk holds 4,093 links, from tag 2 to tag 4094, and no more" {
 }
 
 // Runs the batches one after another, each on the links that the last one saved.
-fn expect_cases(mesh: Mesh, cases: [Case]) {
+fn expect_cases(mesh: Mesh, cases: [Case], may_accept: Bool = false) {
   var register = Register.empty()
   for case in cases {
     fabric = model.fabric_of(mesh, case.closed)
     requests = batch.parse(fabric, case.batch)
-    result = run(fabric, register, requests)
+    result = run(fabric, register, requests, may_accept)
     expect report.to_csv(fabric, requests, result.outcomes) == case.report
     expect result.register.to_csv(fabric) == case.links
     expect plans.to_csv(fabric, result.register) == case.plans
@@ -108,11 +108,12 @@ test "however the tasks interleave, batches end as if their rows had run in orde
   more: Mesh,
   seed: u64,
   closes_trunks: Bool,
+  may_accept: Bool,
 ) {
   line: Mesh = [(0, 1), (1, 2), (2, 3)]
   mesh: Mesh = line + more.first_items(5)
-  cases = model.random_cases(mesh, seed, 2, closes_trunks)
-  simulate(only: [], () => expect_cases(mesh, cases))
+  cases = model.random_cases(mesh, seed, 2, closes_trunks, may_accept)
+  simulate(only: [], () => expect_cases(mesh, cases, may_accept))
 }
 
 test "a long run of batches has every kind of answer, and each is the model's" {
@@ -151,4 +152,60 @@ test "a long run of batches is the model's while trunks close and reopen" {
   for words in [" is closed,", "no open trunks join", "no trunks join"] {
     expect reports.contains(words)
   }
+}
+
+test "a long run of batches is the model's while proposals are accepted" {
+  mesh: Mesh = [(0, 1), (1, 2), (2, 0), (1, 3), (3, 0), (3, 4), (4, 0)]
+  cases = model.random_cases(mesh, 1, 150, closes_trunks: true, may_accept: true)
+  expect_cases(mesh, cases, may_accept: true)
+  expect cases.any(case => case.report.contains("accepted the proposal"))
+}
+
+// Whether a saved link has a route's tag on one of its ports or trunks.
+fn is_in_the_way(link: Link, route: Route) -> Bool {
+  link.route.tag == route.tag and link.route.segments().any(id => route.segments().has(id))
+}
+
+test "crowded batches are the model's, and accepting harms no row" {
+  fabric = model.fabric_of(model.crowded_mesh)
+  var seen = Map<Text, Int>()
+  for case in model.crowded_cases(1, 1000) {
+    expect_cases(model.crowded_mesh, [case], may_accept: true)
+
+    requests = batch.parse(fabric, case.batch)
+    plain = run(fabric, Register.empty(), requests)
+    result = run(fabric, Register.empty(), requests, may_accept: true)
+    saved = result.register.links
+    for i, request in requests {
+      match (plain.outcomes[i], result.outcomes[i]) {
+        (:blocked(was), :accepted(link)) => {
+          expect was.proposal is not none and saved.has(link)
+          seen.increment(if was.proposal == link.route { "granted" } else { "granted another" })
+        }
+        (:blocked(was), :blocked(now)) => {
+          expect now.shortage == was.shortage
+          if now.proposal is some(route) {
+            expect saved
+              .filter(link => is_in_the_way(link, route))
+              .all(link => link.name == request.link and request.action is :move(_))
+          }
+
+          if now.proposal != was.proposal {
+            seen.increment(if now.proposal is none { "withdrawn" } else { "renewed" })
+          }
+        }
+        (was, now) => expect now == was
+      }
+    }
+
+    // Only the accepted rows' links differ.
+    names = result.outcomes.filter_map(outcome => {
+      if outcome is :accepted(link) { link.name } else { none }
+    })
+
+    expect saved.filter(link => not names.has(link.name))
+      == plain.register.links.filter(link => not names.has(link.name))
+  }
+
+  expect seen.keys().sorted() == ["granted", "granted another", "renewed", "withdrawn"]
 }

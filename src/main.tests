@@ -73,17 +73,21 @@ test "links last from one batch to the next, and the plans follow them" with sce
   })
 }
 
-test "each batch's report, exit code, links and plans are the model's" (more: Mesh, seed: u64)
-    with scenarios {
+test "each batch's report, exit code, links and plans are the model's" (
+  more: Mesh,
+  seed: u64,
+  may_accept: Bool,
+) with scenarios {
+  command = if may_accept { "apply ix batch.csv --accept" } else { "apply ix batch.csv" }
   line: Mesh = [(3, 2), (2, 1), (1, 0)]
   mesh: Mesh = line + more.first_items(5)
   with_site(() => {
     write_file("ix/trunks.csv", samples.trunks_csv(mesh))
     write_file("ix/ports.csv", model.ports_csv())
-    for case in model.random_cases(mesh, seed, 3) {
+    for case in model.random_cases(mesh, seed, 3, may_accept: may_accept) {
       write_file("batch.csv", case.batch)
       exit_code: u8 = if case.report.contains(",refused,") { 1 } else { 0 }
-      expect run_command("apply ix batch.csv") == CommandResult { exit_code, stdout: case.report }
+      expect run_command(command) == CommandResult { exit_code, stdout: case.report }
       expect read_file("ix/links.csv") == case.links
       for i, plan in case.plans { expect read_file("ix/plans/s{i}.csv") == plan }
     }

@@ -63,6 +63,8 @@ type Model {
   attached: List<List<Text>>,    // each switch's ports and trunks
   links: List<Link> = [],
   closed: List<Text> = [],
+  name_count: Size = 6,    // how many links the random rows name
+  switch_count: Size = 5,  // how many switches their ports are on
 }
 
 fn Model.new(mesh: Mesh) -> Model {
@@ -94,9 +96,9 @@ fn Model.link_named(self, name: Str) -> Link? { @links.first_where(link => link.
 // What a row asks for. `kept` is the tag that its link had when it ran.
 data Ask { row: Row, tags: TagRange, kept: Int? }
 
-// Six links can't use up the tags to 9, so one of those stands for all that are higher.
+// Twelve links can't use up the tags to 15, so one of those stands for all that are higher.
 fn Ask.tag_list(self) -> List<Int> {
-  List.filled_by(min(@tags.high, 9) - @tags.low + 1, i => @tags.low + i)
+  List.filled_by(min(@tags.high, 15) - @tags.low + 1, i => @tags.low + i)
 }
 
 fn is_taken(others: [Link], segment: Str, tag: Int) -> Bool {
@@ -196,37 +198,75 @@ fn Model.run_row(edit self, row: Row) -> Answer {
   :granted(if had is none { "reserved" } else { "moved" }, placed)
 }
 
-// Returns a refusal's last two cells. Only the link that a move would replace isn't in its way.
-fn Model.proposal_cells(self, ask: Ask) -> Text {
-  row = ask.row
-  others = @links.filter(link => {
+// Only the link that a move would replace isn't in the way of a row's proposal.
+fn Model.in_the_way(self, row: Row) -> List<Link> {
+  @links.filter(link => {
     not (row.verb == :move and link.name == row.name and link.has_members_of(row))
   })
+}
 
-  proposal = best_link(others, ask, @open_paths(row.from, row.to))
-  proposal.map(link => "{link.tag},{link.via.join(" ")}") else ","
+fn Model.proposal_for(self, answer: Answer) -> Link? {
+  :blocked(ask, _) = answer else return none
+  best_link(@in_the_way(ask.row), ask, @open_paths(ask.row.from, ask.row.to))
+}
+
+fn Model.is_lost(self, row: Row, proposal: Link) -> Bool {
+  segments = proposal.via + ["{row.from}", "{row.to}"]
+  segments.any(segment => is_taken(@in_the_way(row), segment, proposal.tag))
+}
+
+// Does what --accept does after a batch, and returns the rows that it accepted. Each of those has
+// been granted what's now in `proposals`.
+fn Model.accept(
+  edit self,
+  rows: [Row],
+  answers: [Answer],
+  edit proposals: List<Link?>,
+) -> Set<Int> {
+  var accepted = Set<Int>()
+  for round in [1, 2] {
+    for i, row in rows {
+      if accepted.has(i) or proposals[i] is none { continue }
+      if not row.via.is_empty() or rows[i + 1..].any(later => later.name == row.name) { continue }
+      if round == 2 { proposals[i] = @proposal_for(answers[i]) }
+      if proposals[i] is some(link) and not @is_lost(row, link) {
+        @links = @links.filter(other => other.name != row.name) + [link]
+        accepted.add(i)
+      }
+    }
+  }
+
+  for i, row in rows {
+    if not accepted.has(i) and proposals[i] is some(link) and @is_lost(row, link) {
+      proposals[i] = @proposal_for(answers[i])
+    }
+  }
+
+  accepted
 }
 
 fn pick<T: Copy>(edit rng: Rng, items: [T]) -> T { items[rng.below(items.size)] }
 
-fn random_port(edit rng: Rng, member: Member) -> Port { Port { member, switch: rng.below(5) } }
+fn Model.random_port(self, edit rng: Rng, member: Member) -> Port {
+  Port { member, switch: rng.below(@switch_count) }
+}
 
 // There are few names and tags, so that the rows often meet.
 fn Model.random_row(self, edit rng: Rng) -> Row {
-  name = "x{rng.below(6)}"
+  name = "x{rng.below(@name_count)}"
   had = @link_named(name)
   likely = if had is none { Verb.reserve } else { Verb.move }
   verb = if rng.chance(0.7) { likely } else { pick(edit rng, Verb.all) }
 
   var members = copy Member.all[..]
   rng.shuffle(edit members)
-  var from = random_port(edit rng, members[0])
-  var to = random_port(edit rng, members[if rng.chance(0.95) { 1 } else { 0 }])
+  var from = @random_port(edit rng, members[0])
+  var to = @random_port(edit rng, members[if rng.chance(0.95) { 1 } else { 0 }])
 
   // Most rows for a link keep its members, and many keep its ports.
   if had is some(link) and rng.chance(0.8) {
-    from = if rng.chance(0.6) { link.from } else { random_port(edit rng, link.from.member) }
-    to = if rng.chance(0.6) { link.to } else { random_port(edit rng, link.to.member) }
+    from = if rng.chance(0.6) { link.from } else { @random_port(edit rng, link.from.member) }
+    to = if rng.chance(0.6) { link.to } else { @random_port(edit rng, link.to.member) }
     if rng.chance(0.5) { swap(edit from, edit to) }
   }
 
@@ -249,11 +289,34 @@ pub data Case { closed: List<Text>, batch: Text, report: Text, links: Text, plan
 
 // Returns batches to run one after another, on a site that starts with no links. With
 // `closes_trunks`, a different few trunks are closed for each.
-pub fn random_cases(mesh: Mesh, seed: u64, count: Size, closes_trunks: Bool = false) -> List<Case> {
+pub fn random_cases(
+  mesh: Mesh,
+  seed: u64,
+  count: Size,
+  closes_trunks: Bool = false,
+  may_accept: Bool = false,
+) -> List<Case> {
   var model = Model.new(mesh), rng = random.new(seed)
   List.filled_by(count, _ => {
     if closes_trunks { model.closed = random_trunks(edit rng, mesh) }
-    model.next_case(edit rng, 15)
+    model.next_case(edit rng, 15, may_accept)
+  })
+}
+
+// Switches 2, 0, 1 and 3 are in a line, and there are longer ways from 0 to 1, through switch 4.
+pub const crowded_mesh: Mesh = [(0, 1), (2, 0), (1, 3), (0, 4), (0, 4), (4, 1), (4, 1)]
+
+// Returns batches to run with --accept, each on a site of its own. Two links from switch 2 to 3
+// take the low tags, which ten more then want between switches 0 and 1. So their proposals often
+// clash.
+pub fn crowded_cases(seed: u64, count: Size) -> List<Case> {
+  var model = Model { ..Model.new(crowded_mesh), name_count: 10, switch_count: 2 }
+  var rng = random.new(seed)
+  (from, to) = (Port { member: :a, switch: 2 }, Port { member: :b, switch: 3 })
+  first = ["w1", "w2"].map(name => Row { verb: :reserve, name, from, to, tags: none, via: [] })
+  List.filled_by(count, _ => {
+    model.links = []
+    model.next_case(edit rng, 15, may_accept: true, first: first)
   })
 }
 
@@ -261,20 +324,34 @@ fn random_trunks(edit rng: Rng, mesh: Mesh) -> List<Text> {
   List.filled_by(mesh.size, i => "t{i}").filter(_ => rng.chance(0.25))
 }
 
-// Draws a batch, and carries it out.
-fn Model.next_case(edit self, edit rng: Rng, size: Size) -> Case {
+// Draws a batch that starts with the `first` rows, and carries it out.
+fn Model.next_case(
+  edit self,
+  edit rng: Rng,
+  size: Size,
+  may_accept: Bool,
+  first: [Row] = [],
+) -> Case {
   var rows = List<Row>(), answers = List<Answer>()
-  for _ in 0..size {
-    row = @random_row(edit rng)
+  for i in 0..size {
+    row = first.get(i) else @random_row(edit rng)
     answers.push(@run_row(row))
     rows.push(row)
   }
 
+  var proposals = answers.map(answer => @proposal_for(answer))
+  accepted = if may_accept { @accept(rows, answers, edit proposals) } else { Set<Int>() }
+
   var report = "line,link,result,tag,via,trunk,reason,proposed_tag,proposed_via\n"
   for i, answer in answers {
+    proposed = proposals[i].map(link => "{link.tag},{link.via.join(" ")}") else ","
     cells = match answer {
       :granted(result, link) => "{result},{link.tag},{link.via.join(" ")},,,,"
-      :blocked(ask, why) => "refused,,,{why},{@proposal_cells(ask)}"
+      :blocked(_, _) if accepted.has(i) => {
+        result = if rows[i].verb == :move { "moved" } else { "reserved" }
+        "{result},{proposed},,accepted the proposal,,"
+      }
+      :blocked(_, why) => "refused,,,{why},{proposed}"
       :closed(trunk) => "refused,,,{trunk},trunk {trunk} is closed,,"
       :rejected(reason) => "refused,,,,{reason},,"
     }
@@ -392,7 +469,7 @@ const link_names: List<Text> = [
 // links are often in each other's way.
 fn Model.add_random_link(edit self, edit rng: Rng, name: Str) {
   members = rng.sample(Member.all, 2)
-  (from, to) = (random_port(edit rng, members[0]), random_port(edit rng, members[1]))
+  (from, to) = (@random_port(edit rng, members[0]), @random_port(edit rng, members[1]))
   via = rng.choice(@paths[from.switch][to.switch]) else return
   (low, size) = (2 + rng.below(3), 1 + rng.below(4))
   tag = low + rng.below(size)
