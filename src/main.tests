@@ -1024,6 +1024,26 @@ test "what an accepted move frees changes no proposal that's still free, and add
   })
 }
 
+test "whatever fails, accepted rows are saved with the rest of their batch or not at all"
+    with scenarios {
+  set_time_limit(120s)
+  with_links(link_a1, () => {
+    expect run_command("plan ix") == CommandResult {}
+    write_file("batch.csv", batch_header + "reserve,x,cy1,di1,100,\nreserve,y,cy1,di1,,\n")
+    plan_files: List<Text> = ["ix/plans/west.csv", "ix/plans/north.csv", "ix/plans/east.csv"]
+    check_all_or_nothing("apply ix batch.csv --accept", ignored_files: plan_files)
+  })
+}
+
+test "two runs that would accept the same proposal take turns" with scenarios {
+  set_time_limit(120s)
+  with_links(link_a1, () => {
+    write_file("first.csv", batch_header + "reserve,x,cy1,di1,100,\n")
+    write_file("second.csv", batch_header + "reserve,y,cy1,di1,100,\n")
+    check_concurrent("apply ix first.csv --accept", "apply ix second.csv --accept")
+  })
+}
+
 test "only apply takes --accept" with scenarios {
   with_links(link_a1, () => {
     for command in ["drain", "plan"] {
