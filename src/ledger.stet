@@ -138,6 +138,10 @@ pub fn propose(fabric: Fabric, wish: Wish, current: Route?) -> Route? {
 
 // Whether a route is free for a link that has the `current` one.
 pub fn is_free(route: Route, current: Route?) -> Bool {
+  claim before snapshot(_, own) { own == current }
+  claim last snapshot returned taken and result == route.is_free_in(taken)
+  claim Segments.hold never called and Segments.release never called
+
   segments = route.segments()
   taken = snapshot(segments, current)
   segments.all(id => taken.get(id)?.has(route.tag) == false)
