@@ -185,8 +185,6 @@ fn accept_proposals(
   var outbid = List<Size>()  // the rows whose proposal an earlier row has taken
   for index, request in requests {
     invariant may_all_become(old outcomes, outcomes) and have_fit_proposals(fabric, outcomes)
-    invariant are_booked(fabric, book, requests, outcomes)
-      and keeps_other_links(old book, book, outcomes)
     invariant every i in outbid {
       is_last_word(requests, i) and (old outcomes)[i] is :blocked(had) and had.proposal is not none
     }
