@@ -55,3 +55,76 @@ I saw each of these. They follow README.md or NOTES.md, or neither rules them ou
 9. **A column that's added to links.csv, such as notes, is dropped** by the next run, with no warning.
 
 The owner has already settled these, and they're as documented: a links.csv or a batch that's cut short may go unnoticed, an older links.csv takes its members from ports.csv, Ann and ANN are two members, and names aren't escaped for spreadsheets.
+
+## 2027-01-07, second review, at cdbcf25
+
+Two more bugs: a drain that takes minutes, and a way of naming the site that's refused. I found no wrong route, tag or plan, and no lost link. The code hasn't changed since the review above, so its bug is still open.
+
+### What I tried
+
+I looked where that review didn't, or hardly did.
+
+- Retags. A separate model that tries every path matched 60,000 drains of crowded sites, and their dry runs: reports, exit codes, links and plans. They had 2,679 retagged links, 61,000 moved and 38,000 stuck, with tags up to 4094 and names that aren't ASCII.
+- Failing disks, in the built program. I made each file call of `apply`, `--accept`, `drain`, a dry run and `plan` fail in turn, with access denied, a full disk, an I/O error or an interruption, and killed the run at each. In about 4,600 runs, the links were always the old or the new, no failure passed for success, and running it again put everything right. A trace shows links.csv synced before its rename, and its folder after.
+- Signals, a limit on file size, a closed or non-blocking output, slow pipes, misspelled options, and odd names for the site, its switches and the files in plans/.
+- Speed, when half the spines or a whole core closes, on a ring of 300 switches, and on 1,500 sparse ones, with up to 100,000 links. No run took over 8 seconds. Then drains that need many rounds, which found bug 1.
+
+I didn't try real power cuts, a disk that ignores case, or a site that several users share.
+
+### Bugs
+
+**1. `drain --retag` takes minutes for 4,092 links, if the port that they share is nearly full.**
+
+Input: three cities, each a mesh of 20 switches, with an old and a new trunk from A to each of the others. One port in A has 2,046 links to B and 2,046 to C, which leaves it one free tag. No row names a tag or a path. Then the two old trunks close.
+
+```sh
+mkdir ix
+awk 'BEGIN {
+  T = "ix/trunks.csv"; P = "ix/ports.csv"
+  print "trunk,switch_a,switch_b,state" > T
+  print "port,member,switch\ncloud,Cloud,A0\nother,Other,A0" > P
+  print "action,link,port_a,port_b,tags"
+  for (c = 1; c <= 3; c++) {
+    s = substr("ABC", c, 1)
+    for (i = 0; i < 20; i++) for (j = 0; j < i; j++) print s i "-" j "," s i "," s j "," > T
+    if (s == "A") continue
+    print "old" s ",A0," s "0,\nnew" s ",A0," s "0," > T
+    print "p" s ",P" s "," s "0\nq" s ",Q" s "," s "0" > P
+    for (i = 0; i < 2046; i++) print "reserve,x" s i ",cloud,p" s ","
+    for (i = 0; i < 2046; i++) print "reserve,y" s i ",other,q" s ","
+  }
+}' > batch.csv
+tmp/main apply ix batch.csv > /dev/null
+sed -i '/^old/s/$/closed/' ix/trunks.csv
+time tmp/main drain ix --retag > report.csv
+```
+
+Right answer: all 4,092 links are retagged within seconds. The drain's ticket (9315f69) says "Draining thousands of links should take seconds at most", and README.md gives 3 seconds for as many links among 4,950 trunks. This site has 574.
+
+What it did: it retagged them all and exited with 0, but took 146 seconds on an idle machine. The dry run took 225, and a `plan` that was started meanwhile waited for all of that.
+
+| With one change | Seconds |
+|-|-|
+| The links are named `x0B`, `x0C` and so on, in place of `xB0`, `xC0` | 0.4 |
+| The port has 13 free tags (2040 for 2046) | 14 |
+| The port has 93 free tags (2000 for 2046) | 2 |
+| Each city has one switch | 3 |
+
+**2. A site whose path ends in `/.` is refused.** This one is small, and changes nothing. A script could meet it by passing `"$PWD/$site"` when `site` is `.`.
+
+Input: `tmp/main plan ix/.`, on README.md's site. `apply` and `drain` do the same.
+
+Right answer: the same as for `ix`, since it's the same folder. `.`, `ix/./` and `ix/plans/..` all work.
+
+What it did: it exited with 2, and named no path: `vlans: (an invalid path, such as one with a name that's empty, . or .., or contains a slash): the path or the operation is invalid`.
+
+### For the owner to decide
+
+I saw each of these on README.md's site, with a port bo3 for Bo on east where it's named. They follow README.md or NOTES.md, or neither rules them out. The numbers go on from the list above.
+
+10. **After a drain, a plain move can change a tag that the link could have kept.** Link `a` is drained to `wn ne` on tag 2, `we` reopens, and another link takes 2 there. Moving `a` from bo1 to bo3, on the same switch, then gives `moved,3,we`. Ann has to reconfigure though her end didn't move, and the report doesn't say that the tag changed. This is item 4 without `--accept`. Should a move keep its tag on a longer path, as a drain does?
+11. **A move with a blank `via` drops a path that someone chose.** A link that was reserved with `wn ne`, perhaps as a backup for one on `we`, lands on `we` when it moves from bo1 to bo3. Nothing saves that a path was chosen.
+12. **One plan that can't be written stops the later ones.** With a folder at plans/west.csv, I canceled Ann and Bo's link and gave its tag to Cy and Di. east.csv still sent that tag to Bo, even after `plan`. The exit code is 3, but the message says "some plans" and names only west.csv.
+13. **An old plan with a byte-order mark stays, with exit code 0.** A spreadsheet adds that mark when it saves as UTF-8. After east was renamed and tag 100 was given out again, such an east.csv still sent it to Bo, which is the harm that removing old plans is meant to prevent.
+14. **A new switch's plan overwrites a file that isn't a plan.** Adding a switch called `contacts` replaced plans/contacts.csv with no warning. NOTES.md allows that, but README.md says "Everything else in plans/ stays".
+15. **One short row stops the whole batch.** `cancel,a` with no commas after it is exit code 2, and so is a line with only a space, though README.md says that a cancellation needs only the link. The message names the line.
