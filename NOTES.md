@@ -22,6 +22,7 @@
 15. `--accept` never changes what a row gets if that row is granted without it, and no proposal is granted without `--accept`.
 16. The report shows a row as accepted only if its link is saved with that tag and path.
 17. `--accept` never grants a proposal to a row with a `via`, or to one whose link is named by any later row, even a bad one.
+18. A run saves nothing if, when it's ready to, the site's three files aren't what it read.
 
 ## Other rules
 - The shortest path has the fewest trunks, all of them open. Among the shortest paths, a moving link's own tag wins, then the lowest free tag, and then the trunks that come first in trunks.csv.
@@ -47,6 +48,7 @@
 - A links.csv with only one of member_a and member_b, or with a blank member, is refused. In either form, so is one with a link whose two ports belong to one member.
 - A message about links.csv names one fault. If both of a link's ports have changed members, it names port_a.
 - A batch may be a pipe, such as /dev/stdin. A run that's waiting for its batch, or for its report to be read, holds up no other run.
+- Only a site file's bytes count as a change, and not its time or which folder it's in. The message names each file that changed. A pipe in place of one of the three always counts as changed, since it can't be read again.
 - A plan's first line may end in LF, CR LF or the end of the file. A file that starts with a byte-order mark isn't a plan, and nor is a symbolic link.
 - If plans/ can't be listed, or a .csv file in it can't be read, an old plan may be left. So that's exit code 3, like a plan that can't be removed. A dry run does the same reads, and gives the same code.
 - A dry run waits for its turn. It doesn't foresee a write that would fail, as when a file is in the way of plans/.

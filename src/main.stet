@@ -34,7 +34,12 @@ claim before site.save_plans(_, _, planned) { site.save_links(register: planned)
 
 // A run waits for its turn before it reads the links, and saves them in one piece.
 claim before site.load(_) { site.lock returned _ }
-claim before site.save_links(_, _, _) { site.load returned _ and site.save_links never called }
+claim before site.save_links(_, _, _, _) { site.load returned _ and site.save_links never called }
+
+// The files are checked against what this run loaded from them.
+claim before site.check_unchanged(folder, reading) {
+  last site.load(folder) returned loaded and loaded.2 == reading
+}
 
 // In its turn it reads only the site's files, since whatever writes the batch may need a turn too.
 claim before site.read_batch(_) { site.lock never called }
@@ -43,6 +48,7 @@ claim never uses files except [
   site.read_batch,
   site.lock,
   site.load,
+  site.check_unchanged,
   site.save_links,
   site.save_plans,
   site.check_plans,
@@ -58,7 +64,7 @@ fn apply(folder: Path, batch_file: Path, options: ApplyOptions) -> u8 {
     may_accept == options.accept and last site.load returned loaded and loaded.1 == start
   }
 
-  claim before site.save_links(_, _, saved) {
+  claim before site.save_links(_, _, _, saved) {
     last booking.run returned ran and ran.register == saved
   }
 
@@ -66,10 +72,10 @@ fn apply(folder: Path, batch_file: Path, options: ApplyOptions) -> u8 {
 
   input = site.read_batch(batch_file)
   lock = site.lock(folder)
-  (fabric, before) = site.load(folder)
+  (fabric, before, reading) = site.load(folder)
   requests = input.parse(text => batch.parse(fabric, text))
   result = booking.run(fabric, before, requests, options.accept)
-  site.save_links(folder, fabric, result.register)
+  site.save_links(folder, reading, fabric, result.register)
 
   // The batch has happened now, so the operator gets its report even if a plan can't be written.
   var exit_code: u8 = if result.outcomes.any(outcome => outcome.is_refusal()) { 1 } else { 0 }
@@ -91,11 +97,15 @@ fn drain_site(folder: Path, options: DrainOptions) -> u8 {
     may_retag == options.retag and last site.load returned loaded and loaded.1 == start
   }
 
-  claim before site.save_links(_, _, saved) {
+  claim before site.save_links(_, _, _, saved) {
     last drain.run returned ran and ran.register == saved
   }
 
   claim before io.write_stdout(_) { options.dry_run or site.save_links returned _ }
+
+  // Even a dry run only reports on a site that was unchanged once the drain had been worked out.
+  claim before site.check_unchanged(_, _) { drain.run returned _ }
+  claim before io.write_stdout(_) { site.check_unchanged returned _ }
 
   // Exit code 0 tells the operator that the closed trunks are empty.
   claim if succeeds and result <= 1 {
@@ -108,9 +118,13 @@ fn drain_site(folder: Path, options: DrainOptions) -> u8 {
   }
 
   lock = site.lock(folder)
-  (fabric, before) = site.load(folder)
+  (fabric, before, reading) = site.load(folder)
   result = drain.run(fabric, before, options.retag)
-  if not options.dry_run { site.save_links(folder, fabric, result.register) }
+  if options.dry_run {
+    site.check_unchanged(folder, reading)
+  } else {
+    site.save_links(folder, reading, fabric, result.register)
+  }
 
   var exit_code: u8 = if result.outcome is :stuck(_) { 1 } else { 0 }
   {
@@ -133,11 +147,13 @@ fn drain_site(folder: Path, options: DrainOptions) -> u8 {
 }
 
 fn plan(folder: Path) -> u8 {
-  claim before site.save_links(_, _, saved) { last site.load returned loaded and loaded.1 == saved }
+  claim before site.save_links(_, _, _, saved) {
+    last site.load returned loaded and loaded.1 == saved
+  }
 
   _lock = site.lock(folder)
-  (fabric, register) = site.load(folder)
-  site.save_links(folder, fabric, register)  // A new site has no links.csv yet.
+  (fabric, register, reading) = site.load(folder)
+  site.save_links(folder, reading, fabric, register)  // A new site has no links.csv yet.
   site.save_plans(folder, fabric, register)
   0
 }

@@ -1060,11 +1060,17 @@ table SiteFile | path: Str       | was: Str  | now: Str {
   links        | "ix/links.csv"  | "100-102" | "100-103"
 }
 
-type Change = edited(SiteFile) | emptied(SiteFile) | removed(SiteFile) | denied(SiteFile) | created
+type Change =
+  | edited(SiteFile)
+  | emptied(SiteFile)
+  | removed(SiteFile)
+  | denied(SiteFile)
+  | rewritten(SiteFile)
+  | created
 
 fn Change.file(self) -> SiteFile {
   match self {
-    :edited(file) | :emptied(file) | :removed(file) | :denied(file) => file
+    :edited(file) | :emptied(file) | :removed(file) | :denied(file) | :rewritten(file) => file
     :created => :links
   }
 }
@@ -1073,6 +1079,7 @@ fn Change.make(self) {
   file = @file()
   match self {
     :edited(_) => write_file(file.path, (read_file(file.path) else "").replace(file.was, file.now))
+    :rewritten(_) => write_file(file.path, read_file(file.path) else "")
     :emptied(_) => write_file(file.path, "")
     :removed(_) => remove_file(file.path)
     :denied(_) => main_host().edit_disk(disk => { disk.denied = [file.path] })
@@ -1141,5 +1148,15 @@ test "any change to the site while it's loaded or worked on is either loaded or 
       if operation < ready and ending == loaded { continue }
       expect ending.result == stopped and ending.is_untouched
     }
+  }
+}
+
+test "a file that's written again as it was hasn't changed" with scenarios {
+  command = each("apply ix batch.csv", "drain ix --dry-run")
+  file = each(SiteFile.all)
+  expected = run_with(command, :rewritten(file), 1)
+  expect expected.result.exit_code == 0
+  for operation in 2..=25 {
+    expect run_with(command, :rewritten(file), operation).result == expected.result
   }
 }

@@ -17,12 +17,17 @@ pub fn lock(folder: Path) -> io.Lock {
   io.lock("{folder}/") catch e { fail Failure.bad_input(e.unquoted()) }
 }
 
-pub fn load(folder: Path) -> (Fabric, Register) {
+// The site's three files, as a run read them. A new site has no links.csv.
+pub type Reading { trunks: Text, ports: Text, links: Text? }
+
+pub fn load(folder: Path) -> (Fabric, Register, Reading) {
   claim never uses files except [files.read]
 
   var fabric = Fabric.new()
-  read_input("{folder}/trunks.csv").parse(text => fabric.add_trunks(text))
-  read_input("{folder}/ports.csv").parse(text => fabric.add_ports(text))
+  trunks = read_input("{folder}/trunks.csv")
+  trunks.parse(text => fabric.add_trunks(text))
+  ports = read_input("{folder}/ports.csv")
+  ports.parse(text => fabric.add_ports(text))
 
   // Links are saved before plans, so plans with no links.csv mean that it was lost. To start from
   // nothing then would give out tags that are in use.
@@ -30,9 +35,45 @@ pub fn load(folder: Path) -> (Fabric, Register) {
     fail Failure.bad_input(e.unquoted())
   }
 
-  if is_new { return (fabric, Register.empty()) }
-  register = read_input("{folder}/links.csv").parse(text => links.parse(fabric, text))
-  (fabric, register)
+  reading = Reading { trunks: trunks.text, ports: ports.text, links: none }
+  if is_new { return (fabric, Register.empty(), reading) }
+  saved = read_input("{folder}/links.csv")
+  register = saved.parse(text => links.parse(fabric, text))
+  (fabric, register, Reading { ..reading, links: saved.text })
+}
+
+// Fails unless the three files still hold what was read. The lock only keeps out other runs on the
+// same folder, so a person may have edited one, or put another folder in the site's place.
+pub fn check_unchanged(folder: Path, reading: Reading) {
+  claim never uses files except [files.read]
+  claim if succeeds {
+    still_holds(expected: reading.trunks) returned true
+      and still_holds(expected: reading.ports) returned true
+      and still_holds(expected: reading.links) returned true
+  }
+
+  var changed = List<Text>()
+  if not still_holds("{folder}/trunks.csv", reading.trunks) { changed.push("{folder}/trunks.csv") }
+  if not still_holds("{folder}/ports.csv", reading.ports) { changed.push("{folder}/ports.csv") }
+  if not still_holds("{folder}/links.csv", reading.links) { changed.push("{folder}/links.csv") }
+  if not changed.is_empty() {
+    fail Failure.bad_input(
+      "nothing was saved, since the site changed during the run: {changed.join(", ")}"
+    )
+  }
+}
+
+// Whether a file has just this text, or is missing if that's none. One that can't be read has
+// changed.
+fn still_holds(file: Path, expected: Str?) -> Bool {
+  {
+    text = expected else return not io.exists(file)
+
+    // To read a pipe could be to wait for ever, with the site locked.
+    io.stat(file)?.kind is some(:file) and io.read(file, max_bytes: text.size) == text.bytes
+  } catch io.Error { .. } {
+    false
+  }
 }
 
 // A file's text, with its path for messages.
@@ -50,18 +91,22 @@ fn read_input(path: Path) -> Input {
   Input { path, text }
 }
 
-pub fn Input.parse<T: Owned>(take self, parse: fn(Str) -> T fails Mistake) -> T {
+pub fn Input.parse<T: Owned>(self, parse: fn(Str) -> T fails Mistake) -> T {
   parse(@text) catch Mistake { line, message } {
     fail Failure.bad_input("{@path}:{line}: {message}")
   }
 }
 
 // A crash leaves all of the old links or all of the new ones.
-pub fn save_links(folder: Path, fabric: Fabric, register: Register) {
-  claim never uses files except [io.save]
+pub fn save_links(folder: Path, reading: Reading, fabric: Fabric, register: Register) {
+  claim before io.save(_, _, _) { check_unchanged(folder, reading) returned _ }
+  claim never uses files except [check_unchanged, io.save]
   claim io.save.calls.size <= 1 and if succeeds { io.save returned _ }
 
-  io.save("{folder}/links.csv", register.to_csv(fabric)) catch e {
+  // A change after the check may be missed, so the slow work comes before it.
+  text = register.to_csv(fabric)
+  check_unchanged(folder, reading)
+  io.save("{folder}/links.csv", text) catch e {
     fail Failure.not_saved("the links may not be saved: {e.unquoted()}")
   }
 }

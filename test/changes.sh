@@ -13,10 +13,12 @@ new_site() {
   "$PROGRAM" plan "$1"
 }
 
+contents() { find sites -type f -exec cksum {} + | sort; }
+
 # Makes a change during a run on sites/a, which ix leads to. The run has to name the changed file.
 check() {
   site=$1 change=$2 file=$3
-  rm -rf ix sites expected
+  rm -rf ix sites
   mkdir sites
   new_site sites/a
   new_site sites/b
@@ -32,7 +34,7 @@ check() {
     cat links.csv
     mv links.csv ix/links.csv
     $change > /dev/null
-    cp -a sites expected
+    contents > expected.txt
   } > ix/links.csv
 
   status=0
@@ -40,7 +42,7 @@ check() {
   [ "$status" = 2 ] || { echo "$change: exit code $status" >&2; exit 1; }
   [ ! -s report.csv ]
   grep -q "the site changed during the run.*/$file" message.txt
-  diff -r expected sites
+  contents | diff expected.txt -
 }
 
 swap_in_a_copy() {
@@ -53,8 +55,10 @@ swap_in_a_copy() {
 restore_links() { cp sites/b/links.csv ix/links.csv; }
 point_at_another_site() { ln -sfn sites/b ix; }
 give_a_port_to_eve() { sed s/Bo/Eve/ sites/b/ports.csv > ix/ports.csv; }
+put_a_pipe_in_place() { rm ix/trunks.csv; mkfifo ix/trunks.csv; }
 
 check sites/a swap_in_a_copy links.csv
 check ix restore_links links.csv
 check ix point_at_another_site links.csv
 check ix give_a_port_to_eve ports.csv
+check ix put_a_pipe_in_place trunks.csv
