@@ -1160,3 +1160,13 @@ test "a file that's written again as it was hasn't changed" with scenarios {
     expect run_with(command, :rewritten(file), operation).result == expected.result
   }
 }
+
+test "a drain is refused if the column that closes trunks isn't called state" with scenarios {
+  with_closed_trunk(() => {
+    write_file("ix/trunks.csv", closed_trunks.replace("state", "status"))
+    for command in ["drain ix", "drain ix --retag --dry-run"] {
+      expect refusal_of(command)
+        == "vlans: ix/trunks.csv:1: the header has no column called state\n"
+    }
+  })
+}
