@@ -1170,3 +1170,45 @@ test "a drain is refused if the column that closes trunks isn't called state" wi
     }
   })
 }
+
+// What the operator may have called the column that says which trunks are closed.
+table Heading | text: Str     | is_state: Bool {
+  plain       | "state"       | true
+  capitals    | "STATE"       | true
+  spaced      | " State "     | true
+  quoted      | "\"state\""   | true
+  status      | "status"      | false
+  longer      | "states"      | false
+  two_words   | "trunk state" | false
+  blank       | ""            | false
+}
+
+test "whatever the column is called, a drain only succeeds if the marked trunk is empty" (
+  heading: Heading,
+  is_first: Bool,
+  is_marked: Bool,
+  may_retag: Bool,
+) with scenarios {
+  command = if may_retag { "drain ix --retag" } else { "drain ix" }
+  cells: List<Str> = [heading.text, if is_marked { "closed" } else { "" }, "", ""]
+  with_closed_trunk(() => {
+    var text = ""
+    for i, row in trunks.lines() {
+      text.add(if is_first { "{cells[i]},{row}\n" } else { "{row},{cells[i]}\n" })
+    }
+
+    write_file("ix/trunks.csv", text)
+    if heading.is_state {
+      expect dry_run(command).exit_code == 0 and run_command(command).exit_code == 0
+      expect read_file("ix/links.csv")?.contains(",we,") == not is_marked
+    } else {
+      for refused in [command, "{command} --dry-run"] {
+        expect refusal_of(refused)
+          == "vlans: ix/trunks.csv:1: the header has no column called state\n"
+      }
+    }
+
+    // The other commands don't need the column.
+    expect apply_rows("").exit_code == 0 and run_command("plan ix") == CommandResult {}
+  })
+}
