@@ -62,9 +62,11 @@ const max_switch_name_bytes = 251
 
 pub fn Fabric.new() -> Fabric { Fabric {} }
 
-// Adds the trunks that a CSV text lists, and any switch that it's the first to name.
-pub fn Fabric.add_trunks(edit self, text: Str) {
-  for row in sheet.read<TrunkRow>(text, optional: ["state"]) {
+// Adds the trunks that a CSV text lists, and any switch that it's the first to name. If there's
+// no state column, they're all open, unless `needs_state` makes that a mistake.
+pub fn Fabric.add_trunks(edit self, text: Str, needs_state: Bool = false) {
+  optional: List<Str> = if needs_state { [] } else { ["state"] }
+  for row in sheet.read<TrunkRow>(text, optional) {
     (line, name) = (row.line, row.cells.trunk)
 
     // A path is written as its trunks' names with spaces between them.

@@ -33,7 +33,7 @@ DrainOptions is cli.Cli
 claim before site.save_plans(_, _, planned) { site.save_links(register: planned) returned _ }
 
 // A run waits for its turn before it reads the links, and saves them in one piece.
-claim before site.load(_) { site.lock returned _ }
+claim before site.load(_, _) { site.lock returned _ }
 claim before site.save_links(_, _, _, _) { site.load returned _ and site.save_links never called }
 
 // The files are checked against what this run loaded from them.
@@ -118,7 +118,9 @@ fn drain_site(folder: Path, options: DrainOptions) -> u8 {
   }
 
   lock = site.lock(folder)
-  (fabric, before, reading) = site.load(folder)
+
+  // Under any other heading, the closed trunks would seem to be open, and so to need no drain.
+  (fabric, before, reading) = site.load(folder, needs_state: true)
   result = drain.run(fabric, before, options.retag)
   if options.dry_run {
     site.check_unchanged(folder, reading)

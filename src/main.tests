@@ -9,6 +9,10 @@ import ./samples { Mesh }
 
 // The short way from west to east is one trunk, and the long way is through north.
 const trunks = "trunk,switch_a,switch_b\nwe,west,east\nwn,west,north\nne,north,east\n"
+
+const open_trunks =  // the same, with the column that a drain needs
+  "trunk,switch_a,switch_b,state\nwe,west,east,\nwn,west,north,\nne,north,east,\n"
+
 const ports = "port,member,switch\nann,Ann,west\nbo,Bo,east\ncy,Cy,west\ndi,Di,east\ned,Ed,north\n"
 const links_header = "link,port_a,port_b,tag,via,tags\n"  // the older form
 const members_header = "link,port_a,port_b,tag,via,tags,member_a,member_b\n"
@@ -236,6 +240,7 @@ test "links that can't be read aren't taken for none, and aren't overwritten" wi
   )
   command = each("apply ix batch.csv", "plan ix", "drain ix")
   with_site(() => {
+    write_file("ix/trunks.csv", open_trunks)
     write_file("ix/links.csv", text)
     write_file("batch.csv", batch_header + "reserve,z,ann,bo,,\n")
     result = run_command(command)
@@ -262,6 +267,7 @@ fn refusal_of(command: Str) -> Text {
 
 test "a port can't go to another member until its links have left it" with scenarios {
   with_site(() => {
+    write_file("ix/trunks.csv", open_trunks)
     write_file("ix/ports.csv", handover_ports)
     expect apply_rows("reserve,ab,ann1,bo1,100,\n")
       == CommandResult { stdout: report_header + "2,ab,reserved,100,we,,,,\n" }
@@ -296,6 +302,7 @@ test "a saved link can't have both of its ends at one member" with scenarios {
 test "links that were saved with no members get them from ports.csv, and keep them" with scenarios {
   command = each("apply ix batch.csv", "plan ix", "drain ix")
   with_site(() => {
+    if command == "drain ix" { write_file("ix/trunks.csv", open_trunks) }
     write_file("ix/links.csv", links_header + "x,bo,ann,10,we,10\n")
     write_file("batch.csv", batch_header)
     expect run_command(command).exit_code == 0
@@ -634,7 +641,7 @@ test "a drain moves a link and its plan rows, and reopening moves nothing back" 
   with_closed_trunk(() => {
     expect run_command("drain ix")
       == CommandResult { stdout: drain_header + "ab,moved,Ann,Bo,100,100,we,wn ne,\n" }
-    for now in [closed_trunks, trunks] {
+    for now in [closed_trunks, open_trunks] {
       write_file("ix/trunks.csv", now)
       expect run_command("drain ix") == CommandResult { stdout: drain_header }
       expect read_file("ix/links.csv") == members_header + "ab,ann1,bo1,100,wn ne,100-102,Ann,Bo\n"
@@ -800,6 +807,7 @@ test "each drain's report, exit code, links and plans are the model's" (
 
 test "a dry run doesn't start a new site, upgrade its links or remove old plans" with scenarios {
   with_site(() => {
+    write_file("ix/trunks.csv", open_trunks)
     expect dry_run("drain ix") == CommandResult { stdout: drain_header }
 
     // If it had made plans/, the site would now seem to have lost its links.

@@ -20,12 +20,12 @@ pub fn lock(folder: Path) -> io.Lock {
 // The site's three files, as a run read them. A new site has no links.csv.
 pub type Reading { trunks: Text, ports: Text, links: Text? }
 
-pub fn load(folder: Path) -> (Fabric, Register, Reading) {
+pub fn load(folder: Path, needs_state: Bool = false) -> (Fabric, Register, Reading) {
   claim never uses files except [files.read]
 
   var fabric = Fabric.new()
   trunks = read_input("{folder}/trunks.csv")
-  trunks.parse(text => fabric.add_trunks(text))
+  trunks.parse(text => fabric.add_trunks(text, needs_state))
   ports = read_input("{folder}/ports.csv")
   ports.parse(text => fabric.add_ports(text))
 
