@@ -1220,3 +1220,23 @@ test "whatever the column is called, a drain only succeeds if the marked trunk i
     expect apply_rows("").exit_code == 0 and run_command("plan ix") == CommandResult {}
   })
 }
+
+test "an old plan goes even if a spreadsheet has saved it with a byte-order mark" with scenarios {
+  with_site(() => {
+    write_file("ix/trunks.csv", trunks.replace("east", "east2"))
+    write_file("ix/ports.csv", handover_ports.replace("east", "east2"))
+    write_file("ix/links.csv", members_header + "ab,ann1,bo1,100,we,100,Ann,Bo\n")
+    contacts = "\u{feff}tag,link,from,to,phone\r\n100,ab,we,bo1,555\r\n"
+    write_file("ix/plans/east.csv", "\u{feff}tag,link,from,to\r\n100,ab,we,bo1\r\n")
+    write_file("ix/plans/south.csv", "\u{feff}tag,link,from,to")
+    write_file("ix/plans/contacts.csv", contacts)
+    write_file("ix/plans/empty.csv", "\u{feff}")
+
+    expect apply_rows("cancel,ab,,,,\nreserve,cd,cy1,di1,100,\n")
+      == reports(0, "2,ab,canceled,100,we,,,,\n3,cd,reserved,100,we,,,,")
+    expect files_in_plans() == ["contacts.csv", "east2.csv", "empty.csv", "north.csv", "west.csv"]
+    expect read_file("ix/plans/contacts.csv") == contacts
+    expect read_file("ix/plans/empty.csv") == "\u{feff}"
+    expect refusal_of("apply ix ix/plans/east.csv").contains("no such file")
+  })
+}
