@@ -432,14 +432,16 @@ table StrayText | contents: Str                     | suits_plan: Bool {
   spaced        | "tag,link,from,to \n"             | false
   lone_cr       | "tag,link,from,to\rx\n"           | false
   capitals      | "Tag,link,from,to\n"              | false
-  marked        | "\u{feff}tag,link,from,to\n"      | false
   second_line   | "\ntag,link,from,to\n"            | false
 }
+
+// How many byte-order marks a file starts with. A plan may have one.
+type Marks = Size where it <= 2
 
 // Before each run, the far switch gets a name, and a switch with no trunks comes or goes.
 data Refit { name: Pick, has_spare: Bool, is_apply: Bool }
 type Refits = List<Refit> where 1 <= it.size <= 3
-type Strays = List<(StrayName, StrayText)> where it.size <= 6
+type Strays = List<(StrayName, (Marks, StrayText))> where it.size <= 6
 
 test "however the switches change, plans/ has just their plans and the files that aren't plans" (
   refits: Refits,
@@ -450,9 +452,10 @@ test "however the switches change, plans/ has just their plans and the files tha
     main_host().edit_disk(disk => { disk.ignores_case = ignores_case })
     write_file("ix/links.csv", members_header + "x,ann,bo,7,we,7,Ann,Bo\n")
     var kept = Map<Text, Text>(), tag = 7
-    for name, text in Map.of_pairs(strays) {
-      write_file("ix/plans/{name.path}", text.contents)
-      if not (name.suits_plan and text.suits_plan) { kept[name.path] = text.contents }
+    for name, (marks, text) in Map.of_pairs(strays) {
+      contents = "\u{feff}".repeat(marks) + text.contents
+      write_file("ix/plans/{name.path}", contents)
+      if not (name.suits_plan and marks <= 1 and text.suits_plan) { kept[name.path] = contents }
     }
 
     for refit in refits {
@@ -474,6 +477,18 @@ test "however the switches change, plans/ has just their plans and the files tha
       expect files_in_plans() == expected.keys().sorted()
       for name, text in expected { expect read_file("ix/plans/{name}") == text }
     }
+  })
+}
+
+test "one byte-order mark makes no difference to whether a file is a plan" with scenarios {
+  (marks, text) = (each(0..=2), each(StrayText.all))
+  with_site(() => {
+    write_file("ix/links.csv", members_header)
+    contents = "\u{feff}".repeat(marks) + text.contents
+    write_file("ix/plans/gone.csv", contents)
+    expect run_command("plan ix") == CommandResult {}
+    expect read_file("ix/plans/gone.csv")
+      == if marks <= 1 and text.suits_plan { none } else { contents }
   })
 }
 
