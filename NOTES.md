@@ -49,7 +49,7 @@
 - A message about links.csv names one fault. If both of a link's ports have changed members, it names port_a.
 - A batch may be a pipe, such as /dev/stdin. A run that's waiting for its batch, or for its report to be read, holds up no other run.
 - Only a site file's bytes count as a change, and not its time or which folder it's in. The message names each file that changed. A pipe in place of one of the three always counts as changed, since it can't be read again.
-- A plan's first line may end in LF, CR LF or the end of the file. A file that starts with a byte-order mark isn't a plan, and nor is a symbolic link.
+- A plan's first line may end in LF, CR LF or the end of the file. A file that starts with two byte-order marks isn't a plan, and nor is a symbolic link.
 - If plans/ can't be listed, or a .csv file in it can't be read, an old plan may be left. So that's exit code 3, like a plan that can't be removed. A dry run does the same reads, and gives the same code.
 - A dry run waits for its turn. It doesn't foresee a write that would fail, as when a file is in the way of plans/.
 - Old plans are removed before the present ones are written, and even if those can't be. The file that has a present switch's name is replaced, whatever it held.

@@ -187,11 +187,15 @@ fn stray_names(plans_folder: Path, fabric: Fabric) -> List<Text> {
   io.list_names(plans_folder).filter(name => name.ends_with(".csv") and not present.has(name))
 }
 
+// A spreadsheet puts this at the start of a file that it saves as UTF-8.
+const byte_order_mark = "\u{feff}"
+
 // Whether a file's first line is a plan's header. A folder, a pipe or a symbolic link is no plan.
 fn is_plan(file: Path) -> Bool {
   if file_details.metadata(file, follow: false)?.kind is not some(:file) { return false }
-  var start = List.filled(plans.header.size + "\r\n".size, u8(0))
+  var start = List.filled(byte_order_mark.size + plans.header.size + "\r\n".size, u8(0))
   size = io.open(file).read_at(0, edit start)
-  rest = start[..size].strip_prefix(plans.header) else return false
+  line = start[..size].strip_prefix(byte_order_mark) else start[..size]
+  rest = line.strip_prefix(plans.header) else return false
   rest.is_empty() or rest.starts_with("\n") or rest.starts_with("\r\n")
 }
