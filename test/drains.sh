@@ -83,3 +83,19 @@ check hub moved 3000 '
     port("a" i, i); port("b" i, "hub")
     link(x(i), "a" i, "b" i, 100, "shut" i " t" i - 1, 100)
   }'
+
+# One port has 2,046 links to each of two cities, and one free tag. A link can only take the tag that
+# one to the other city has left, so a round moves just two. Each city is a mesh of 20 switches.
+check cities retagged 4092 '
+  for (c = 0; c < 3; c++) for (a = 0; a < 20; a++) for (b = 0; b < a; b++) {
+    trunk("t" c "-" a "-" b, 20 * c + a, 20 * c + b)
+  }
+  port("cloud", 0); port("other", 0)
+  for (c = 1; c < 3; c++) {
+    trunk("shut" c, 0, 20 * c, "closed"); trunk("new" c, 0, 20 * c)
+    port("p" c, 20 * c); port("q" c, 20 * c)
+    for (i = 2046 * c - 2044; i < 2046 * c + 2; i++) {
+      link(x(i), "cloud", "p" c, i, "shut" c, "2-4094")
+      link("y" i, "other", "q" c, i, "new" c, "2-4094")
+    }
+  }'
