@@ -99,3 +99,31 @@ check cities retagged 4092 '
       link("y" i, "other", "q" c, i, "new" c, "2-4094")
     }
   }'
+
+# The same, however the links are named, wherever in the cities their ports are, and whether what's
+# nearly full is a port or a trunk. That trunk comes from a fourth city.
+for shared in port trunk; do
+  for order in by_city backward shuffled; do
+    check "$shared-$order" retagged 4092 '
+      shared = "'$shared'"; order = "'$order'"; srand(1)
+      for (c = 0; c < 4; c++) for (a = 0; a < 20; a++) for (b = 0; b < a; b++) {
+        trunk("t" c "-" a "-" b, 20 * c + a, 20 * c + b)
+      }
+      trunk("neck", 60, 0); port("cloud", 0); port("other", 0)
+      for (c = 1; c < 3; c++) {
+        trunk("shut" c, 0, 20 * c, "closed"); trunk("new" c, 0, 20 * c); port("q" c, 20 * c)
+        for (i = 2046 * c - 2044; i < 2046 * c + 2; i++) {
+          from = "cloud"; via = "shut" c
+          if (shared == "trunk") {
+            at = 1 + int(rand() * 19); port(from = "a" i, 60 + at)
+            via = "t3-" at "-0 neck " via
+          }
+          at = 1 + int(rand() * 19); port("b" i, 20 * c + at)
+          via = via " t" c "-" at "-0"
+          first = order == "by_city" ? c : order == "backward" ? 9999 - i : int(rand() * 9999)
+          link(x(first) "-" i, from, "b" i, i, via, "2-4094")
+          link("y" i, "other", "q" c, i, "new" c, "2-4094")
+        }
+      }'
+  done
+done
