@@ -4,6 +4,7 @@
 // task. It works on its own copy of the links, which is what lets it give up.
 import bitset { BitSet }
 import ./fabric { Fabric, SegmentId }
+import ./islands { Islands }
 import ./links { Link, Register }
 import ./paths
 import ./search { Route, Snapshot, Wish }
@@ -126,95 +127,77 @@ fn mark_taken(edit taken: Snapshot, route: Route) {
   }
 }
 
-// A link that's on a closed trunk, by its index, and what was in its way when it was last tried.
-data Waiter { index: Size, wall: BitSet? = none }
-
-spec fn were_on_closed_trunks(fabric: Fabric, links: [Link], waiting: [Waiter]) -> Bool {
-  every waiter in waiting {
-    links.get(waiter.index) is some(link) and not fabric.are_open(link.route.trunks)
+spec fn were_on_closed_trunks(fabric: Fabric, links: [Link], waiting: [Size]) -> Bool {
+  every index in waiting {
+    links.get(index) is some(link) and not fabric.are_open(link.route.trunks)
   }
-}
-
-// The tags that some moves have left, and the segments that they've left them on.
-data Freed { tags: BitSet = BitSet.new(), segments: BitSet = BitSet.new() }
-
-fn Freed.add(edit self, route: Route) {
-  @tags.add(route.tag)
-  for id in route.segments() { @segments.add(id) }
-}
-
-// Whether these moves could have let a wish through its wall.
-fn Freed.may_open(self, wall: BitSet, wish: Wish) -> Bool {
-  @tags.first_from(wish.tags.low) is some(tag)
-    and tag <= wish.tags.high
-    and (@segments.has(wish.port_a) or @segments.has(wish.port_b) or @segments.has_any(wall))
 }
 
 // Goes through the links that are on closed trunks, in order, until a round moves none.
 //
-// There may be a round for each link, so it passes over those that no move could have helped.
+// There may be a round for each link, so a link isn't searched for again until it has a route. That
+// can only be on a tag which a move has freed since its last turn.
 fn move_in_rounds(fabric: Fabric, edit links: List<Link>, edit taken: Snapshot, may_retag: Bool) {
   proved require has_only_open(fabric, taken)
   claim has_only_open(fabric, taken) and may_all_become(fabric, old links, links, may_retag)
 
-  var waiting = List<Waiter>()
+  var waiting = List<Size>()
   for index, link in links {
-    if is_on_closed_trunk(fabric, link) { waiting.push(Waiter { index }) }
+    if is_on_closed_trunk(fabric, link) { waiting.push(index) }
   }
 
-  var recent = Freed {}  // by this round and the one before
+  var is_first_round = true, islands = Islands.new()
+  var freed = BitSet.new()  // by this round and the one before
   loop {
     invariant were_on_closed_trunks(fabric, old links, waiting)
 
-    var left = List<Waiter>(), this_round = Freed {}
-    for waiter in take waiting {
-      index = waiter.index
-      if waiter.wall is some(wall)
-          and not recent.may_open(wall, wish_for(links[index], may_retag)) {
-        left.push(waiter)
-        continue
-      }
-
-      from = copy links[index].route
-      if try_move(fabric, edit links[index], edit taken, may_retag) is some(wall) {
-        left.push(Waiter { index, wall })
+    var left = List<Size>(), freed_now = BitSet.new()
+    for index in waiting {
+      old_tag = links[index].route.tag
+      may_move = is_first_round
+        or islands.has_route(
+          fabric,
+          taken,
+          wish_for(links[index], may_retag),
+          links[index].route,
+          freed,
+        )
+      if may_move and try_move(fabric, edit links[index], edit taken, may_retag) {
+        freed.add(old_tag)
+        freed_now.add(old_tag)
+        islands.forget(old_tag)
+        islands.forget(links[index].route.tag)
       } else {
-        recent.add(from)
-        this_round.add(from)
+        left.push(index)
       }
     }
 
-    if this_round.tags.is_empty() { return }
-    waiting = left
-    recent = this_round
+    if freed_now.is_empty() { return }
+    (waiting, freed, is_first_round) = (left, freed_now, false)
   }
 }
 
-// Gives a link its best open route. If there's none, it changes nothing and returns the wall.
-fn try_move(fabric: Fabric, edit link: Link, edit taken: Snapshot, may_retag: Bool) -> BitSet? {
+// Gives a link its best open route. If there's none, it changes nothing and returns false.
+fn try_move(fabric: Fabric, edit link: Link, edit taken: Snapshot, may_retag: Bool) -> Bool {
   proved require has_only_open(fabric, taken)
   claim has_only_open(fabric, taken)
-  claim if result is none {
-    is_rerouted(fabric, old link, link, may_retag)
-  } else {
-    link == old link
-  }
+  claim if result { is_rerouted(fabric, old link, link, may_retag) } else { link == old link }
 
   search.leave_out(edit taken, link.route)
-  wall = search.find_wall(fabric, taken, wish_for(link, may_retag))
-  if wall is none {
+  can_move = search.can_meet(fabric, taken, wish_for(link, may_retag))
+  if can_move {
     // A path with the link's own tag, however long, is better than any that needs a new one.
-    keeps_tag = not may_retag or search.find_wall(fabric, taken, wish_for(link, false)) is none
+    keeps_tag = not may_retag or search.can_meet(fabric, taken, wish_for(link, false))
     link.route = search.find_route(
       fabric,
       taken,
       wish_for(link, not keeps_tag),
       fabric.open_trunks.size,
-    ) else panic("a wish with no wall has a route")
+    ) else panic("can_meet said that there's one")
   }
 
   mark_taken(edit taken, link.route)
-  wall
+  can_move
 }
 
 fn wish_for(link: Link, may_retag: Bool) -> Wish {

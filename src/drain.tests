@@ -66,3 +66,14 @@ test "what a link leaves in a later round goes to the next in that round, not to
   expect report_for(mesh, ["t0", "t1", "t3", "t5"], saved)
     == ["w,stuck,Ann,Bo,5,,t0,,no open path has a free tag in its range"]
 }
+
+test "a link gets a trunk that's freed in a later round, though it was taken in each one before" {
+  // Each link needs the trunk to switch 4 that the next one is on.
+  mesh: Mesh = [(0, 4), (1, 4), (2, 4), (3, 4), (1, 0), (2, 1), (3, 2)]
+  saved = "x,b1,a4,5,t4 t0,5\ny,a2,b4,5,t5 t1,5\nz,a3,c4,5,t6 t2,5"
+  expect report_for(mesh, ["t4", "t5", "t6"], saved) == [
+    "x,moved,Bo,Ann,5,5,t4 t0,t1,",
+    "y,moved,Ann,Bo,5,5,t5 t1,t2,",
+    "z,moved,Ann,Cy,5,5,t6 t2,t3,",
+  ]
+}

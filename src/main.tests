@@ -1255,3 +1255,34 @@ test "an old plan goes even if a spreadsheet has saved it with a byte-order mark
     expect refusal_of("apply ix ix/plans/east.csv").contains("no such file")
   })
 }
+
+test "links to two cities take turns with the one free tag of their port" with scenarios {
+  with_site(() => {
+    write_file(
+      "ix/trunks.csv",
+      "trunk,switch_a,switch_b,state\noldB,A,B,closed\nnewB,A,B,\noldC,A,C,closed\nnewC,A,C,\n",
+    )
+    write_file(
+      "ix/ports.csv",
+      "port,member,switch\ncloud,Cloud,A\nother,Other,A\npB,PB,B\nqB,QB,B\npC,PC,C\nqC,QC,C\n",
+    )
+    var saved = "{members_header}"
+    for (city, first_tag) in [("B", 2), ("C", 5)] {
+      for i in 0..3 {
+        saved.add("x{city}{i},cloud,p{city},{first_tag + i},old{city},2-8,Cloud,P{city}\n")
+        saved.add("y{city}{i},other,q{city},{first_tag + i},new{city},2-8,Other,Q{city}\n")
+      }
+    }
+
+    write_file("ix/links.csv", saved)
+    rows = """
+      xB0,retagged,Cloud,PB,2,8,oldB,newB,
+      xB1,retagged,Cloud,PB,3,5,oldB,newB,
+      xB2,retagged,Cloud,PB,4,6,oldB,newB,
+      xC0,retagged,Cloud,PC,5,2,oldC,newC,
+      xC1,retagged,Cloud,PC,6,3,oldC,newC,
+      xC2,retagged,Cloud,PC,7,4,oldC,newC,
+      """
+    expect run_command("drain ix --retag") == CommandResult { stdout: "{drain_header}{rows}\n" }
+  })
+}

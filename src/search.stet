@@ -224,28 +224,21 @@ fn spread(fabric: Fabric, taken: Snapshot, layer: Layer, edit seen: Layer) -> La
 // One of the two halves of a search that starts from both ports.
 data Side { layer: Layer, seen: Layer }
 
-// If a wish has no route, returns trunks that wall off one of its ports. It then has none until one
-// of its tags is freed on one of those, or on a port.
-//
-// It searches from each port by turns, so it soon ends if either of them is shut in.
-pub fn find_wall(fabric: Fabric, taken: Snapshot, wish: Wish) -> BitSet? {
+// Whether a wish has a route of any length. It searches from each port by turns, so it soon ends if
+// either of them is shut in.
+pub fn can_meet(fabric: Fabric, taken: Snapshot, wish: Wish) -> Bool {
   free = free_on_ports(taken, wish)
   var near = side_at(fabric, wish.port_a, free), far = side_at(fabric, wish.port_b, free)
   while not near.layer.is_empty() {
     if near.layer.any((switch, arrived) => far.seen.get(switch)?.has_any(arrived) == true) {
-      return none
+      return true
     }
 
     swap(edit near, edit far)
     near.layer = spread(fabric, taken, near.layer, edit near.seen)
   }
 
-  var wall = BitSet.new()
-  for switch, _ in near.seen {
-    for hop in fabric.switches[switch].hops { wall.add(hop.trunk) }
-  }
-
-  wall
+  false
 }
 
 fn side_at(fabric: Fabric, id: SegmentId, free: BitSet) -> Side {

@@ -70,22 +70,11 @@ test "a full port is named, and so is a full trunk behind it" {
   }
 }
 
-test "a wish has a wall just if it has no route, and freeing all else gives it none" (
-  mesh: Mesh,
-  from: SmallSwitch,
-  to: SmallSwitch,
-) {
+test "a wish can be met just if it has a route" (mesh: Mesh, from: SmallSwitch, to: SmallSwitch) {
   fabric = samples.fabric_of(mesh)
   small: List<Size> = [2, 3, 4]
-  var taken = fabric.segments.map(_ => small.filter(_ => Sim.below(3) == 0))
+  taken = fabric.segments.map(_ => small.filter(_ => Sim.below(3) == 0))
   wish = Wish { port_a: 2 * from, port_b: 2 * to + 1, tags: TagRange { low: 2, high: 3 } }
-  found = find_wall(fabric, snapshot_of(taken), wish)
-  expect (found is none) == (find_route(fabric, snapshot_of(taken), wish, 9) is not none)
-
-  wall = found else return
-  for id in fabric.open_trunks {
-    if not wall.has(id) { taken[id] = [] }
-  }
-
-  expect find_route(fabric, snapshot_of(taken), wish, 9) is none
+  expect can_meet(fabric, snapshot_of(taken), wish)
+    == (find_route(fabric, snapshot_of(taken), wish, 9) is not none)
 }
