@@ -77,3 +77,17 @@ test "a link gets a trunk that's freed in a later round, though it was taken in 
     "z,moved,Ann,Cy,5,5,t6 t2,t3,",
   ]
 }
+
+test "a link gets a trunk on a tag that another gives up in a later round" {
+  // Link w leaves tag 5 in the first round, which is no use to x. In the second, y leaves it on t1,
+  // once z has left tag 6 on their port.
+  mesh: Mesh = [(0, 1), (0, 1), (1, 2), (1, 2), (2, 3), (2, 3), (3, 4), (3, 4)]
+  in_the_way = "s,c3,a4,5,t7,5\nu,b2,c3,6,t5,6\nv,a1,c2,5,t3,5\n"
+  saved = "w,a3,b4,5,t6,5-6\nx,a0,b1,5,t0,5\ny,b0,a2,5,t1 t2,5-6\nz,a2,b3,6,t4,6-7"
+  expect report_for(mesh, ["t0", "t2", "t4", "t6"], in_the_way + saved) == [
+    "w,retagged,Ann,Bo,5,6,t6,t7,",
+    "x,moved,Ann,Bo,5,5,t0,t1,",
+    "y,retagged,Bo,Ann,5,6,t1 t2,t1 t3,",
+    "z,retagged,Ann,Bo,6,7,t4,t5,",
+  ]
+}
