@@ -1286,3 +1286,16 @@ test "links to two cities take turns with the one free tag of their port" with s
     expect run_command("drain ix --retag") == CommandResult { stdout: "{drain_header}{rows}\n" }
   })
 }
+
+test "a site's path may end in a dot" with scenarios {
+  with_closed_trunk(() => {
+    expect run_command("drain ix/.")
+      == CommandResult { stdout: drain_header + "ab,moved,Ann,Bo,100,100,we,wn ne,\n" }
+
+    write_file("trunks.csv", open_trunks)
+    write_file("ports.csv", handover_ports)
+    write_file("batch.csv", batch_header + "reserve,ab,ann1,bo1,100,\n")
+    expect run_command("apply ./. batch.csv") == reports(0, "2,ab,reserved,100,we,,,,")
+    expect run_command("drain .") == CommandResult { stdout: drain_header }
+  })
+}
