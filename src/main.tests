@@ -1,4 +1,5 @@
 // These tests run the real main on a simulated machine.
+import file_details
 import sim
 import server/scenarios {
   CommandResult, check_all_or_nothing, check_concurrent, main_host, read_file, remove_file,
@@ -1297,5 +1298,54 @@ test "a site's path may end in a dot" with scenarios {
     write_file("batch.csv", batch_header + "reserve,ab,ann1,bo1,100,\n")
     expect run_command("apply ./. batch.csv") == reports(0, "2,ab,reserved,100,we,,,,")
     expect run_command("drain .") == CommandResult { stdout: drain_header }
+  })
+}
+
+// Runs a command on a site of its own, whose links.csv is a symbolic link.
+fn run_on_linked_site(command: Str) -> (CommandResult, Map<Text, List<u8>>) {
+  var ending: (CommandResult, Map<Text, List<u8>>)? = none
+  with_closed_trunk(() => {
+    write_file("batch.csv", batch_header + "reserve,cd,cy1,di1,100,\n")
+    write_file("ix/plans/gone.csv", plan_header)
+    main_host().run_function(() => {
+      io.rename("ix/links.csv", "ix/kept.csv")
+      file_details.make_symlink("kept.csv", "ix/links.csv")
+    })
+
+    ending = (run_command(command), all_files())
+  })
+
+  ending else panic("the scene has run")
+}
+
+// Each of these leads from a folder back to itself.
+table Detour | text: Str {
+  slash      | "/"
+  dot        | "/."
+  up         | "/../ix"
+  down       | "/plans/.."
+}
+
+type Detours = List<Detour> where it.size <= 4
+
+test "however a site's path is spelled, each command does the same" (
+  detours: Detours,
+  start: Pick,
+  verb: Pick,
+) with scenarios {
+  path = ["ix", "./ix", "/here/ix"][start % 3] + detours.map(detour => "{detour.text}").join("")
+  command = ["apply SITE batch.csv", "drain SITE", "plan SITE"][verb % 3]
+  expected = run_on_linked_site(command.replace("SITE", "ix"))
+  expect expected.0.exit_code == 0
+  expect run_on_linked_site(command.replace("SITE", path)) == expected
+}
+
+test "runs take turns even if they spell the site's path differently" with scenarios {
+  set_time_limit(120s)
+  with_site(() => {
+    write_file("first.csv", batch_header + "reserve,x,ann,bo,,\n")
+    write_file("second.csv", batch_header + "reserve,y,cy,di,,\n")
+    check_concurrent("apply ix/. first.csv", "apply ix second.csv")
+    expect run_command("plan ix/.") == CommandResult {}
   })
 }
