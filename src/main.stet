@@ -1,7 +1,7 @@
 // The command line. README.md describes the files and the exit codes.
 import cli
 import io
-import system
+import system { Setting }
 import ./batch
 import ./booking
 import ./drain
@@ -58,7 +58,7 @@ claim never uses files except [
 claim never uses ledger.Segments.hold except [ledger.reserve]
 claim never uses ledger.Segments.release except [ledger.reserve, ledger.release]
 
-fn apply(folder: Path, batch_file: Path, options: ApplyOptions) -> u8 {
+fn apply(folder: Setting, batch_file: Path, options: ApplyOptions) -> u8 {
   // The batch starts from the saved links, and nothing is reported until its result is saved.
   claim before booking.run(_, start, _, may_accept) {
     may_accept == options.accept and last site.load returned loaded and loaded.1 == start
@@ -91,7 +91,7 @@ fn apply(folder: Path, batch_file: Path, options: ApplyOptions) -> u8 {
   exit_code
 }
 
-fn drain_site(folder: Path, options: DrainOptions) -> u8 {
+fn drain_site(folder: Setting, options: DrainOptions) -> u8 {
   // The drain starts from the saved links, and nothing is reported until its result is saved.
   claim before drain.run(_, start, may_retag) {
     may_retag == options.retag and last site.load returned loaded and loaded.1 == start
@@ -148,7 +148,7 @@ fn drain_site(folder: Path, options: DrainOptions) -> u8 {
   exit_code
 }
 
-fn plan(folder: Path) -> u8 {
+fn plan(folder: Setting) -> u8 {
   claim before site.save_links(_, _, _, saved) {
     last site.load returned loaded and loaded.1 == saved
   }
@@ -171,9 +171,9 @@ fn main() -> u8 {
   command = cli.read<Command>("vlans") catch e { return cli.report(e) }
   {
     match command {
-      :apply(folder, batch_file, options) => apply(folder.path(), batch_file.path(), options)
-      :drain(folder, options) => drain_site(folder.path(), options)
-      :plan(folder) => plan(folder.path())
+      :apply(folder, batch_file, options) => apply(folder.setting(), batch_file.path(), options)
+      :drain(folder, options) => drain_site(folder.setting(), options)
+      :plan(folder) => plan(folder.setting())
     }
   } catch failure {
     report_failure(failure)

@@ -1,7 +1,11 @@
 // A site is a folder with the operator's trunks.csv and ports.csv, and the tool's links.csv and
 // plans/. links.csv is the record, and the plans can always be made again from it.
+//
+// The folder stays a Setting until a file's name is added. In a Path, `/./` marks a name from data,
+// so one such as `ix/.` can't be added to.
 import file_details
 import io
+import system { Setting }
 import ./fabric { Fabric }
 import ./links { Register }
 import ./plans
@@ -11,7 +15,7 @@ import ./sheet { Mistake }
 pub type Failure = bad_input(Text) | not_saved(Text)
 
 // Waits for any other run on this site, and keeps others out until the result is dropped.
-pub fn lock(folder: Path) -> io.Lock {
+pub fn lock(folder: Setting) -> io.Lock {
   claim never uses files except [io.lock]
 
   io.lock("{folder}/") catch e { fail Failure.bad_input(e.unquoted()) }
@@ -20,7 +24,7 @@ pub fn lock(folder: Path) -> io.Lock {
 // The site's three files, as a run read them. A new site has no links.csv.
 pub type Reading { trunks: Text, ports: Text, links: Text? }
 
-pub fn load(folder: Path, needs_state: Bool = false) -> (Fabric, Register, Reading) {
+pub fn load(folder: Setting, needs_state: Bool = false) -> (Fabric, Register, Reading) {
   claim never uses files except [files.read]
 
   var fabric = Fabric.new()
@@ -44,7 +48,7 @@ pub fn load(folder: Path, needs_state: Bool = false) -> (Fabric, Register, Readi
 
 // Fails unless the three files still hold what was read. The lock only keeps out other runs on the
 // same folder, so a person may have edited one, or put another folder in the site's place.
-pub fn check_unchanged(folder: Path, reading: Reading) {
+pub fn check_unchanged(folder: Setting, reading: Reading) {
   claim never uses files except [files.read]
   claim if succeeds {
     still_holds(expected: reading.trunks) returned true
@@ -98,7 +102,7 @@ pub fn Input.parse<T: Owned>(self, parse: fn(Str) -> T fails Mistake) -> T {
 }
 
 // A crash leaves all of the old links or all of the new ones.
-pub fn save_links(folder: Path, reading: Reading, fabric: Fabric, register: Register) {
+pub fn save_links(folder: Setting, reading: Reading, fabric: Fabric, register: Register) {
   claim before io.save(_, _, _) { check_unchanged(folder, reading) returned _ }
   claim never uses files except [check_unchanged, io.save]
   claim io.save.calls.size <= 1 and if succeeds { io.save returned _ }
@@ -112,7 +116,7 @@ pub fn save_links(folder: Path, reading: Reading, fabric: Fabric, register: Regi
 }
 
 // Leaves a current plan for each switch, and no other plan.
-pub fn save_plans(folder: Path, fabric: Fabric, register: Register) {
+pub fn save_plans(folder: Setting, fabric: Fabric, register: Register) {
   // A file is only removed if it has just been read as a plan.
   claim before io.remove(removed, _) { last is_plan(removed) returned true }
   claim never uses files except [files.read, io.make_folders, io.save, io.remove]
@@ -142,7 +146,7 @@ pub fn save_plans(folder: Path, fabric: Fabric, register: Register) {
 }
 
 // Does the reading that `save_plans` would, and fails where that would.
-pub fn check_plans(folder: Path, fabric: Fabric) {
+pub fn check_plans(folder: Setting, fabric: Fabric) {
   claim never uses files except [files.read]
 
   plans_folder: Path = "{folder}/plans"
