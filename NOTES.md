@@ -1,8 +1,7 @@
 # Notes
 
 ## Open questions
-- **With `--accept`, what should a row get if an earlier accepted row has taken its proposal?** The ticket grants each row "that proposal", but two proposals may want the same tag, and rule 2 forbids that. For now the later row gets a new proposal once the other rows have had theirs, and is granted that one, since the operator said yes without seeing either. It could stay refused instead.
-- **With `--accept`, should a row that stays refused still show a proposal that an accepted row has taken?** The ticket reports other rows "as today", but rule 6 says that a proposal is free. For now such a row gets a new proposal, or none.
+None.
 
 ## Rules that must always hold
 1. Every reserved tag is from 2 to 4094.

@@ -1,5 +1,7 @@
 # Reviews
 
+All three bugs below have since been fixed, as have item 2, item 13 and item 1's drain. The owner has settled that the other items stand.
+
 ## 2027-01-07, at d30d66d
 
 One bug, which needs the site's folder to be replaced during a run. I found no wrong answer from `apply`, `--accept` or `drain` on a site that's left alone. The examples use README.md's site.
