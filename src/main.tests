@@ -14,7 +14,10 @@ const trunks = "trunk,switch_a,switch_b\nwe,west,east\nwn,west,north\nne,north,e
 const open_trunks =  // the same, with the column that a drain needs
   "trunk,switch_a,switch_b,state\nwe,west,east,\nwn,west,north,\nne,north,east,\n"
 
-const ports = "port,member,switch\nann,Ann,west\nbo,Bo,east\ncy,Cy,west\ndi,Di,east\ned,Ed,north\n"
+// Bo has a second port, which his links can move to.
+const ports =
+  "port,member,switch\nann1,Ann,west\nbo1,Bo,east\nbo2,Bo,north\ncy1,Cy,west\ndi1,Di,east\n"
+
 const links_header = "link,port_a,port_b,tag,via,tags\n"  // the older form
 const members_header = "link,port_a,port_b,tag,via,tags,member_a,member_b\n"
 const batch_header = "action,link,port_a,port_b,tags,via\n"
@@ -29,11 +32,11 @@ fn with_site(scene: fn()) {
 
 test "a plan lists what each tag joins on its switch, in order of tags" with scenarios {
   with_site(() => {
-    write_file("ix/links.csv", links_header + "x,ann,bo,10,wn ne,10\ny,cy,ann,9,,9\n")
+    write_file("ix/links.csv", links_header + "x,ann1,bo1,10,wn ne,10\ny,cy1,ann1,9,,9\n")
     expect run_command("plan ix") == CommandResult {}
-    expect read_file("ix/plans/west.csv") == plan_header + "9,y,cy,ann\n10,x,ann,wn\n"
+    expect read_file("ix/plans/west.csv") == plan_header + "9,y,cy1,ann1\n10,x,ann1,wn\n"
     expect read_file("ix/plans/north.csv") == plan_header + "10,x,wn,ne\n"
-    expect read_file("ix/plans/east.csv") == plan_header + "10,x,ne,bo\n"
+    expect read_file("ix/plans/east.csv") == plan_header + "10,x,ne,bo1\n"
   })
 }
 
@@ -49,7 +52,7 @@ test "a new site has empty plans, but one that lost its links isn't taken for ne
 
 test "a trunk can't be removed while a link uses it" with scenarios {
   with_site(() => {
-    write_file("ix/links.csv", links_header + "x,ann,bo,10,we,10\n")
+    write_file("ix/links.csv", links_header + "x,ann1,bo1,10,we,10\n")
     write_file("ix/trunks.csv", trunks.replace("we,west,east\n", ""))
     expect run_command("plan ix") == CommandResult {
       exit_code: 2,
@@ -65,15 +68,15 @@ fn apply_rows(rows: Str) -> CommandResult {
 
 test "links last from one batch to the next, and the plans follow them" with scenarios {
   with_site(() => {
-    expect apply_rows("reserve,x,ann,bo,,\nreserve,y,cy,di,,\n")
+    expect apply_rows("reserve,x,ann1,bo1,,\nreserve,y,cy1,di1,,\n")
       == CommandResult { stdout: report_header + "2,x,reserved,2,we,,,,\n3,y,reserved,3,we,,,,\n" }
-    expect read_file("ix/plans/east.csv") == plan_header + "2,x,we,bo\n3,y,we,di\n"
+    expect read_file("ix/plans/east.csv") == plan_header + "2,x,we,bo1\n3,y,we,di1\n"
 
     write_file("ix/ports.csv", ports + "di2,Di,north\n")
     rows = "2,x,canceled,2,we,,,,\n3,y,moved,3,wn,,,,\n4,y,unchanged,3,wn,,,,\n"
-    expect apply_rows("cancel,x,,,,\nmove,y,cy,di2,,\nmove,y,cy,di2,,\n")
+    expect apply_rows("cancel,x,,,,\nmove,y,cy1,di2,,\nmove,y,cy1,di2,,\n")
       == CommandResult { stdout: report_header + rows }
-    expect read_file("ix/links.csv") == members_header + "y,cy,di2,3,wn,2-4094,Cy,Di\n"
+    expect read_file("ix/links.csv") == members_header + "y,cy1,di2,3,wn,2-4094,Cy,Di\n"
     expect read_file("ix/plans/east.csv") == plan_header
     expect read_file("ix/plans/north.csv") == plan_header + "3,y,wn,di2\n"
   })
@@ -103,17 +106,17 @@ test "each batch's report, exit code, links and plans are the model's" (
 test "a refusal says where the tags ran out, and the other rows still happen" with scenarios {
   with_site(() => {
     result = apply_rows("""
-      reserve,x,ann,bo,7,
-      reserve,y,cy,di,7,
-      reserve,z,ann,di,7,
-      reserve,bell\u{7},cy,di,,
-      reserve,w,cy,di,,
+      reserve,x,ann1,bo1,7,
+      reserve,y,cy1,di1,7,
+      reserve,z,ann1,di1,7,
+      reserve,bell\u{7},cy1,di1,,
+      reserve,w,cy1,di1,,
       """)
     expect result.exit_code == 1
     expect result.stdout.lines()[1..] == [
       "2,x,reserved,7,we,,,,",
       "3,y,refused,,,we,every candidate tag is taken on trunk we,7,wn ne",
-      "4,z,refused,,,we,every candidate tag is taken on port ann; "
+      "4,z,refused,,,we,every candidate tag is taken on port ann1; "
         + "every candidate tag is taken on trunk we,,",
       "5,bell\u{fffd},refused,,,,the link needs a name,,",
       "6,w,reserved,2,we,,,,",
@@ -123,18 +126,18 @@ test "a refusal says where the tags ran out, and the other rows still happen" wi
 
 test "a refusal that's only the ports' fault names no trunk" with scenarios {
   with_site(() => {
-    result = apply_rows("reserve,x,ann,cy,7,\nreserve,y,bo,di,8,\nreserve,z,ann,bo,7-8,\n")
+    result = apply_rows("reserve,x,ann1,cy1,7,\nreserve,y,bo1,di1,8,\nreserve,z,ann1,bo1,7-8,\n")
     expect result.stdout.lines()[3]
-      == "4,z,refused,,,,every remaining candidate tag is taken on port bo,,"
+      == "4,z,refused,,,,every remaining candidate tag is taken on port bo1,,"
   })
 }
 
 test "a proposal isn't reserved until a request asks for it" with scenarios {
   with_site(() => {
-    refused = apply_rows("reserve,x,ann,bo,7,\nreserve,y,cy,di,7,\n")
+    refused = apply_rows("reserve,x,ann1,bo1,7,\nreserve,y,cy1,di1,7,\n")
     expect refused.stdout.ends_with(",7,wn ne\n")
     expect read_file("ix/plans/north.csv") == plan_header
-    expect apply_rows("reserve,y,cy,di,7,wn ne\n")
+    expect apply_rows("reserve,y,cy1,di1,7,wn ne\n")
       == CommandResult { stdout: report_header + "2,y,reserved,7,wn ne,,,,\n" }
     expect read_file("ix/plans/north.csv") == plan_header + "7,y,wn,ne\n"
   })
@@ -144,15 +147,15 @@ test "a site with no trunks or ports refuses each request" with scenarios {
   with_site(() => {
     write_file("ix/trunks.csv", "trunk,switch_a,switch_b\n")
     write_file("ix/ports.csv", "port,member,switch\n")
-    refusal = "2,x,refused,,,,there's no port ann,,\n"
-    expect apply_rows("reserve,x,ann,bo,,\n")
+    refusal = "2,x,refused,,,,there's no port ann1,,\n"
+    expect apply_rows("reserve,x,ann1,bo1,,\n")
       == CommandResult { exit_code: 1, stdout: report_header + refusal }
   })
 }
 
 test "a batch that isn't valid CSV changes nothing" with scenarios {
   with_site(() => {
-    result = apply_rows("reserve,x,ann,bo,,\nreserve,y,cy")
+    result = apply_rows("reserve,x,ann1,bo1,,\nreserve,y,cy1")
     expect result.exit_code == 2 and result.stdout == ""
     expect result.stderr.starts_with("vlans: batch.csv:3: ")
     expect read_file("ix/links.csv") is none
@@ -165,7 +168,7 @@ test "a portal's own columns are ignored, even if two have the same heading" wit
       "batch.csv",
       """
         action,link,port_a,member,port_b,member,tags
-        reserve,x,ann,Ann,bo,Bo,7
+        reserve,x,ann1,Ann,bo1,Bo,7
         """,
     )
     expect run_command("apply ix batch.csv")
@@ -177,7 +180,7 @@ test "the report is printed even if a plan can't be written" with scenarios {
   with_site(() => {
     write_file("ix/links.csv", links_header)
     write_file("ix/plans", "a file is in the way")
-    result = apply_rows("reserve,x,ann,bo,,\n")
+    result = apply_rows("reserve,x,ann1,bo1,,\n")
     expect result.exit_code == 3 and result.stdout == report_header + "2,x,reserved,2,we,,,,\n"
     expect result.stderr.starts_with("vlans: the links are saved, but some plans aren't: ")
   })
@@ -185,11 +188,11 @@ test "the report is printed even if a plan can't be written" with scenarios {
 
 test "a report that nobody reads is an error, but the batch has happened" with scenarios {
   with_site(() => {
-    write_file("batch.csv", batch_header + "reserve,x,ann,bo,,\n")
+    write_file("batch.csv", batch_header + "reserve,x,ann1,bo1,,\n")
     process = start_command("apply ix batch.csv")
     process.close_output()
     expect process.wait_for_exit(1m) == 3
-    expect read_file("ix/plans/west.csv") == plan_header + "2,x,ann,we\n"
+    expect read_file("ix/plans/west.csv") == plan_header + "2,x,ann1,we\n"
   })
 }
 
@@ -203,8 +206,8 @@ test "two runs at once act as if one ran after the other" with scenarios {
   set_time_limit(120s)
   (first, second) = (each(Concurrent.all), each(Concurrent.all))
   with_site(() => {
-    write_file("first.csv", batch_header + "reserve,x,ann,bo,,\n")
-    write_file("second.csv", batch_header + "reserve,y,cy,di,,\n")
+    write_file("first.csv", batch_header + "reserve,x,ann1,bo1,,\n")
+    write_file("second.csv", batch_header + "reserve,y,cy1,di1,,\n")
     check_concurrent(first.arguments, second.arguments)
   })
 }
@@ -212,8 +215,8 @@ test "two runs at once act as if one ran after the other" with scenarios {
 test "whatever fails, the links are those from before the batch or after it" with scenarios {
   set_time_limit(120s)
   with_site(() => {
-    expect apply_rows("reserve,x,ann,bo,,\n").exit_code == 0
-    write_file("batch.csv", batch_header + "reserve,y,cy,di,,\nmove,x,ann,bo,,wn ne\n")
+    expect apply_rows("reserve,x,ann1,bo1,,\n").exit_code == 0
+    write_file("batch.csv", batch_header + "reserve,y,cy1,di1,,\nmove,x,ann1,bo1,,wn ne\n")
     plan_files: List<Text> = ["ix/plans/west.csv", "ix/plans/north.csv", "ix/plans/east.csv"]
     check_all_or_nothing("apply ix batch.csv", ignored_files: plan_files)
   })
@@ -222,10 +225,10 @@ test "whatever fails, the links are those from before the batch or after it" wit
 test "whatever fails in a site's first batch, the next run can go on from there" with scenarios {
   set_time_limit(120s)
   with_site(() => {
-    write_file("batch.csv", batch_header + "reserve,x,ann,bo,,wn ne\n")
+    write_file("batch.csv", batch_header + "reserve,x,ann1,bo1,,wn ne\n")
 
     // A move to where the link should be changes no link, and its report says whether it's there.
-    write_file("look.csv", batch_header + "move,x,ann,bo,,\n")
+    write_file("look.csv", batch_header + "move,x,ann1,bo1,,\n")
     check_all_or_nothing("apply ix batch.csv", reads: ["apply ix look.csv"])
   })
 }
@@ -234,25 +237,21 @@ test "links that can't be read aren't taken for none, and aren't overwritten" wi
   text = each(
     "",
     "link,port_a\n",
-    links_header + "x,ann,bo,10,we",
-    links_header + "x,ann,bo,10,we,10\ny,cy,di,10,we,10\n",
-    "link,port_a,port_b,tag,via,tags,member_a\nx,ann,bo,10,we,10,Ann\n",
-    members_header + "x,ann,bo,10,we,10,Ann,\n",
+    links_header + "x,ann1,bo1,10,we",
+    links_header + "x,ann1,bo1,10,we,10\ny,cy1,di1,10,we,10\n",
+    "link,port_a,port_b,tag,via,tags,member_a\nx,ann1,bo1,10,we,10,Ann\n",
+    members_header + "x,ann1,bo1,10,we,10,Ann,\n",
   )
   command = each("apply ix batch.csv", "plan ix", "drain ix")
   with_site(() => {
     write_file("ix/trunks.csv", open_trunks)
     write_file("ix/links.csv", text)
-    write_file("batch.csv", batch_header + "reserve,z,ann,bo,,\n")
+    write_file("batch.csv", batch_header + "reserve,z,ann1,bo1,,\n")
     result = run_command(command)
     expect result.exit_code == 2 and result.stdout == ""
     expect read_file("ix/links.csv") == text and read_file("ix/plans/west.csv") is none
   })
 }
-
-// Bo has a second port, which his links can move to.
-const handover_ports =
-  "port,member,switch\nann1,Ann,west\nbo1,Bo,east\nbo2,Bo,north\ncy1,Cy,west\ndi1,Di,east\n"
 
 // Every file on the machine, with its contents.
 fn all_files() -> Map<Text, List<u8>> { main_host().edit_disk(disk => copy disk.files) }
@@ -269,11 +268,10 @@ fn refusal_of(command: Str) -> Text {
 test "a port can't go to another member until its links have left it" with scenarios {
   with_site(() => {
     write_file("ix/trunks.csv", open_trunks)
-    write_file("ix/ports.csv", handover_ports)
     expect apply_rows("reserve,ab,ann1,bo1,100,\n")
       == CommandResult { stdout: report_header + "2,ab,reserved,100,we,,,,\n" }
 
-    handed_over = handover_ports.replace("bo1,Bo", "bo1,Eve")
+    handed_over = ports.replace("bo1,Bo", "bo1,Eve")
     write_file("ix/ports.csv", handed_over)
     write_file("batch.csv", batch_header + "cancel,ab,,,,\n")
     for command in ["plan ix", "apply ix batch.csv", "drain ix"] {
@@ -281,7 +279,7 @@ test "a port can't go to another member until its links have left it" with scena
         == "vlans: ix/links.csv:2: link ab: port bo1 was Bo's, but ports.csv gives it to Eve\n"
     }
 
-    write_file("ix/ports.csv", handover_ports)
+    write_file("ix/ports.csv", ports)
     expect apply_rows("move,ab,bo2,ann1,,\n")
       == CommandResult { stdout: report_header + "2,ab,moved,100,wn,,,,\n" }
     expect read_file("ix/links.csv") == members_header + "ab,bo2,ann1,100,wn,100,Bo,Ann\n"
@@ -294,7 +292,7 @@ test "a port can't go to another member until its links have left it" with scena
 
 test "a saved link can't have both of its ends at one member" with scenarios {
   with_site(() => {
-    write_file("ix/ports.csv", handover_ports.replace("bo1,Bo", "bo1,Ann"))
+    write_file("ix/ports.csv", ports.replace("bo1,Bo", "bo1,Ann"))
     write_file("ix/links.csv", links_header + "ann-bo,ann1,bo1,100,we,100\n")
     expect refusal_of("plan ix") == "vlans: ix/links.csv:2: link ann-bo: both ports belong to Ann\n"
   })
@@ -304,19 +302,19 @@ test "links that were saved with no members get them from ports.csv, and keep th
   command = each("apply ix batch.csv", "plan ix", "drain ix")
   with_site(() => {
     if command == "drain ix" { write_file("ix/trunks.csv", open_trunks) }
-    write_file("ix/links.csv", links_header + "x,bo,ann,10,we,10\n")
+    write_file("ix/links.csv", links_header + "x,bo1,ann1,10,we,10\n")
     write_file("batch.csv", batch_header)
     expect run_command(command).exit_code == 0
-    expect read_file("ix/links.csv") == members_header + "x,bo,ann,10,we,10,Bo,Ann\n"
+    expect read_file("ix/links.csv") == members_header + "x,bo1,ann1,10,we,10,Bo,Ann\n"
 
     write_file("ix/ports.csv", ports.replace("Ann", "Eve"))
-    expect refusal_of(command).contains("port ann was Ann's")
+    expect refusal_of(command).contains("port ann1 was Ann's")
   })
 }
 
 test "a member can be renamed in both ports.csv and links.csv" with scenarios {
   with_site(() => {
-    write_file("ix/ports.csv", handover_ports.replace("Bo", "Bo Networks"))
+    write_file("ix/ports.csv", ports.replace("Bo", "Bo Networks"))
     write_file("ix/links.csv", members_header + "ab,ann1,bo1,100,we,100,Ann,Bo Networks\n")
     expect apply_rows("move,ab,ann1,bo2,,\n")
       == CommandResult { stdout: report_header + "2,ab,moved,100,wn,,,,\n" }
@@ -386,7 +384,7 @@ fn files_in_plans() -> List<Text> {
 test "a switch that's renamed leaves no plan behind, and other files stay" with scenarios {
   with_site(() => {
     write_file("ix/trunks.csv", trunks.replace("east", "east2"))
-    write_file("ix/ports.csv", handover_ports.replace("east", "east2"))
+    write_file("ix/ports.csv", ports.replace("east", "east2"))
     write_file("ix/links.csv", links_header + "ab,ann1,bo1,100,we,100\n")
     (old_plan, contacts) = (plan_header + "100,ab,we,bo1\n", "switch,phone\neast,5550100\n")
     write_file("ix/plans/east.csv", old_plan)
@@ -424,7 +422,7 @@ table StrayName | path: Str          | suits_plan: Bool {
 }
 
 table StrayText | contents: Str                     | suits_plan: Bool {
-  with_rows     | "tag,link,from,to\n7,x,we,bo\n"   | true
+  with_rows     | "tag,link,from,to\n7,x,we,bo1\n"  | true
   no_newline    | "tag,link,from,to"                | true
   crlf          | "tag,link,from,to\r\n7,x,a,b\r\n" | true
   empty         | ""                                | false
@@ -451,7 +449,7 @@ test "however the switches change, plans/ has just their plans and the files tha
 ) with scenarios {
   with_site(() => {
     main_host().edit_disk(disk => { disk.ignores_case = ignores_case })
-    write_file("ix/links.csv", members_header + "x,ann,bo,7,we,7,Ann,Bo\n")
+    write_file("ix/links.csv", members_header + "x,ann1,bo1,7,we,7,Ann,Bo\n")
     var kept = Map<Text, Text>(), tag = 7
     for name, (marks, text) in Map.of_pairs(strays) {
       contents = "\u{feff}".repeat(marks) + text.contents
@@ -461,19 +459,19 @@ test "however the switches change, plans/ has just their plans and the files tha
 
     for refit in refits {
       far = switch_names[refit.name]
-      spare = if refit.has_spare { "cy,Cy,spare\n" } else { "" }
+      spare = if refit.has_spare { "cy1,Cy,spare\n" } else { "" }
       write_file("ix/trunks.csv", "trunk,switch_a,switch_b\nwe,west,{far}\n")
-      write_file("ix/ports.csv", "port,member,switch\nann,Ann,west\nbo,Bo,{far}\n{spare}")
+      write_file("ix/ports.csv", "port,member,switch\nann1,Ann,west\nbo1,Bo,{far}\n{spare}")
       if refit.is_apply {
         tag += 1
-        expect apply_rows("move,x,ann,bo,{tag},\n").exit_code == 0
+        expect apply_rows("move,x,ann1,bo1,{tag},\n").exit_code == 0
       } else {
         expect run_command("plan ix") == CommandResult {}
       }
 
       var expected = copy kept
-      expected["west.csv"] = plan_header + "{tag},x,ann,we\n"
-      expected["{far}.csv"] = plan_header + "{tag},x,we,bo\n"
+      expected["west.csv"] = plan_header + "{tag},x,ann1,we\n"
+      expected["{far}.csv"] = plan_header + "{tag},x,we,bo1\n"
       if refit.has_spare { expected["spare.csv"] = plan_header }
       expect files_in_plans() == expected.keys().sorted()
       for name, text in expected { expect read_file("ix/plans/{name}") == text }
@@ -497,15 +495,15 @@ test "one byte-order mark makes no difference to whether a file is a plan" with 
 fn plant_old_plans() {
   write_file("ix/links.csv", members_header)
   for name in files_in_plans() { remove_file("ix/plans/{name}") }
-  write_file("ix/plans/gone1.csv", plan_header + "2,x,we,di\n")
+  write_file("ix/plans/gone1.csv", plan_header + "2,x,we,di1\n")
   write_file("ix/plans/gone2.csv", plan_header)
-  write_file("batch.csv", batch_header + "reserve,x,ann,bo,,\n")
+  write_file("batch.csv", batch_header + "reserve,x,ann1,bo1,,\n")
 }
 
 test "a run that exits with 2 removes no plan, and one that exits with 1 does" with scenarios {
   with_site(() => {
     plant_old_plans()
-    write_file("broken.csv", batch_header + "reserve,y,cy")
+    write_file("broken.csv", batch_header + "reserve,y,cy1")
     expect refusal_of("apply ix broken.csv").starts_with("vlans: broken.csv:2: ")
     expect apply_rows("cancel,y,,,,\n").exit_code == 1
     expect files_in_plans() == ["east.csv", "north.csv", "west.csv"]
@@ -553,7 +551,7 @@ test "an old plan that can't be removed is named, and the rest goes on" with sce
       expect result.stdout == report_header + "2,x,reserved,2,we,,,,\n"
       expect result.stderr.contains("an old plan may be left: ix/plans/gone1.csv: ")
       expect files_in_plans() == ["east.csv", "gone1.csv", "north.csv", "west.csv"]
-      expect read_file("ix/plans/east.csv") == plan_header + "2,x,we,bo\n"
+      expect read_file("ix/plans/east.csv") == plan_header + "2,x,we,bo1\n"
       return
     }
 
@@ -565,7 +563,7 @@ test "whatever fails while old plans go, the next run finishes the job" with sce
   set_time_limit(120s)
   with_site(() => {
     plant_old_plans()
-    write_file("look.csv", batch_header + "move,x,ann,bo,,\n")
+    write_file("look.csv", batch_header + "move,x,ann1,bo1,,\n")
     check_all_or_nothing("apply ix batch.csv", reads: ["apply ix look.csv"])
   })
 }
@@ -579,7 +577,6 @@ const link_ab = "ab,ann1,bo1,100,we,100-102,Ann,Bo\n"
 fn with_closed_trunk(scene: fn()) {
   with_site(() => {
     write_file("ix/trunks.csv", closed_trunks)
-    write_file("ix/ports.csv", handover_ports)
     write_file("ix/links.csv", members_header + link_ab)
     scene()
   })
@@ -635,7 +632,7 @@ test "a closed trunk's link stays in the plans, and each refusal for one is exit
   row = each("move,ab,ann1,bo1,101,we", "reserve,ae,ann1,eve1,,")
   with_closed_trunk(() => {
     write_file("ix/trunks.csv", closed_trunks + "ns,north,south,closed\n")
-    write_file("ix/ports.csv", handover_ports + "eve1,Eve,south\n")
+    write_file("ix/ports.csv", ports + "eve1,Eve,south\n")
     expect apply_rows(row).exit_code == 1
     expect read_file("ix/links.csv") == members_header + link_ab
     expect read_file("ix/plans/west.csv") == plan_header + "100,ab,ann1,we\n"
@@ -756,7 +753,7 @@ test "a link waits for a later round, or takes a long path, to keep its tag" wit
         fe,far,east,
         """,
     )
-    write_file("ix/ports.csv", handover_ports + "eve1,Eve,south\nfay1,Fay,far\n")
+    write_file("ix/ports.csv", ports + "eve1,Eve,south\nfay1,Fay,far\n")
     write_file(
       "ix/links.csv",
       members_header + """
@@ -779,7 +776,7 @@ test "a link waits for a later round, or takes a long path, to keep its tag" wit
 test "a drain that's stuck even with new tags lists just the stuck links, and why" with scenarios {
   with_site(() => {
     write_file("ix/trunks.csv", closed_trunks + "ns,north,south,closed\n")
-    write_file("ix/ports.csv", handover_ports + "eve1,Eve,south\n")
+    write_file("ix/ports.csv", ports + "eve1,Eve,south\n")
     saved = members_header + """
       ab,ann1,bo1,100,we,100-101,Ann,Bo
       ad,ann1,di1,300,we,300,Ann,Di
@@ -829,7 +826,7 @@ test "a dry run doesn't start a new site, upgrade its links or remove old plans"
     // If it had made plans/, the site would now seem to have lost its links.
     expect run_command("plan ix") == CommandResult {}
     plant_old_plans()
-    write_file("ix/links.csv", links_header + "x,bo,ann,10,we,10\n")
+    write_file("ix/links.csv", links_header + "x,bo1,ann1,10,we,10\n")
     expect dry_run("drain ix") == CommandResult { stdout: drain_header }
   })
 }
@@ -871,10 +868,9 @@ test "a drain's report that nobody reads is an error, even in a dry run" with sc
   })
 }
 
-// Runs a test on a site that has these links, and ports for four members.
+// Runs a test on a site that has these links.
 fn with_links(saved: Str, scene: fn()) {
   with_site(() => {
-    write_file("ix/ports.csv", handover_ports)
     write_file("ix/links.csv", members_header + saved)
     scene()
   })
@@ -896,7 +892,6 @@ const link_a2 = "a2,ann1,bo1,101,we,101,Ann,Bo\n"
 
 test "an accepted row keeps its place, and its link is then like any other" with scenarios {
   with_site(() => {
-    write_file("ix/ports.csv", handover_ports)
     expect accept_rows("reserve,ab,ann1,bo1,100,\nreserve,cd,cy1,di1,100,\nreserve,cb,cy1,bo1,,\n")
       == reports(0, """
         2,ab,reserved,100,we,,,,
@@ -1034,7 +1029,7 @@ test "a row that stays refused isn't proposed what an accepted row has taken" wi
 test "what an accepted move frees changes no proposal that's still free, and adds none"
     with scenarios {
   with_links(link_a1 + "cd,cy1,di1,101,we,101,Cy,Di\n", () => {
-    write_file("ix/ports.csv", handover_ports + "eve1,Eve,west\nfay1,Fay,east\n")
+    write_file("ix/ports.csv", ports + "eve1,Eve,west\nfay1,Fay,east\n")
     result = accept_rows("""
       move,a1,ann1,bo1,101,
       reserve,y,eve1,fay1,100,
@@ -1240,7 +1235,7 @@ test "whatever the column is called, a drain only succeeds if the marked trunk i
 test "an old plan goes even if a spreadsheet has saved it with a byte-order mark" with scenarios {
   with_site(() => {
     write_file("ix/trunks.csv", trunks.replace("east", "east2"))
-    write_file("ix/ports.csv", handover_ports.replace("east", "east2"))
+    write_file("ix/ports.csv", ports.replace("east", "east2"))
     write_file("ix/links.csv", members_header + "ab,ann1,bo1,100,we,100,Ann,Bo\n")
     contacts = "\u{feff}tag,link,from,to,phone\r\n100,ab,we,bo1,555\r\n"
     write_file("ix/plans/east.csv", "\u{feff}tag,link,from,to\r\n100,ab,we,bo1\r\n")
@@ -1294,7 +1289,7 @@ test "a site's path may end in a dot" with scenarios {
       == CommandResult { stdout: drain_header + "ab,moved,Ann,Bo,100,100,we,wn ne,\n" }
 
     write_file("trunks.csv", open_trunks)
-    write_file("ports.csv", handover_ports)
+    write_file("ports.csv", ports)
     write_file("batch.csv", batch_header + "reserve,ab,ann1,bo1,100,\n")
     expect run_command("apply ./. batch.csv") == reports(0, "2,ab,reserved,100,we,,,,")
     expect run_command("drain .") == CommandResult { stdout: drain_header }
@@ -1343,8 +1338,8 @@ test "however a site's path is spelled, each command does the same" (
 test "runs take turns even if they spell the site's path differently" with scenarios {
   set_time_limit(120s)
   with_site(() => {
-    write_file("first.csv", batch_header + "reserve,x,ann,bo,,\n")
-    write_file("second.csv", batch_header + "reserve,y,cy,di,,\n")
+    write_file("first.csv", batch_header + "reserve,x,ann1,bo1,,\n")
+    write_file("second.csv", batch_header + "reserve,y,cy1,di1,,\n")
     check_concurrent("apply ix/. first.csv", "apply ix second.csv")
     expect run_command("plan ix/.") == CommandResult {}
   })
