@@ -9,7 +9,7 @@ import ./model
 import ./samples { Mesh }
 
 // The short way from west to east is one trunk, and the long way is through north.
-const trunks = "trunk,switch_a,switch_b\nwe,west,east\nwn,west,north\nne,north,east\n"
+const plain_trunks = "trunk,switch_a,switch_b\nwe,west,east\nwn,west,north\nne,north,east\n"
 
 const open_trunks =  // the same, with the column that a drain needs
   "trunk,switch_a,switch_b,state\nwe,west,east,\nwn,west,north,\nne,north,east,\n"
@@ -24,10 +24,15 @@ const batch_header = "action,link,port_a,port_b,tags,via\n"
 const report_header = "line,link,result,tag,via,trunk,reason,proposed_tag,proposed_via\n"
 const drain_header = "link,result,member_a,member_b,old_tag,tag,old_via,via,reason\n"
 const plan_header = "tag,link,from,to\n"
+const plan_files: List<Text> = ["ix/plans/west.csv", "ix/plans/north.csv", "ix/plans/east.csv"]
 
-fn with_site(scene: fn()) {
+// Plays a scene on the site ix. `links` has the rows of its links.csv, if it has one.
+fn with_site(trunks: Str = plain_trunks, links: Str? = none, scene: fn()) {
   files = [("ix/trunks.csv", trunks), ("ix/ports.csv", ports)]
-  scenarios.run(main, autostart: false, files: files.map(x => (x.0, x.1.bytes)), scene)
+  scenarios.run(main, autostart: false, files: files.map(x => (x.0, x.1.bytes)), () => {
+    if links is some(rows) { write_file("ix/links.csv", members_header + rows) }
+    scene()
+  })
 }
 
 test "a plan lists what each tag joins on its switch, in order of tags" with scenarios {
@@ -53,7 +58,7 @@ test "a new site has empty plans, but one that lost its links isn't taken for ne
 test "a trunk can't be removed while a link uses it" with scenarios {
   with_site(() => {
     write_file("ix/links.csv", links_header + "x,ann1,bo1,10,we,10\n")
-    write_file("ix/trunks.csv", trunks.replace("we,west,east\n", ""))
+    write_file("ix/trunks.csv", plain_trunks.replace("we,west,east\n", ""))
     expect run_command("plan ix") == CommandResult {
       exit_code: 2,
       stderr: "vlans: ix/links.csv:2: link x: there's no trunk we\n",
@@ -61,9 +66,9 @@ test "a trunk can't be removed while a link uses it" with scenarios {
   })
 }
 
-fn apply_rows(rows: Str) -> CommandResult {
+fn apply_rows(rows: Str, accept: Bool = false) -> CommandResult {
   write_file("batch.csv", batch_header + rows)
-  run_command("apply ix batch.csv")
+  run_command(if accept { "apply ix batch.csv --accept" } else { "apply ix batch.csv" })
 }
 
 test "links last from one batch to the next, and the plans follow them" with scenarios {
@@ -217,7 +222,6 @@ test "whatever fails, the links are those from before the batch or after it" wit
   with_site(() => {
     expect apply_rows("reserve,x,ann1,bo1,,\n").exit_code == 0
     write_file("batch.csv", batch_header + "reserve,y,cy1,di1,,\nmove,x,ann1,bo1,,wn ne\n")
-    plan_files: List<Text> = ["ix/plans/west.csv", "ix/plans/north.csv", "ix/plans/east.csv"]
     check_all_or_nothing("apply ix batch.csv", ignored_files: plan_files)
   })
 }
@@ -243,8 +247,7 @@ test "links that can't be read aren't taken for none, and aren't overwritten" wi
     members_header + "x,ann1,bo1,10,we,10,Ann,\n",
   )
   command = each("apply ix batch.csv", "plan ix", "drain ix")
-  with_site(() => {
-    write_file("ix/trunks.csv", open_trunks)
+  with_site(trunks: open_trunks, () => {
     write_file("ix/links.csv", text)
     write_file("batch.csv", batch_header + "reserve,z,ann1,bo1,,\n")
     result = run_command(command)
@@ -266,8 +269,7 @@ fn refusal_of(command: Str) -> Text {
 }
 
 test "a port can't go to another member until its links have left it" with scenarios {
-  with_site(() => {
-    write_file("ix/trunks.csv", open_trunks)
+  with_site(trunks: open_trunks, () => {
     expect apply_rows("reserve,ab,ann1,bo1,100,\n")
       == CommandResult { stdout: report_header + "2,ab,reserved,100,we,,,,\n" }
 
@@ -383,7 +385,7 @@ fn files_in_plans() -> List<Text> {
 
 test "a switch that's renamed leaves no plan behind, and other files stay" with scenarios {
   with_site(() => {
-    write_file("ix/trunks.csv", trunks.replace("east", "east2"))
+    write_file("ix/trunks.csv", plain_trunks.replace("east", "east2"))
     write_file("ix/ports.csv", ports.replace("east", "east2"))
     write_file("ix/links.csv", links_header + "ab,ann1,bo1,100,we,100\n")
     (old_plan, contacts) = (plan_header + "100,ab,we,bo1\n", "switch,phone\neast,5550100\n")
@@ -481,8 +483,7 @@ test "however the switches change, plans/ has just their plans and the files tha
 
 test "one byte-order mark makes no difference to whether a file is a plan" with scenarios {
   (marks, text) = (each(0..=2), each(StrayText.all))
-  with_site(() => {
-    write_file("ix/links.csv", members_header)
+  with_site(links: "", () => {
     contents = "\u{feff}".repeat(marks) + text.contents
     write_file("ix/plans/gone.csv", contents)
     expect run_command("plan ix") == CommandResult {}
@@ -491,9 +492,8 @@ test "one byte-order mark makes no difference to whether a file is a plan" with 
   })
 }
 
-// Gives the site no links, the plans of two switches that are gone, and a batch.
+// Leaves just the plans of two switches that are gone in plans/, and writes a batch.
 fn plant_old_plans() {
-  write_file("ix/links.csv", members_header)
   for name in files_in_plans() { remove_file("ix/plans/{name}") }
   write_file("ix/plans/gone1.csv", plan_header + "2,x,we,di1\n")
   write_file("ix/plans/gone2.csv", plan_header)
@@ -501,7 +501,7 @@ fn plant_old_plans() {
 }
 
 test "a run that exits with 2 removes no plan, and one that exits with 1 does" with scenarios {
-  with_site(() => {
+  with_site(links: "", () => {
     plant_old_plans()
     write_file("broken.csv", batch_header + "reserve,y,cy1")
     expect refusal_of("apply ix broken.csv").starts_with("vlans: broken.csv:2: ")
@@ -514,7 +514,7 @@ test "a file that can't be read may be an old plan, so it's named, and the rest 
     with scenarios {
   (command, stdout) =
     each(("plan ix", ""), ("apply ix batch.csv", "{report_header}2,x,reserved,2,we,,,,\n"))
-  with_site(() => {
+  with_site(links: "", () => {
     plant_old_plans()
     main_host().edit_disk(disk => { disk.denied = ["ix/plans/gone1.csv"] })
     problem = "an old plan may be left: ix/plans/gone1.csv: access is denied"
@@ -529,7 +529,7 @@ test "a file that can't be read may be an old plan, so it's named, and the rest 
 }
 
 test "old plans go even if a present one can't be written" with scenarios {
-  with_site(() => {
+  with_site(links: "", () => {
     plant_old_plans()
     write_file("ix/plans/west.csv/in-the-way", "")
     expect run_command("plan ix").exit_code == 3
@@ -541,6 +541,7 @@ test "an old plan that can't be removed is named, and the rest goes on" with sce
   with_site(() => {
     // Each change to the disk fails in turn, until it's the first removal that does.
     for changes in 0..30 {
+      write_file("ix/links.csv", members_header)
       plant_old_plans()
       main_host().edit_disk(disk => { disk.failing_changes = [changes] })
       result = run_command("apply ix batch.csv")
@@ -561,7 +562,7 @@ test "an old plan that can't be removed is named, and the rest goes on" with sce
 
 test "whatever fails while old plans go, the next run finishes the job" with scenarios {
   set_time_limit(120s)
-  with_site(() => {
+  with_site(links: "", () => {
     plant_old_plans()
     write_file("look.csv", batch_header + "move,x,ann1,bo1,,\n")
     check_all_or_nothing("apply ix batch.csv", reads: ["apply ix look.csv"])
@@ -574,16 +575,8 @@ const closed_trunks =
 
 const link_ab = "ab,ann1,bo1,100,we,100-102,Ann,Bo\n"
 
-fn with_closed_trunk(scene: fn()) {
-  with_site(() => {
-    write_file("ix/trunks.csv", closed_trunks)
-    write_file("ix/links.csv", members_header + link_ab)
-    scene()
-  })
-}
-
 test "a batch keeps off a closed trunk, and a link that's on it can stay or move" with scenarios {
-  with_closed_trunk(() => {
+  with_site(trunks: closed_trunks, links: link_ab, () => {
     result = apply_rows("""
       reserve,cd,cy1,di1,100,
       reserve,x,cy1,bo1,,we
@@ -605,7 +598,7 @@ test "a batch keeps off a closed trunk, and a link that's on it can stay or move
 }
 
 test "a row is refused if every path is closed, unless its link already meets it" with scenarios {
-  with_closed_trunk(() => {
+  with_site(trunks: closed_trunks, links: link_ab, () => {
     write_file(
       "ix/trunks.csv",
       "trunk,switch_a,switch_b,state\nwe,west,east,Closed\nwn,west,north,OPEN\nne,north,east,closed\n",
@@ -630,7 +623,7 @@ test "a row is refused if every path is closed, unless its link already meets it
 
 test "a closed trunk's link stays in the plans, and each refusal for one is exit 1" with scenarios {
   row = each("move,ab,ann1,bo1,101,we", "reserve,ae,ann1,eve1,,")
-  with_closed_trunk(() => {
+  with_site(trunks: closed_trunks, links: link_ab, () => {
     write_file("ix/trunks.csv", closed_trunks + "ns,north,south,closed\n")
     write_file("ix/ports.csv", ports + "eve1,Eve,south\n")
     expect apply_rows(row).exit_code == 1
@@ -640,7 +633,7 @@ test "a closed trunk's link stays in the plans, and each refusal for one is exit
 }
 
 test "a state that isn't open or closed stops every command" with scenarios {
-  with_closed_trunk(() => {
+  with_site(trunks: closed_trunks, links: link_ab, () => {
     write_file("ix/trunks.csv", closed_trunks + "spare9,west,east,shut\n")
     write_file("batch.csv", batch_header)
     for command in ["drain ix", "drain ix --dry-run", "plan ix", "apply ix batch.csv"] {
@@ -651,7 +644,7 @@ test "a state that isn't open or closed stops every command" with scenarios {
 }
 
 test "a drain moves a link and its plan rows, and reopening moves nothing back" with scenarios {
-  with_closed_trunk(() => {
+  with_site(trunks: closed_trunks, links: link_ab, () => {
     expect run_command("drain ix")
       == CommandResult { stdout: drain_header + "ab,moved,Ann,Bo,100,100,we,wn ne,\n" }
     for now in [closed_trunks, open_trunks] {
@@ -664,23 +657,21 @@ test "a drain moves a link and its plan rows, and reopening moves nothing back" 
 }
 
 // Link cb has ab's tag on the only other path. Link cd could move.
-const crowded_links =
-  members_header + link_ab + "cb,cy1,bo2,100,wn,100,Cy,Bo\ncd,cy1,di1,101,we,101,Cy,Di\n"
+const crowded_links = link_ab + "cb,cy1,bo2,100,wn,100,Cy,Bo\ncd,cy1,di1,101,we,101,Cy,Di\n"
 
 test "if one link is stuck, none moves, but the plans are still brought up to date" with scenarios {
-  with_closed_trunk(() => {
+  with_site(trunks: closed_trunks, links: crowded_links, () => {
     plant_old_plans()
-    write_file("ix/links.csv", crowded_links)
     stdout = drain_header + "ab,stuck,Ann,Bo,100,,we,,no open path has its tag free\n"
     expect run_command("drain ix") == CommandResult { exit_code: 1, stdout }
-    expect read_file("ix/links.csv") == crowded_links
+    expect read_file("ix/links.csv") == members_header + crowded_links
     expect files_in_plans() == ["east.csv", "north.csv", "west.csv"]
     expect read_file("ix/plans/east.csv") == plan_header + "100,ab,we,bo1\n101,cd,we,di1\n"
   })
 }
 
 test "a drain's report is printed even if a plan can't be written" with scenarios {
-  with_closed_trunk(() => {
+  with_site(trunks: closed_trunks, links: link_ab, () => {
     write_file("ix/plans", "a file is in the way")
     result = run_command("drain ix")
     expect result.exit_code == 3
@@ -692,7 +683,7 @@ test "a drain's report is printed even if a plan can't be written" with scenario
 test "a drain and another run at once act as if one ran after the other" with scenarios {
   set_time_limit(120s)
   other = each("drain ix", "drain ix --dry-run", "apply ix batch.csv")
-  with_closed_trunk(() => {
+  with_site(trunks: closed_trunks, links: link_ab, () => {
     write_file("batch.csv", batch_header + "reserve,cd,cy1,di1,100,\n")
     check_concurrent("drain ix", other)
   })
@@ -700,10 +691,8 @@ test "a drain and another run at once act as if one ran after the other" with sc
 
 test "whatever fails, a drain moves all of its links or none" with scenarios {
   set_time_limit(120s)
-  with_closed_trunk(() => {
-    write_file("ix/links.csv", crowded_links)
+  with_site(trunks: closed_trunks, links: crowded_links, () => {
     expect run_command("plan ix") == CommandResult {}
-    plan_files: List<Text> = ["ix/plans/west.csv", "ix/plans/north.csv", "ix/plans/east.csv"]
     check_all_or_nothing("drain ix --retag", ignored_files: plan_files)
   })
 }
@@ -720,10 +709,9 @@ const retag_report =
   drain_header + "ab,retagged,Ann,Bo,100,102,we,wn ne,\ncd,moved,Cy,Di,101,101,we,wn ne,\n"
 
 test "a link only gets a new tag after the links that can keep theirs have moved" with scenarios {
-  with_closed_trunk(() => {
-    write_file("ix/links.csv", crowded_links)
+  with_site(trunks: closed_trunks, links: crowded_links, () => {
     expect dry_run("drain ix --retag") == CommandResult { stdout: retag_report }
-    expect read_file("ix/links.csv") == crowded_links
+    expect read_file("ix/links.csv") == members_header + crowded_links
     expect run_command("drain ix --retag") == CommandResult { stdout: retag_report }
     expect read_file("ix/links.csv") == """
       link,port_a,port_b,tag,via,tags,member_a,member_b
@@ -819,8 +807,7 @@ test "each drain's report, exit code, links and plans are the model's" (
 }
 
 test "a dry run doesn't start a new site, upgrade its links or remove old plans" with scenarios {
-  with_site(() => {
-    write_file("ix/trunks.csv", open_trunks)
+  with_site(trunks: open_trunks, () => {
     expect dry_run("drain ix") == CommandResult { stdout: drain_header }
 
     // If it had made plans/, the site would now seem to have lost its links.
@@ -833,9 +820,8 @@ test "a dry run doesn't start a new site, upgrade its links or remove old plans"
 
 test "a dry run exits with 3 where the real one would fail to read plans/" with scenarios {
   unreadable = each("ix/plans/gone1.csv", "ix/plans")
-  with_closed_trunk(() => {
+  with_site(trunks: closed_trunks, links: crowded_links, () => {
     plant_old_plans()
-    write_file("ix/links.csv", crowded_links)
     main_host().edit_disk(disk => { disk.denied = [unreadable] })
     problem = "an old plan might be left: {unreadable}: access is denied"
     expect dry_run("drain ix --retag") == CommandResult {
@@ -851,8 +837,7 @@ test "a dry run exits with 3 where the real one would fail to read plans/" with 
 
 test "a dry run takes it that the real one's writes would succeed" with scenarios {
   in_the_way = each("ix/plans", "ix/plans/west.csv/file")
-  with_closed_trunk(() => {
-    write_file("ix/links.csv", crowded_links)
+  with_site(trunks: closed_trunks, links: crowded_links, () => {
     write_file(in_the_way, "")
     expect dry_run("drain ix --retag") == CommandResult { stdout: retag_report }
   })
@@ -860,25 +845,12 @@ test "a dry run takes it that the real one's writes would succeed" with scenario
 
 test "a drain's report that nobody reads is an error, even in a dry run" with scenarios {
   (command, has_moved) = each(("drain ix", true), ("drain ix --dry-run", false))
-  with_closed_trunk(() => {
+  with_site(trunks: closed_trunks, links: link_ab, () => {
     process = start_command(command)
     process.close_output()
     expect process.wait_for_exit(1m) == 3
     expect read_file("ix/links.csv")?.contains("wn ne") == has_moved
   })
-}
-
-// Runs a test on a site that has these links.
-fn with_links(saved: Str, scene: fn()) {
-  with_site(() => {
-    write_file("ix/links.csv", members_header + saved)
-    scene()
-  })
-}
-
-fn accept_rows(rows: Str) -> CommandResult {
-  write_file("batch.csv", batch_header + rows)
-  run_command("apply ix batch.csv --accept")
 }
 
 // A run that prints these rows of a report.
@@ -892,12 +864,12 @@ const link_a2 = "a2,ann1,bo1,101,we,101,Ann,Bo\n"
 
 test "an accepted row keeps its place, and its link is then like any other" with scenarios {
   with_site(() => {
-    expect accept_rows("reserve,ab,ann1,bo1,100,\nreserve,cd,cy1,di1,100,\nreserve,cb,cy1,bo1,,\n")
-      == reports(0, """
-        2,ab,reserved,100,we,,,,
-        3,cd,reserved,100,wn ne,,accepted the proposal,,
-        4,cb,reserved,2,we,,,,
-        """)
+    rows = "reserve,ab,ann1,bo1,100,\nreserve,cd,cy1,di1,100,\nreserve,cb,cy1,bo1,,\n"
+    expect apply_rows(rows, accept: true) == reports(0, """
+      2,ab,reserved,100,we,,,,
+      3,cd,reserved,100,wn ne,,accepted the proposal,,
+      4,cb,reserved,2,we,,,,
+      """)
     expect read_file("ix/links.csv")?.ends_with("\ncd,cy1,di1,100,wn ne,100,Cy,Di\n") == true
     expect read_file("ix/plans/north.csv") == plan_header + "100,cd,wn,ne\n"
 
@@ -912,8 +884,8 @@ test "an accepted row keeps its place, and its link is then like any other" with
 
 test "an accepted move keeps its range, and gives up its old route" with scenarios {
   link_ad = "ad,ann1,di1,100,we,100,Ann,Di\n"
-  with_links(link_ad + "cb,cy1,bo2,100,wn,100,Cy,Bo\n", () => {
-    expect accept_rows("move,cb,cy1,bo1,,\n")
+  with_site(links: link_ad + "cb,cy1,bo2,100,wn,100,Cy,Bo\n", () => {
+    expect apply_rows("move,cb,cy1,bo1,,\n", accept: true)
       == reports(0, "2,cb,moved,100,wn ne,,accepted the proposal,,")
     expect read_file("ix/links.csv")
       == members_header + link_ad + "cb,cy1,bo1,100,wn ne,100,Cy,Bo\n"
@@ -922,15 +894,16 @@ test "an accepted move keeps its range, and gives up its old route" with scenari
 }
 
 test "a row with a via, or whose link is named again, isn't accepted" with scenarios {
-  with_links(link_a1 + "a2,ann1,bo1,200,we,200,Ann,Bo\na3,ann1,bo1,300,we,300,Ann,Bo\n", () => {
-    result = accept_rows("""
+  saved = link_a1 + "a2,ann1,bo1,200,we,200,Ann,Bo\na3,ann1,bo1,300,we,300,Ann,Bo\n"
+  with_site(links: saved, () => {
+    rows = """
       reserve,x,cy1,di1,100,we
       reserve,y,cy1,di1,200,
       cancel,y,,,,
       reserve,z,cy1,di1,300,
       reserve,w,cy1,zz,,
-      """)
-    expect result == reports(1, """
+      """
+    expect apply_rows(rows, accept: true) == reports(1, """
       2,x,refused,,,we,every candidate tag is taken on trunk we,100,wn ne
       3,y,refused,,,we,every candidate tag is taken on trunk we,200,wn ne
       4,y,refused,,,,there's no such link,,
@@ -942,45 +915,45 @@ test "a row with a via, or whose link is named again, isn't accepted" with scena
 
 test "even a bad row is a second thought, but only of the rows above it" with scenarios {
   (row, bad) = ("reserve,y,cy1,di1,100,\n", each("delete,y,,,,\n", "reserve, y ,cy1,zz,,\n"))
-  with_links(link_a1, () => {
-    expect accept_rows(row + bad).stdout.lines()[1].ends_with("on trunk we,100,wn ne")
+  with_site(links: link_a1, () => {
+    expect apply_rows(row + bad, accept: true).stdout.lines()[1].ends_with("on trunk we,100,wn ne")
     expect read_file("ix/links.csv") == members_header + link_a1
-    expect accept_rows(bad + row).stdout.lines()[2]
+    expect apply_rows(bad + row, accept: true).stdout.lines()[2]
       == "3,y,reserved,100,wn ne,,accepted the proposal,,"
   })
 }
 
 test "a later row has first pick over an accepted one, which keeps its range" with scenarios {
-  with_links(link_a1 + link_a2, () => {
-    expect accept_rows("reserve,cd,cy1,di1,100-101,\nreserve,cb,cy1,bo2,100,\n")
+  with_site(links: link_a1 + link_a2, () => {
+    expect apply_rows("reserve,cd,cy1,di1,100-101,\nreserve,cb,cy1,bo2,100,\n", accept: true)
       == reports(0, "2,cd,reserved,101,wn ne,,accepted the proposal,,\n3,cb,reserved,100,wn,,,,")
     expect read_file("ix/links.csv")?.ends_with("\ncd,cy1,di1,101,wn ne,100-101,Cy,Di\n") == true
   })
 }
 
 test "an accepted row may take what a later cancellation has freed" with scenarios {
-  with_links("ab,ann1,bo1,100,we,100,Ann,Bo\n", () => {
-    expect accept_rows("reserve,cd,cy1,di1,100,\ncancel,ab,,,,\n")
+  with_site(links: "ab,ann1,bo1,100,we,100,Ann,Bo\n", () => {
+    expect apply_rows("reserve,cd,cy1,di1,100,\ncancel,ab,,,,\n", accept: true)
       == reports(0, "2,cd,reserved,100,we,,accepted the proposal,,\n3,ab,canceled,100,we,,,,")
   })
 }
 
 test "a row with no proposal stays refused" with scenarios {
-  with_links("ab,ann1,bo1,100,we,100,Ann,Bo\n", () => {
+  with_site(links: "ab,ann1,bo1,100,we,100,Ann,Bo\n", () => {
     write_file(
       "ix/trunks.csv",
       "trunk,switch_a,switch_b,state\nwe,west,east,\nwn,west,north,\nne,north,east,closed\n",
     )
-    expect accept_rows("reserve,cd,cy1,di1,100,\n")
+    expect apply_rows("reserve,cd,cy1,di1,100,\n", accept: true)
       == reports(1, "2,cd,refused,,,we,every candidate tag is taken on trunk we,,")
   })
 }
 
 test "of rows that are proposed one tag, the first gets it and the next another" with scenarios {
-  with_links(link_a1 + link_a2, () => {
+  with_site(links: link_a1 + link_a2, () => {
     rows = ["x", "y", "z"].map(name => "reserve,{name},cy1,di1,100-101,\n").join("")
     expect apply_rows(rows).stdout.count(",100,wn ne\n") == 3
-    expect accept_rows(rows) == reports(1, """
+    expect apply_rows(rows, accept: true) == reports(1, """
       2,x,reserved,100,wn ne,,accepted the proposal,,
       3,y,reserved,101,wn ne,,accepted the proposal,,
       4,z,refused,,,we,every candidate tag is taken on trunk we,,
@@ -990,9 +963,9 @@ test "of rows that are proposed one tag, the first gets it and the next another"
 }
 
 test "a new proposal doesn't take the one that a later row was given" with scenarios {
-  with_links(link_a1 + link_a2, () => {
+  with_site(links: link_a1 + link_a2, () => {
     rows = "reserve,x,cy1,di1,100,\nreserve,y,cy1,di1,100-101,\nreserve,z,cy1,di1,101,\n"
-    expect accept_rows(rows) == reports(1, """
+    expect apply_rows(rows, accept: true) == reports(1, """
       2,x,reserved,100,wn ne,,accepted the proposal,,
       3,y,refused,,,we,every candidate tag is taken on trunk we,,
       4,z,reserved,101,wn ne,,accepted the proposal,,
@@ -1002,23 +975,24 @@ test "a new proposal doesn't take the one that a later row was given" with scena
 
 test "a move whose proposal is taken keeps its old route" with scenarios {
   saved = link_a1 + "cd,cy1,di1,7,we,7,Cy,Di\n"
-  with_links(saved, () => {
-    expect accept_rows("reserve,x,cy1,di1,100,\nmove,cd,cy1,di1,100,\n") == reports(1, """
-      2,x,reserved,100,wn ne,,accepted the proposal,,
-      3,cd,refused,,,we,every candidate tag is taken on trunk we,,
-      """)
+  with_site(links: saved, () => {
+    expect apply_rows("reserve,x,cy1,di1,100,\nmove,cd,cy1,di1,100,\n", accept: true)
+      == reports(1, """
+        2,x,reserved,100,wn ne,,accepted the proposal,,
+        3,cd,refused,,,we,every candidate tag is taken on trunk we,,
+        """)
     expect read_file("ix/links.csv") == members_header + saved + "x,cy1,di1,100,wn ne,100,Cy,Di\n"
   })
 }
 
 test "a row that stays refused isn't proposed what an accepted row has taken" with scenarios {
-  with_links(link_a1 + link_a2, () => {
-    result = accept_rows("""
+  with_site(links: link_a1 + link_a2, () => {
+    rows = """
       reserve,x,cy1,di1,100-101,we
       reserve,y,cy1,di1,100,
       reserve,y,cy1,di1,100,
-      """)
-    expect result == reports(1, """
+      """
+    expect apply_rows(rows, accept: true) == reports(1, """
       2,x,refused,,,we,every candidate tag is taken on trunk we,101,wn ne
       3,y,refused,,,we,every candidate tag is taken on trunk we,,
       4,y,reserved,100,wn ne,,accepted the proposal,,
@@ -1028,14 +1002,14 @@ test "a row that stays refused isn't proposed what an accepted row has taken" wi
 
 test "what an accepted move frees changes no proposal that's still free, and adds none"
     with scenarios {
-  with_links(link_a1 + "cd,cy1,di1,101,we,101,Cy,Di\n", () => {
+  with_site(links: link_a1 + "cd,cy1,di1,101,we,101,Cy,Di\n", () => {
     write_file("ix/ports.csv", ports + "eve1,Eve,west\nfay1,Fay,east\n")
-    result = accept_rows("""
+    rows = """
       move,a1,ann1,bo1,101,
       reserve,y,eve1,fay1,100,
       reserve,z,ann1,di1,100,
-      """)
-    expect result.stdout.lines()[1..] == [
+      """
+    expect apply_rows(rows, accept: true).stdout.lines()[1..] == [
       "2,a1,moved,101,wn ne,,accepted the proposal,,",
       "3,y,reserved,100,wn ne,,accepted the proposal,,",
       "4,z,refused,,,we,every candidate tag is taken on port ann1; "
@@ -1047,17 +1021,16 @@ test "what an accepted move frees changes no proposal that's still free, and add
 test "whatever fails, accepted rows are saved with the rest of their batch or not at all"
     with scenarios {
   set_time_limit(120s)
-  with_links(link_a1, () => {
+  with_site(links: link_a1, () => {
     expect run_command("plan ix") == CommandResult {}
     write_file("batch.csv", batch_header + "reserve,x,cy1,di1,100,\nreserve,y,cy1,di1,,\n")
-    plan_files: List<Text> = ["ix/plans/west.csv", "ix/plans/north.csv", "ix/plans/east.csv"]
     check_all_or_nothing("apply ix batch.csv --accept", ignored_files: plan_files)
   })
 }
 
 test "two runs that would accept the same proposal take turns" with scenarios {
   set_time_limit(120s)
-  with_links(link_a1, () => {
+  with_site(links: link_a1, () => {
     write_file("first.csv", batch_header + "reserve,x,cy1,di1,100,\n")
     write_file("second.csv", batch_header + "reserve,y,cy1,di1,100,\n")
     check_concurrent("apply ix first.csv --accept", "apply ix second.csv --accept")
@@ -1065,7 +1038,7 @@ test "two runs that would accept the same proposal take turns" with scenarios {
 }
 
 test "only apply takes --accept" with scenarios {
-  with_links(link_a1, () => {
+  with_site(links: link_a1, () => {
     for command in ["drain", "plan"] {
       expect refusal_of("{command} ix --accept").contains("--accept")
     }
@@ -1109,17 +1082,22 @@ fn Change.make(self) {
 // How a run ended, and whether it left the files as a change had.
 data Ending { result: CommandResult, files: Map<Text, List<u8>>, is_untouched: Bool }
 
-// Runs a command on a site of its own, and makes a change just before one of its file operations.
-fn run_with(command: Str, change: Change, operation: Int) -> Ending {
-  var ending: Ending? = none
-  with_closed_trunk(() => {
+// Plays a scene on a site of its own, and returns what the scene does. Each command has work to do
+// there: batch.csv has a row, and unless the site is new, a link has to move and an old plan to go.
+fn on_own_site<T: Owned>(is_new: Bool = false, scene: fn() -> T) -> T {
+  var answer: T? = none
+  with_site(trunks: closed_trunks, links: if is_new { none } else { link_ab }, () => {
     write_file("batch.csv", batch_header + "reserve,cd,cy1,di1,100,\n")
-    if change is :created {
-      remove_file("ix/links.csv")
-    } else {
-      write_file("ix/plans/gone.csv", plan_header)
-    }
+    if not is_new { write_file("ix/plans/gone.csv", plan_header) }
+    answer = scene()
+  })
 
+  answer else panic("the scene has run")
+}
+
+// Runs a command, and makes a change just before one of its file operations.
+fn run_with_change(command: Str, change: Change, operation: Int) -> Ending {
+  on_own_site(is_new: change is :created, () => {
     (result, changed) = sim.pause_at_file_operation(
       operation,
       1m,
@@ -1129,10 +1107,8 @@ fn run_with(command: Str, change: Change, operation: Int) -> Ending {
         all_files()
       },
     )
-    ending = Ending { result, files: all_files(), is_untouched: changed == all_files() }
+    Ending { result, files: all_files(), is_untouched: changed == all_files() }
   })
-
-  ending else panic("the scene has run")
 }
 
 test "any change to the site while it's loaded or worked on is either loaded or stops the run"
@@ -1143,9 +1119,9 @@ test "any change to the site while it's loaded or worked on is either loaded or 
 
   // A run loads links.csv last. So its work is done once a change to that comes too late to load.
   last: Change = if is_new { :created } else { :edited(:links) }
-  in_time = run_with(command, last, 1)
+  in_time = run_with_change(command, last, 1)
   var ready = 2
-  while run_with(command, last, ready) == in_time { ready += 1 }
+  while run_with_change(command, last, ready) == in_time { ready += 1 }
 
   changes: List<Change> = if is_new {
     [:created]
@@ -1156,14 +1132,14 @@ test "any change to the site while it's loaded or worked on is either loaded or 
   }
 
   for change in changes {
-    loaded = run_with(command, change, 1)
+    loaded = run_with_change(command, change, 1)
     stopped = CommandResult {
       exit_code: 2,
       stderr: "vlans: nothing was saved, since the site changed during the run: {change.file().path}\n",
     }
 
     for operation in 2..=ready {
-      ending = run_with(command, change, operation)
+      ending = run_with_change(command, change, operation)
       if operation < ready and ending == loaded { continue }
       expect ending.result == stopped and ending.is_untouched
     }
@@ -1173,15 +1149,15 @@ test "any change to the site while it's loaded or worked on is either loaded or 
 test "a file that's written again as it was hasn't changed" with scenarios {
   command = each("apply ix batch.csv", "drain ix --dry-run")
   file = each(SiteFile.all)
-  expected = run_with(command, :rewritten(file), 1)
+  expected = run_with_change(command, :rewritten(file), 1)
   expect expected.result.exit_code == 0
   for operation in 2..=25 {
-    expect run_with(command, :rewritten(file), operation).result == expected.result
+    expect run_with_change(command, :rewritten(file), operation).result == expected.result
   }
 }
 
 test "a drain is refused if the column that closes trunks isn't called state" with scenarios {
-  with_closed_trunk(() => {
+  with_site(trunks: closed_trunks, links: link_ab, () => {
     write_file("ix/trunks.csv", closed_trunks.replace("state", "status"))
     for command in ["drain ix", "drain ix --retag --dry-run"] {
       expect refusal_of(command)
@@ -1210,9 +1186,9 @@ test "whatever the column is called, a drain only succeeds if the marked trunk i
 ) with scenarios {
   command = if may_retag { "drain ix --retag" } else { "drain ix" }
   cells: List<Str> = [heading.text, if is_marked { "closed" } else { "" }, "", ""]
-  with_closed_trunk(() => {
+  with_site(trunks: closed_trunks, links: link_ab, () => {
     var text = ""
-    for i, row in trunks.lines() {
+    for i, row in plain_trunks.lines() {
       text.add(if is_first { "{cells[i]},{row}\n" } else { "{row},{cells[i]}\n" })
     }
 
@@ -1234,7 +1210,7 @@ test "whatever the column is called, a drain only succeeds if the marked trunk i
 
 test "an old plan goes even if a spreadsheet has saved it with a byte-order mark" with scenarios {
   with_site(() => {
-    write_file("ix/trunks.csv", trunks.replace("east", "east2"))
+    write_file("ix/trunks.csv", plain_trunks.replace("east", "east2"))
     write_file("ix/ports.csv", ports.replace("east", "east2"))
     write_file("ix/links.csv", members_header + "ab,ann1,bo1,100,we,100,Ann,Bo\n")
     contacts = "\u{feff}tag,link,from,to,phone\r\n100,ab,we,bo1,555\r\n"
@@ -1284,7 +1260,7 @@ test "links to two cities take turns with the one free tag of their port" with s
 }
 
 test "a site's path may end in a dot" with scenarios {
-  with_closed_trunk(() => {
+  with_site(trunks: closed_trunks, links: link_ab, () => {
     expect run_command("drain ix/.")
       == CommandResult { stdout: drain_header + "ab,moved,Ann,Bo,100,100,we,wn ne,\n" }
 
@@ -1296,21 +1272,16 @@ test "a site's path may end in a dot" with scenarios {
   })
 }
 
-// Runs a command on a site of its own, whose links.csv is a symbolic link.
+// Runs a command on a site whose links.csv is a symbolic link.
 fn run_on_linked_site(command: Str) -> (CommandResult, Map<Text, List<u8>>) {
-  var ending: (CommandResult, Map<Text, List<u8>>)? = none
-  with_closed_trunk(() => {
-    write_file("batch.csv", batch_header + "reserve,cd,cy1,di1,100,\n")
-    write_file("ix/plans/gone.csv", plan_header)
+  on_own_site(() => {
     main_host().run_function(() => {
       io.rename("ix/links.csv", "ix/kept.csv")
       file_details.make_symlink("kept.csv", "ix/links.csv")
     })
 
-    ending = (run_command(command), all_files())
+    (run_command(command), all_files())
   })
-
-  ending else panic("the scene has run")
 }
 
 // Each of these leads from a folder back to itself.
