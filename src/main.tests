@@ -71,16 +71,28 @@ fn apply_rows(rows: Str, accept: Bool = false) -> CommandResult {
   run_command(if accept { "apply ix batch.csv --accept" } else { "apply ix batch.csv" })
 }
 
+// A run of `apply` that prints these rows of a report, and no message.
+fn reports(exit_code: u8, rows: Str) -> CommandResult {
+  CommandResult { exit_code, stdout: "{report_header}{rows}\n" }
+}
+
+// The same for `drain`.
+fn drain_reports(exit_code: u8, rows: Str) -> CommandResult {
+  CommandResult { exit_code, stdout: "{drain_header}{rows}\n" }
+}
+
 test "links last from one batch to the next, and the plans follow them" with scenarios {
   with_site(() => {
     expect apply_rows("reserve,x,ann1,bo1,,\nreserve,y,cy1,di1,,\n")
-      == CommandResult { stdout: report_header + "2,x,reserved,2,we,,,,\n3,y,reserved,3,we,,,,\n" }
+      == reports(0, "2,x,reserved,2,we,,,,\n3,y,reserved,3,we,,,,")
     expect read_file("ix/plans/east.csv") == plan_header + "2,x,we,bo1\n3,y,we,di1\n"
 
     write_file("ix/ports.csv", ports + "di2,Di,north\n")
-    rows = "2,x,canceled,2,we,,,,\n3,y,moved,3,wn,,,,\n4,y,unchanged,3,wn,,,,\n"
-    expect apply_rows("cancel,x,,,,\nmove,y,cy1,di2,,\nmove,y,cy1,di2,,\n")
-      == CommandResult { stdout: report_header + rows }
+    expect apply_rows("cancel,x,,,,\nmove,y,cy1,di2,,\nmove,y,cy1,di2,,\n") == reports(0, """
+      2,x,canceled,2,we,,,,
+      3,y,moved,3,wn,,,,
+      4,y,unchanged,3,wn,,,,
+      """)
     expect read_file("ix/links.csv") == members_header + "y,cy1,di2,3,wn,2-4094,Cy,Di\n"
     expect read_file("ix/plans/east.csv") == plan_header
     expect read_file("ix/plans/north.csv") == plan_header + "3,y,wn,di2\n"
@@ -142,8 +154,7 @@ test "a proposal isn't reserved until a request asks for it" with scenarios {
     refused = apply_rows("reserve,x,ann1,bo1,7,\nreserve,y,cy1,di1,7,\n")
     expect refused.stdout.ends_with(",7,wn ne\n")
     expect read_file("ix/plans/north.csv") == plan_header
-    expect apply_rows("reserve,y,cy1,di1,7,wn ne\n")
-      == CommandResult { stdout: report_header + "2,y,reserved,7,wn ne,,,,\n" }
+    expect apply_rows("reserve,y,cy1,di1,7,wn ne\n") == reports(0, "2,y,reserved,7,wn ne,,,,")
     expect read_file("ix/plans/north.csv") == plan_header + "7,y,wn,ne\n"
   })
 }
@@ -152,9 +163,8 @@ test "a site with no trunks or ports refuses each request" with scenarios {
   with_site(() => {
     write_file("ix/trunks.csv", "trunk,switch_a,switch_b\n")
     write_file("ix/ports.csv", "port,member,switch\n")
-    refusal = "2,x,refused,,,,there's no port ann1,,\n"
     expect apply_rows("reserve,x,ann1,bo1,,\n")
-      == CommandResult { exit_code: 1, stdout: report_header + refusal }
+      == reports(1, "2,x,refused,,,,there's no port ann1,,")
   })
 }
 
@@ -176,8 +186,7 @@ test "a portal's own columns are ignored, even if two have the same heading" wit
         reserve,x,ann1,Ann,bo1,Bo,7
         """,
     )
-    expect run_command("apply ix batch.csv")
-      == CommandResult { stdout: report_header + "2,x,reserved,7,we,,,,\n" }
+    expect run_command("apply ix batch.csv") == reports(0, "2,x,reserved,7,we,,,,")
   })
 }
 
@@ -270,8 +279,7 @@ fn refusal_of(command: Str) -> Text {
 
 test "a port can't go to another member until its links have left it" with scenarios {
   with_site(trunks: open_trunks, () => {
-    expect apply_rows("reserve,ab,ann1,bo1,100,\n")
-      == CommandResult { stdout: report_header + "2,ab,reserved,100,we,,,,\n" }
+    expect apply_rows("reserve,ab,ann1,bo1,100,\n") == reports(0, "2,ab,reserved,100,we,,,,")
 
     handed_over = ports.replace("bo1,Bo", "bo1,Eve")
     write_file("ix/ports.csv", handed_over)
@@ -282,13 +290,11 @@ test "a port can't go to another member until its links have left it" with scena
     }
 
     write_file("ix/ports.csv", ports)
-    expect apply_rows("move,ab,bo2,ann1,,\n")
-      == CommandResult { stdout: report_header + "2,ab,moved,100,wn,,,,\n" }
+    expect apply_rows("move,ab,bo2,ann1,,\n") == reports(0, "2,ab,moved,100,wn,,,,")
     expect read_file("ix/links.csv") == members_header + "ab,bo2,ann1,100,wn,100,Bo,Ann\n"
 
     write_file("ix/ports.csv", handed_over)
-    expect apply_rows("reserve,ae,ann1,bo1,100-101,\n")
-      == CommandResult { stdout: report_header + "2,ae,reserved,101,we,,,,\n" }
+    expect apply_rows("reserve,ae,ann1,bo1,100-101,\n") == reports(0, "2,ae,reserved,101,we,,,,")
   })
 }
 
@@ -318,8 +324,7 @@ test "a member can be renamed in both ports.csv and links.csv" with scenarios {
   with_site(() => {
     write_file("ix/ports.csv", ports.replace("Bo", "Bo Networks"))
     write_file("ix/links.csv", members_header + "ab,ann1,bo1,100,we,100,Ann,Bo Networks\n")
-    expect apply_rows("move,ab,ann1,bo2,,\n")
-      == CommandResult { stdout: report_header + "2,ab,moved,100,wn,,,,\n" }
+    expect apply_rows("move,ab,ann1,bo2,,\n") == reports(0, "2,ab,moved,100,wn,,,,")
   })
 }
 
@@ -393,9 +398,10 @@ test "a switch that's renamed leaves no plan behind, and other files stay" with 
     write_file("ix/plans/east.txt", old_plan)
     write_file("ix/plans/contacts.csv", contacts)
 
-    rows = "2,ab,canceled,100,we,,,,\n3,cd,reserved,100,we,,,,\n"
-    expect apply_rows("cancel,ab,,,,\nreserve,cd,cy1,di1,100,\n")
-      == CommandResult { stdout: report_header + rows }
+    expect apply_rows("cancel,ab,,,,\nreserve,cd,cy1,di1,100,\n") == reports(0, """
+      2,ab,canceled,100,we,,,,
+      3,cd,reserved,100,we,,,,
+      """)
     expect read_file("ix/links.csv") == members_header + "cd,cy1,di1,100,we,100,Cy,Di\n"
     expect files_in_plans() == ["contacts.csv", "east.txt", "east2.csv", "north.csv", "west.csv"]
     expect read_file("ix/plans/east2.csv") == plan_header + "100,cd,we,di1\n"
@@ -585,15 +591,14 @@ test "a batch keeps off a closed trunk, and a link that's on it can stay or move
       move,ab,ann1,bo1,,wn ne
       move,zz,ann1,bo1,,we
       """)
-    expect result.exit_code == 1
-    expect result.stdout.lines()[1..] == [
-      "2,cd,reserved,100,wn ne,,,,",
-      "3,x,refused,,,we,trunk we is closed,,",
-      "4,ab,unchanged,100,we,,,,",
-      "5,ab,refused,,,wn,every candidate tag is taken on trunk wn,,",
-      "6,ab,moved,101,wn ne,,,,",
-      "7,zz,refused,,,,there's no such link,,",
-    ]
+    expect result == reports(1, """
+      2,cd,reserved,100,wn ne,,,,
+      3,x,refused,,,we,trunk we is closed,,
+      4,ab,unchanged,100,we,,,,
+      5,ab,refused,,,wn,every candidate tag is taken on trunk wn,,
+      6,ab,moved,101,wn ne,,,,
+      7,zz,refused,,,,there's no such link,,
+      """)
   })
 }
 
@@ -610,14 +615,13 @@ test "a row is refused if every path is closed, unless its link already meets it
       reserve,x,bo2,cy1,,ne we
       cancel,ab,,,,
       """)
-    expect result.exit_code == 1
-    expect result.stdout.lines()[1..] == [
-      "2,cd,refused,,,,no open trunks join the two ports' switches,,",
-      "3,cb,reserved,2,wn,,,,",
-      "4,ab,unchanged,100,we,,,,",
-      "5,x,refused,,,ne,trunk ne is closed,,",
-      "6,ab,canceled,100,we,,,,",
-    ]
+    expect result == reports(1, """
+      2,cd,refused,,,,no open trunks join the two ports' switches,,
+      3,cb,reserved,2,wn,,,,
+      4,ab,unchanged,100,we,,,,
+      5,x,refused,,,ne,trunk ne is closed,,
+      6,ab,canceled,100,we,,,,
+      """)
   })
 }
 
@@ -645,8 +649,7 @@ test "a state that isn't open or closed stops every command" with scenarios {
 
 test "a drain moves a link and its plan rows, and reopening moves nothing back" with scenarios {
   with_site(trunks: closed_trunks, links: link_ab, () => {
-    expect run_command("drain ix")
-      == CommandResult { stdout: drain_header + "ab,moved,Ann,Bo,100,100,we,wn ne,\n" }
+    expect run_command("drain ix") == drain_reports(0, "ab,moved,Ann,Bo,100,100,we,wn ne,")
     for now in [closed_trunks, open_trunks] {
       write_file("ix/trunks.csv", now)
       expect run_command("drain ix") == CommandResult { stdout: drain_header }
@@ -662,8 +665,8 @@ const crowded_links = link_ab + "cb,cy1,bo2,100,wn,100,Cy,Bo\ncd,cy1,di1,101,we,
 test "if one link is stuck, none moves, but the plans are still brought up to date" with scenarios {
   with_site(trunks: closed_trunks, links: crowded_links, () => {
     plant_old_plans()
-    stdout = drain_header + "ab,stuck,Ann,Bo,100,,we,,no open path has its tag free\n"
-    expect run_command("drain ix") == CommandResult { exit_code: 1, stdout }
+    expect run_command("drain ix")
+      == drain_reports(1, "ab,stuck,Ann,Bo,100,,we,,no open path has its tag free")
     expect read_file("ix/links.csv") == members_header + crowded_links
     expect files_in_plans() == ["east.csv", "north.csv", "west.csv"]
     expect read_file("ix/plans/east.csv") == plan_header + "100,ab,we,bo1\n101,cd,we,di1\n"
@@ -705,14 +708,14 @@ fn dry_run(command: Str) -> CommandResult {
   result
 }
 
-const retag_report =
-  drain_header + "ab,retagged,Ann,Bo,100,102,we,wn ne,\ncd,moved,Cy,Di,101,101,we,wn ne,\n"
+// What `--retag` does with the crowded links.
+const retag_rows = "ab,retagged,Ann,Bo,100,102,we,wn ne,\ncd,moved,Cy,Di,101,101,we,wn ne,"
 
 test "a link only gets a new tag after the links that can keep theirs have moved" with scenarios {
   with_site(trunks: closed_trunks, links: crowded_links, () => {
-    expect dry_run("drain ix --retag") == CommandResult { stdout: retag_report }
+    expect dry_run("drain ix --retag") == drain_reports(0, retag_rows)
     expect read_file("ix/links.csv") == members_header + crowded_links
-    expect run_command("drain ix --retag") == CommandResult { stdout: retag_report }
+    expect run_command("drain ix --retag") == drain_reports(0, retag_rows)
     expect read_file("ix/links.csv") == """
       link,port_a,port_b,tag,via,tags,member_a,member_b
       ab,ann1,bo1,102,wn ne,100-102,Ann,Bo
@@ -752,12 +755,11 @@ test "a link waits for a later round, or takes a long path, to keep its tag" wit
         e,fay1,di1,100,fe,100,Fay,Di
         """,
     )
-    rows = """
+    expect run_command("drain ix --retag") == drain_reports(0, """
       a,moved,Ann,Bo,100,100,we,wn ne,
       b,moved,Cy,Eve,100,100,wn ns,ws,
       c,moved,Di,Ann,200,200,we,fe sf ws,
-      """
-    expect run_command("drain ix --retag") == CommandResult { stdout: "{drain_header}{rows}\n" }
+      """)
   })
 }
 
@@ -774,12 +776,10 @@ test "a drain that's stuck even with new tags lists just the stuck links, and wh
 
       """
     write_file("ix/links.csv", saved)
-    rows = """
+    expect run_command("drain ix --retag") == drain_reports(1, """
       ab,stuck,Ann,Bo,100,,we,,no open path has a free tag in its range
       be,stuck,Bo,Eve,7,,ns,,no open trunks join the two ports' switches
-      """
-    expect run_command("drain ix --retag")
-      == CommandResult { exit_code: 1, stdout: "{drain_header}{rows}\n" }
+      """)
     expect read_file("ix/links.csv") == saved
   })
 }
@@ -825,13 +825,12 @@ test "a dry run exits with 3 where the real one would fail to read plans/" with 
     main_host().edit_disk(disk => { disk.denied = [unreadable] })
     problem = "an old plan might be left: {unreadable}: access is denied"
     expect dry_run("drain ix --retag") == CommandResult {
-      exit_code: 3,
-      stdout: retag_report,
+      ..drain_reports(3, retag_rows),
       stderr: "vlans: nothing has changed, but in a real run {problem}\n",
     }
 
     real = run_command("drain ix --retag")
-    expect real.exit_code == 3 and real.stdout == retag_report
+    expect real.exit_code == 3 and real.stdout == "{drain_header}{retag_rows}\n"
   })
 }
 
@@ -839,7 +838,7 @@ test "a dry run takes it that the real one's writes would succeed" with scenario
   in_the_way = each("ix/plans", "ix/plans/west.csv/file")
   with_site(trunks: closed_trunks, links: crowded_links, () => {
     write_file(in_the_way, "")
-    expect dry_run("drain ix --retag") == CommandResult { stdout: retag_report }
+    expect dry_run("drain ix --retag") == drain_reports(0, retag_rows)
   })
 }
 
@@ -851,11 +850,6 @@ test "a drain's report that nobody reads is an error, even in a dry run" with sc
     expect process.wait_for_exit(1m) == 3
     expect read_file("ix/links.csv")?.contains("wn ne") == has_moved
   })
-}
-
-// A run that prints these rows of a report.
-fn reports(exit_code: u8, rows: Str) -> CommandResult {
-  CommandResult { exit_code, stdout: "{report_header}{rows}\n" }
 }
 
 // This link has tag 100 on the short way, and this one has tag 101.
@@ -1247,22 +1241,20 @@ test "links to two cities take turns with the one free tag of their port" with s
     }
 
     write_file("ix/links.csv", saved)
-    rows = """
+    expect run_command("drain ix --retag") == drain_reports(0, """
       xB0,retagged,Cloud,PB,2,8,oldB,newB,
       xB1,retagged,Cloud,PB,3,5,oldB,newB,
       xB2,retagged,Cloud,PB,4,6,oldB,newB,
       xC0,retagged,Cloud,PC,5,2,oldC,newC,
       xC1,retagged,Cloud,PC,6,3,oldC,newC,
       xC2,retagged,Cloud,PC,7,4,oldC,newC,
-      """
-    expect run_command("drain ix --retag") == CommandResult { stdout: "{drain_header}{rows}\n" }
+      """)
   })
 }
 
 test "a site's path may end in a dot" with scenarios {
   with_site(trunks: closed_trunks, links: link_ab, () => {
-    expect run_command("drain ix/.")
-      == CommandResult { stdout: drain_header + "ab,moved,Ann,Bo,100,100,we,wn ne,\n" }
+    expect run_command("drain ix/.") == drain_reports(0, "ab,moved,Ann,Bo,100,100,we,wn ne,")
 
     write_file("trunks.csv", open_trunks)
     write_file("ports.csv", ports)
