@@ -330,9 +330,10 @@ test "a member can be renamed in both ports.csv and links.csv" with scenarios {
 
 // Some of these differ only in case, or in how an accent is encoded.
 const members: List<Text> = ["Ann", "Bo", "Cy", "ANN", "Zo\u{eb}", "Zoe\u{308}"]
-type Pick = Size where it < 6
-type PortEdit = give(Pick, Pick) | swap_members(Pick, Pick)
-type PortPairs = List<(Pick, Pick)> where it.size <= 3
+type MemberIndex = Size where it < 6
+type PortNumber = Size where it < 6
+type PortEdit = give(PortNumber, MemberIndex) | swap_members(PortNumber, PortNumber)
+type PortPairs = List<(PortNumber, PortNumber)> where it.size <= 3
 type PortEdits = List<PortEdit> where it.size <= 3
 
 // Port p3 belongs to `owners[3]`, and so on.
@@ -344,7 +345,6 @@ test "whatever ports.csv says next, a run goes ahead just if each link has the m
   pairs: PortPairs,
   edits: PortEdits,
   is_reordered: Bool,
-  command: Pick,
 ) with scenarios {
   var owners = copy members
   for change in edits {
@@ -367,16 +367,20 @@ test "whatever ports.csv says next, a run goes ahead just if each link has the m
     write_file("cancel.csv", batch_header + "cancel,x0,,,,\n")
     for i, (a, b) in ends {
       port = [a, b].first_where(end => owners[end] != members[end]) else continue
-      message = refusal_of(["plan ix", "apply ix empty.csv", "apply ix cancel.csv"][command % 3])
-      for word in ["link x{i}:", "p{port}", members[port], owners[port]] {
-        expect message.contains(word)
+      for command in ["plan ix", "apply ix empty.csv", "apply ix cancel.csv"] {
+        message = refusal_of(command)
+        for word in ["link x{i}:", "p{port}", members[port], owners[port]] {
+          expect message.contains(word)
+        }
       }
 
       return
     }
 
-    expect run_command(["plan ix", "apply ix empty.csv"][command % 2]).exit_code == 0
-    expect read_file("ix/links.csv") == saved
+    for command in ["plan ix", "apply ix empty.csv"] {
+      expect run_command(command).exit_code == 0
+      expect read_file("ix/links.csv") == saved
+    }
   })
 }
 
@@ -411,14 +415,14 @@ test "a switch that's renamed leaves no plan behind, and other files stay" with 
 }
 
 // A disk that ignores case takes some of these for one name.
-const switch_names: List<Text> = [
-  "east",
-  "East",
-  "east2",
-  "Z\u{fc}rich",
-  "Z\u{dc}RICH",
-  "Zu\u{308}rich",
-]
+table SwitchName    | text: Str {
+  plain             | "east"
+  capital           | "East"
+  longer            | "east2"
+  accented          | "Z\u{fc}rich"
+  accented_capitals | "Z\u{dc}RICH"
+  decomposed        | "Zu\u{308}rich"
+}
 
 table StrayName | path: Str          | suits_plan: Bool {
   gone          | "gone.csv"         | true
@@ -446,7 +450,7 @@ table StrayText | contents: Str                     | suits_plan: Bool {
 type Marks = Size where it <= 2
 
 // Before each run, the far switch gets a name, and a switch with no trunks comes or goes.
-data Refit { name: Pick, has_spare: Bool, is_apply: Bool }
+data Refit { name: SwitchName, has_spare: Bool, is_apply: Bool }
 type Refits = List<Refit> where 1 <= it.size <= 3
 type Strays = List<(StrayName, (Marks, StrayText))> where it.size <= 6
 
@@ -466,7 +470,7 @@ test "however the switches change, plans/ has just their plans and the files tha
     }
 
     for refit in refits {
-      far = switch_names[refit.name]
+      far = refit.name.text
       spare = if refit.has_spare { "cy1,Cy,spare\n" } else { "" }
       write_file("ix/trunks.csv", "trunk,switch_a,switch_b\nwe,west,{far}\n")
       write_file("ix/ports.csv", "port,member,switch\nann1,Ann,west\nbo1,Bo,{far}\n{spare}")
@@ -1276,6 +1280,13 @@ fn run_on_linked_site(command: Str) -> (CommandResult, Map<Text, List<u8>>) {
   })
 }
 
+// Each of these leads to the site.
+table Start | text: Str {
+  bare      | "ix"
+  dotted    | "./ix"
+  absolute  | "/here/ix"
+}
+
 // Each of these leads from a folder back to itself.
 table Detour | text: Str {
   slash      | "/"
@@ -1286,16 +1297,21 @@ table Detour | text: Str {
 
 type Detours = List<Detour> where it.size <= 4
 
+table Verb | command: Str {
+  apply    | "apply SITE batch.csv"
+  drain    | "drain SITE"
+  plan     | "plan SITE"
+}
+
 test "however a site's path is spelled, each command does the same" (
   detours: Detours,
-  start: Pick,
-  verb: Pick,
+  start: Start,
+  verb: Verb,
 ) with scenarios {
-  path = ["ix", "./ix", "/here/ix"][start % 3] + detours.map(detour => "{detour.text}").join("")
-  command = ["apply SITE batch.csv", "drain SITE", "plan SITE"][verb % 3]
-  expected = run_on_linked_site(command.replace("SITE", "ix"))
+  path = start.text + detours.map(detour => "{detour.text}").join("")
+  expected = run_on_linked_site(verb.command.replace("SITE", "ix"))
   expect expected.0.exit_code == 0
-  expect run_on_linked_site(command.replace("SITE", path)) == expected
+  expect run_on_linked_site(verb.command.replace("SITE", path)) == expected
 }
 
 test "runs take turns even if they spell the site's path differently" with scenarios {
