@@ -1,4 +1,5 @@
-// These tests run the real main on a simulated machine.
+// The sample site and the helpers that the tests in scenes/ share. Those run the real main on a
+// simulated machine, and each file there has one subject.
 import file_details
 import sim
 import server/scenarios {
@@ -9,30 +10,100 @@ import ./model
 import ./samples { Mesh }
 
 // The short way from west to east is one trunk, and the long way is through north.
-const plain_trunks = "trunk,switch_a,switch_b\nwe,west,east\nwn,west,north\nne,north,east\n"
+pub const plain_trunks = "trunk,switch_a,switch_b\nwe,west,east\nwn,west,north\nne,north,east\n"
 
-const open_trunks =  // the same, with the column that a drain needs
+pub const open_trunks =  // the same, with the column that a drain needs
   "trunk,switch_a,switch_b,state\nwe,west,east,\nwn,west,north,\nne,north,east,\n"
 
+// The site that's under maintenance. Trunk we is closed, and link ab is on it.
+pub const closed_trunks =
+  "trunk,switch_a,switch_b,state\nwe,west,east,closed\nwn,west,north,open\nne,north,east,\n"
+
 // Bo has a second port, which his links can move to.
-const ports =
+pub const ports =
   "port,member,switch\nann1,Ann,west\nbo1,Bo,east\nbo2,Bo,north\ncy1,Cy,west\ndi1,Di,east\n"
 
-const links_header = "link,port_a,port_b,tag,via,tags\n"  // the older form
-const members_header = "link,port_a,port_b,tag,via,tags,member_a,member_b\n"
-const batch_header = "action,link,port_a,port_b,tags,via\n"
-const report_header = "line,link,result,tag,via,trunk,reason,proposed_tag,proposed_via\n"
-const drain_header = "link,result,member_a,member_b,old_tag,tag,old_via,via,reason\n"
-const plan_header = "tag,link,from,to\n"
-const plan_files: List<Text> = ["ix/plans/west.csv", "ix/plans/north.csv", "ix/plans/east.csv"]
+pub const link_ab = "ab,ann1,bo1,100,we,100-102,Ann,Bo\n"
+
+pub const links_header = "link,port_a,port_b,tag,via,tags\n"  // the older form
+pub const members_header = "link,port_a,port_b,tag,via,tags,member_a,member_b\n"
+pub const batch_header = "action,link,port_a,port_b,tags,via\n"
+pub const report_header = "line,link,result,tag,via,trunk,reason,proposed_tag,proposed_via\n"
+pub const drain_header = "link,result,member_a,member_b,old_tag,tag,old_via,via,reason\n"
+pub const plan_header = "tag,link,from,to\n"
+pub const plan_files: List<Text> = ["ix/plans/west.csv", "ix/plans/north.csv", "ix/plans/east.csv"]
 
 // Plays a scene on the site ix. `links` has the rows of its links.csv, if it has one.
-fn with_site(trunks: Str = plain_trunks, links: Str? = none, scene: fn()) {
+pub fn with_site(trunks: Str = plain_trunks, links: Str? = none, scene: fn()) {
   files = [("ix/trunks.csv", trunks), ("ix/ports.csv", ports)]
   scenarios.run(main, autostart: false, files: files.map(x => (x.0, x.1.bytes)), () => {
     if links is some(rows) { write_file("ix/links.csv", members_header + rows) }
     scene()
   })
+}
+
+// Plays a scene on a site of its own, and returns what the scene does. Each command has work to do
+// there: batch.csv has a row, and unless the site is new, a link has to move and an old plan to go.
+pub fn on_own_site<T: Owned>(is_new: Bool = false, scene: fn() -> T) -> T {
+  var answer: T? = none
+  with_site(trunks: closed_trunks, links: if is_new { none } else { link_ab }, () => {
+    write_file("batch.csv", batch_header + "reserve,cd,cy1,di1,100,\n")
+    if not is_new { write_file("ix/plans/gone.csv", plan_header) }
+    answer = scene()
+  })
+
+  answer else panic("the scene has run")
+}
+
+pub fn apply_rows(rows: Str, accept: Bool = false) -> CommandResult {
+  write_file("batch.csv", batch_header + rows)
+  run_command(if accept { "apply ix batch.csv --accept" } else { "apply ix batch.csv" })
+}
+
+// A run of `apply` that prints these rows of a report, and no message.
+pub fn reports(exit_code: u8, rows: Str) -> CommandResult {
+  CommandResult { exit_code, stdout: "{report_header}{rows}\n" }
+}
+
+// The same for `drain`.
+pub fn drain_reports(exit_code: u8, rows: Str) -> CommandResult {
+  CommandResult { exit_code, stdout: "{drain_header}{rows}\n" }
+}
+
+// Every file on the machine, with its contents.
+pub fn all_files() -> Map<Text, List<u8>> { main_host().edit_disk(disk => copy disk.files) }
+
+// Runs a command that has to exit with 2, print no report and change nothing. Returns its message.
+pub fn refusal_of(command: Str) -> Text {
+  before = all_files()
+  result = run_command(command)
+  expect result.exit_code == 2 and result.stdout == ""
+  expect all_files() == before
+  result.stderr
+}
+
+// Runs a command with --dry-run, which has to change no file.
+pub fn dry_run(command: Str) -> CommandResult {
+  before = all_files()
+  result = run_command("{command} --dry-run")
+  expect all_files() == before
+  result
+}
+
+// The names of the files in plans/, sorted.
+pub fn files_in_plans() -> List<Text> {
+  all_files()
+    .keys()
+    .filter_map(path => path.strip_prefix("ix/plans/").map(name => "{name}"))
+    .sorted()
+}
+
+// Leaves just the plans of two switches that are gone in plans/, and writes a batch.
+pub fn plant_old_plans() {
+  for name in files_in_plans() { remove_file("ix/plans/{name}") }
+  write_file("ix/plans/gone1.csv", plan_header + "2,x,we,di1\n")
+  write_file("ix/plans/gone2.csv", plan_header)
+  write_file("batch.csv", batch_header + "reserve,x,ann1,bo1,,\n")
 }
 
 test "a plan lists what each tag joins on its switch, in order of tags" with scenarios {
@@ -66,186 +137,6 @@ test "a trunk can't be removed while a link uses it" with scenarios {
   })
 }
 
-fn apply_rows(rows: Str, accept: Bool = false) -> CommandResult {
-  write_file("batch.csv", batch_header + rows)
-  run_command(if accept { "apply ix batch.csv --accept" } else { "apply ix batch.csv" })
-}
-
-// A run of `apply` that prints these rows of a report, and no message.
-fn reports(exit_code: u8, rows: Str) -> CommandResult {
-  CommandResult { exit_code, stdout: "{report_header}{rows}\n" }
-}
-
-// The same for `drain`.
-fn drain_reports(exit_code: u8, rows: Str) -> CommandResult {
-  CommandResult { exit_code, stdout: "{drain_header}{rows}\n" }
-}
-
-test "links last from one batch to the next, and the plans follow them" with scenarios {
-  with_site(() => {
-    expect apply_rows("reserve,x,ann1,bo1,,\nreserve,y,cy1,di1,,\n")
-      == reports(0, "2,x,reserved,2,we,,,,\n3,y,reserved,3,we,,,,")
-    expect read_file("ix/plans/east.csv") == plan_header + "2,x,we,bo1\n3,y,we,di1\n"
-
-    write_file("ix/ports.csv", ports + "di2,Di,north\n")
-    expect apply_rows("cancel,x,,,,\nmove,y,cy1,di2,,\nmove,y,cy1,di2,,\n") == reports(0, """
-      2,x,canceled,2,we,,,,
-      3,y,moved,3,wn,,,,
-      4,y,unchanged,3,wn,,,,
-      """)
-    expect read_file("ix/links.csv") == members_header + "y,cy1,di2,3,wn,2-4094,Cy,Di\n"
-    expect read_file("ix/plans/east.csv") == plan_header
-    expect read_file("ix/plans/north.csv") == plan_header + "3,y,wn,di2\n"
-  })
-}
-
-test "each batch's report, exit code, links and plans are the model's" (
-  more: Mesh,
-  seed: u64,
-  may_accept: Bool,
-) with scenarios {
-  command = if may_accept { "apply ix batch.csv --accept" } else { "apply ix batch.csv" }
-  line: Mesh = [(3, 2), (2, 1), (1, 0)]
-  mesh: Mesh = line + more.first_items(5)
-  with_site(() => {
-    write_file("ix/trunks.csv", samples.trunks_csv(mesh))
-    write_file("ix/ports.csv", model.ports_csv())
-    for case in model.random_cases(mesh, seed, 3, may_accept: may_accept) {
-      write_file("batch.csv", case.batch)
-      exit_code: u8 = if case.report.contains(",refused,") { 1 } else { 0 }
-      expect run_command(command) == CommandResult { exit_code, stdout: case.report }
-      expect read_file("ix/links.csv") == case.links
-      for i, plan in case.plans { expect read_file("ix/plans/s{i}.csv") == plan }
-    }
-  })
-}
-
-test "a refusal says where the tags ran out, and the other rows still happen" with scenarios {
-  with_site(() => {
-    result = apply_rows("""
-      reserve,x,ann1,bo1,7,
-      reserve,y,cy1,di1,7,
-      reserve,z,ann1,di1,7,
-      reserve,bell\u{7},cy1,di1,,
-      reserve,w,cy1,di1,,
-      """)
-    expect result.exit_code == 1
-    expect result.stdout.lines()[1..] == [
-      "2,x,reserved,7,we,,,,",
-      "3,y,refused,,,we,every candidate tag is taken on trunk we,7,wn ne",
-      "4,z,refused,,,we,every candidate tag is taken on port ann1; "
-        + "every candidate tag is taken on trunk we,,",
-      "5,bell\u{fffd},refused,,,,the link needs a name,,",
-      "6,w,reserved,2,we,,,,",
-    ]
-  })
-}
-
-test "a refusal that's only the ports' fault names no trunk" with scenarios {
-  with_site(() => {
-    result = apply_rows("reserve,x,ann1,cy1,7,\nreserve,y,bo1,di1,8,\nreserve,z,ann1,bo1,7-8,\n")
-    expect result.stdout.lines()[3]
-      == "4,z,refused,,,,every remaining candidate tag is taken on port bo1,,"
-  })
-}
-
-test "a proposal isn't reserved until a request asks for it" with scenarios {
-  with_site(() => {
-    refused = apply_rows("reserve,x,ann1,bo1,7,\nreserve,y,cy1,di1,7,\n")
-    expect refused.stdout.ends_with(",7,wn ne\n")
-    expect read_file("ix/plans/north.csv") == plan_header
-    expect apply_rows("reserve,y,cy1,di1,7,wn ne\n") == reports(0, "2,y,reserved,7,wn ne,,,,")
-    expect read_file("ix/plans/north.csv") == plan_header + "7,y,wn,ne\n"
-  })
-}
-
-test "a site with no trunks or ports refuses each request" with scenarios {
-  with_site(() => {
-    write_file("ix/trunks.csv", "trunk,switch_a,switch_b\n")
-    write_file("ix/ports.csv", "port,member,switch\n")
-    expect apply_rows("reserve,x,ann1,bo1,,\n")
-      == reports(1, "2,x,refused,,,,there's no port ann1,,")
-  })
-}
-
-test "a batch that isn't valid CSV changes nothing" with scenarios {
-  with_site(() => {
-    result = apply_rows("reserve,x,ann1,bo1,,\nreserve,y,cy1")
-    expect result.exit_code == 2 and result.stdout == ""
-    expect result.stderr.starts_with("vlans: batch.csv:3: ")
-    expect read_file("ix/links.csv") is none
-  })
-}
-
-test "a portal's own columns are ignored, even if two have the same heading" with scenarios {
-  with_site(() => {
-    write_file(
-      "batch.csv",
-      """
-        action,link,port_a,member,port_b,member,tags
-        reserve,x,ann1,Ann,bo1,Bo,7
-        """,
-    )
-    expect run_command("apply ix batch.csv") == reports(0, "2,x,reserved,7,we,,,,")
-  })
-}
-
-test "the report is printed even if a plan can't be written" with scenarios {
-  with_site(() => {
-    write_file("ix/links.csv", links_header)
-    write_file("ix/plans", "a file is in the way")
-    result = apply_rows("reserve,x,ann1,bo1,,\n")
-    expect result.exit_code == 3 and result.stdout == report_header + "2,x,reserved,2,we,,,,\n"
-    expect result.stderr.starts_with("vlans: the links are saved, but some plans aren't: ")
-  })
-}
-
-test "a report that nobody reads is an error, but the batch has happened" with scenarios {
-  with_site(() => {
-    write_file("batch.csv", batch_header + "reserve,x,ann1,bo1,,\n")
-    process = start_command("apply ix batch.csv")
-    process.close_output()
-    expect process.wait_for_exit(1m) == 3
-    expect read_file("ix/plans/west.csv") == plan_header + "2,x,ann1,we\n"
-  })
-}
-
-table Concurrent | arguments: Str {
-  first          | "apply ix first.csv"
-  second         | "apply ix second.csv"
-  plan           | "plan ix"
-}
-
-test "two runs at once act as if one ran after the other" with scenarios {
-  set_time_limit(120s)
-  (first, second) = (each(Concurrent.all), each(Concurrent.all))
-  with_site(() => {
-    write_file("first.csv", batch_header + "reserve,x,ann1,bo1,,\n")
-    write_file("second.csv", batch_header + "reserve,y,cy1,di1,,\n")
-    check_concurrent(first.arguments, second.arguments)
-  })
-}
-
-test "whatever fails, the links are those from before the batch or after it" with scenarios {
-  set_time_limit(120s)
-  with_site(() => {
-    expect apply_rows("reserve,x,ann1,bo1,,\n").exit_code == 0
-    write_file("batch.csv", batch_header + "reserve,y,cy1,di1,,\nmove,x,ann1,bo1,,wn ne\n")
-    check_all_or_nothing("apply ix batch.csv", ignored_files: plan_files)
-  })
-}
-
-test "whatever fails in a site's first batch, the next run can go on from there" with scenarios {
-  set_time_limit(120s)
-  with_site(() => {
-    write_file("batch.csv", batch_header + "reserve,x,ann1,bo1,,wn ne\n")
-
-    // A move to where the link should be changes no link, and its report says whether it's there.
-    write_file("look.csv", batch_header + "move,x,ann1,bo1,,\n")
-    check_all_or_nothing("apply ix batch.csv", reads: ["apply ix look.csv"])
-  })
-}
-
 test "links that can't be read aren't taken for none, and aren't overwritten" with scenarios {
   text = each(
     "",
@@ -263,18 +154,6 @@ test "links that can't be read aren't taken for none, and aren't overwritten" wi
     expect result.exit_code == 2 and result.stdout == ""
     expect read_file("ix/links.csv") == text and read_file("ix/plans/west.csv") is none
   })
-}
-
-// Every file on the machine, with its contents.
-fn all_files() -> Map<Text, List<u8>> { main_host().edit_disk(disk => copy disk.files) }
-
-// Runs a command that has to exit with 2, print no report and change nothing. Returns its message.
-fn refusal_of(command: Str) -> Text {
-  before = all_files()
-  result = run_command(command)
-  expect result.exit_code == 2 and result.stdout == ""
-  expect all_files() == before
-  result.stderr
 }
 
 test "a port can't go to another member until its links have left it" with scenarios {
@@ -382,14 +261,6 @@ test "whatever ports.csv says next, a run goes ahead just if each link has the m
       expect read_file("ix/links.csv") == saved
     }
   })
-}
-
-// The names of the files in plans/, sorted.
-fn files_in_plans() -> List<Text> {
-  all_files()
-    .keys()
-    .filter_map(path => path.strip_prefix("ix/plans/").map(name => "{name}"))
-    .sorted()
 }
 
 test "a switch that's renamed leaves no plan behind, and other files stay" with scenarios {
@@ -502,14 +373,6 @@ test "one byte-order mark makes no difference to whether a file is a plan" with 
   })
 }
 
-// Leaves just the plans of two switches that are gone in plans/, and writes a batch.
-fn plant_old_plans() {
-  for name in files_in_plans() { remove_file("ix/plans/{name}") }
-  write_file("ix/plans/gone1.csv", plan_header + "2,x,we,di1\n")
-  write_file("ix/plans/gone2.csv", plan_header)
-  write_file("batch.csv", batch_header + "reserve,x,ann1,bo1,,\n")
-}
-
 test "a run that exits with 2 removes no plan, and one that exits with 1 does" with scenarios {
   with_site(links: "", () => {
     plant_old_plans()
@@ -578,12 +441,6 @@ test "whatever fails while old plans go, the next run finishes the job" with sce
     check_all_or_nothing("apply ix batch.csv", reads: ["apply ix look.csv"])
   })
 }
-
-// The site that's under maintenance. Trunk we is closed, and link ab is on it.
-const closed_trunks =
-  "trunk,switch_a,switch_b,state\nwe,west,east,closed\nwn,west,north,open\nne,north,east,\n"
-
-const link_ab = "ab,ann1,bo1,100,we,100-102,Ann,Bo\n"
 
 test "a batch keeps off a closed trunk, and a link that's on it can stay or move" with scenarios {
   with_site(trunks: closed_trunks, links: link_ab, () => {
@@ -702,14 +559,6 @@ test "whatever fails, a drain moves all of its links or none" with scenarios {
     expect run_command("plan ix") == CommandResult {}
     check_all_or_nothing("drain ix --retag", ignored_files: plan_files)
   })
-}
-
-// Runs a command with --dry-run, which has to change no file.
-fn dry_run(command: Str) -> CommandResult {
-  before = all_files()
-  result = run_command("{command} --dry-run")
-  expect all_files() == before
-  result
 }
 
 // What `--retag` does with the crowded links.
@@ -856,193 +705,6 @@ test "a drain's report that nobody reads is an error, even in a dry run" with sc
   })
 }
 
-// This link has tag 100 on the short way, and this one has tag 101.
-const link_a1 = "a1,ann1,bo1,100,we,100,Ann,Bo\n"
-const link_a2 = "a2,ann1,bo1,101,we,101,Ann,Bo\n"
-
-test "an accepted row keeps its place, and its link is then like any other" with scenarios {
-  with_site(() => {
-    rows = "reserve,ab,ann1,bo1,100,\nreserve,cd,cy1,di1,100,\nreserve,cb,cy1,bo1,,\n"
-    expect apply_rows(rows, accept: true) == reports(0, """
-      2,ab,reserved,100,we,,,,
-      3,cd,reserved,100,wn ne,,accepted the proposal,,
-      4,cb,reserved,2,we,,,,
-      """)
-    expect read_file("ix/links.csv")?.ends_with("\ncd,cy1,di1,100,wn ne,100,Cy,Di\n") == true
-    expect read_file("ix/plans/north.csv") == plan_header + "100,cd,wn,ne\n"
-
-    expect apply_rows("reserve,cd,cy1,di1,100,\ncancel,cd,,,,\nreserve,cd,cy1,di1,100,\n")
-      == reports(1, """
-        2,cd,unchanged,100,wn ne,,,,
-        3,cd,canceled,100,wn ne,,,,
-        4,cd,refused,,,we,every candidate tag is taken on trunk we,100,wn ne
-        """)
-  })
-}
-
-test "an accepted move keeps its range, and gives up its old route" with scenarios {
-  link_ad = "ad,ann1,di1,100,we,100,Ann,Di\n"
-  with_site(links: link_ad + "cb,cy1,bo2,100,wn,100,Cy,Bo\n", () => {
-    expect apply_rows("move,cb,cy1,bo1,,\n", accept: true)
-      == reports(0, "2,cb,moved,100,wn ne,,accepted the proposal,,")
-    expect read_file("ix/links.csv")
-      == members_header + link_ad + "cb,cy1,bo1,100,wn ne,100,Cy,Bo\n"
-    expect read_file("ix/plans/north.csv") == plan_header + "100,cb,wn,ne\n"
-  })
-}
-
-test "a row with a via, or whose link is named again, isn't accepted" with scenarios {
-  saved = link_a1 + "a2,ann1,bo1,200,we,200,Ann,Bo\na3,ann1,bo1,300,we,300,Ann,Bo\n"
-  with_site(links: saved, () => {
-    rows = """
-      reserve,x,cy1,di1,100,we
-      reserve,y,cy1,di1,200,
-      cancel,y,,,,
-      reserve,z,cy1,di1,300,
-      reserve,w,cy1,zz,,
-      """
-    expect apply_rows(rows, accept: true) == reports(1, """
-      2,x,refused,,,we,every candidate tag is taken on trunk we,100,wn ne
-      3,y,refused,,,we,every candidate tag is taken on trunk we,200,wn ne
-      4,y,refused,,,,there's no such link,,
-      5,z,reserved,300,wn ne,,accepted the proposal,,
-      6,w,refused,,,,there's no port zz,,
-      """)
-  })
-}
-
-test "even a bad row is a second thought, but only of the rows above it" with scenarios {
-  (row, bad) = ("reserve,y,cy1,di1,100,\n", each("delete,y,,,,\n", "reserve, y ,cy1,zz,,\n"))
-  with_site(links: link_a1, () => {
-    expect apply_rows(row + bad, accept: true).stdout.lines()[1].ends_with("on trunk we,100,wn ne")
-    expect read_file("ix/links.csv") == members_header + link_a1
-    expect apply_rows(bad + row, accept: true).stdout.lines()[2]
-      == "3,y,reserved,100,wn ne,,accepted the proposal,,"
-  })
-}
-
-test "a later row has first pick over an accepted one, which keeps its range" with scenarios {
-  with_site(links: link_a1 + link_a2, () => {
-    expect apply_rows("reserve,cd,cy1,di1,100-101,\nreserve,cb,cy1,bo2,100,\n", accept: true)
-      == reports(0, "2,cd,reserved,101,wn ne,,accepted the proposal,,\n3,cb,reserved,100,wn,,,,")
-    expect read_file("ix/links.csv")?.ends_with("\ncd,cy1,di1,101,wn ne,100-101,Cy,Di\n") == true
-  })
-}
-
-test "an accepted row may take what a later cancellation has freed" with scenarios {
-  with_site(links: "ab,ann1,bo1,100,we,100,Ann,Bo\n", () => {
-    expect apply_rows("reserve,cd,cy1,di1,100,\ncancel,ab,,,,\n", accept: true)
-      == reports(0, "2,cd,reserved,100,we,,accepted the proposal,,\n3,ab,canceled,100,we,,,,")
-  })
-}
-
-test "a row with no proposal stays refused" with scenarios {
-  with_site(links: "ab,ann1,bo1,100,we,100,Ann,Bo\n", () => {
-    write_file(
-      "ix/trunks.csv",
-      "trunk,switch_a,switch_b,state\nwe,west,east,\nwn,west,north,\nne,north,east,closed\n",
-    )
-    expect apply_rows("reserve,cd,cy1,di1,100,\n", accept: true)
-      == reports(1, "2,cd,refused,,,we,every candidate tag is taken on trunk we,,")
-  })
-}
-
-test "of rows that are proposed one tag, the first gets it and the next another" with scenarios {
-  with_site(links: link_a1 + link_a2, () => {
-    rows = ["x", "y", "z"].map(name => "reserve,{name},cy1,di1,100-101,\n").join("")
-    expect apply_rows(rows).stdout.count(",100,wn ne\n") == 3
-    expect apply_rows(rows, accept: true) == reports(1, """
-      2,x,reserved,100,wn ne,,accepted the proposal,,
-      3,y,reserved,101,wn ne,,accepted the proposal,,
-      4,z,refused,,,we,every candidate tag is taken on trunk we,,
-      """)
-    expect read_file("ix/plans/north.csv") == plan_header + "100,x,wn,ne\n101,y,wn,ne\n"
-  })
-}
-
-test "a new proposal doesn't take the one that a later row was given" with scenarios {
-  with_site(links: link_a1 + link_a2, () => {
-    rows = "reserve,x,cy1,di1,100,\nreserve,y,cy1,di1,100-101,\nreserve,z,cy1,di1,101,\n"
-    expect apply_rows(rows, accept: true) == reports(1, """
-      2,x,reserved,100,wn ne,,accepted the proposal,,
-      3,y,refused,,,we,every candidate tag is taken on trunk we,,
-      4,z,reserved,101,wn ne,,accepted the proposal,,
-      """)
-  })
-}
-
-test "a move whose proposal is taken keeps its old route" with scenarios {
-  saved = link_a1 + "cd,cy1,di1,7,we,7,Cy,Di\n"
-  with_site(links: saved, () => {
-    expect apply_rows("reserve,x,cy1,di1,100,\nmove,cd,cy1,di1,100,\n", accept: true)
-      == reports(1, """
-        2,x,reserved,100,wn ne,,accepted the proposal,,
-        3,cd,refused,,,we,every candidate tag is taken on trunk we,,
-        """)
-    expect read_file("ix/links.csv") == members_header + saved + "x,cy1,di1,100,wn ne,100,Cy,Di\n"
-  })
-}
-
-test "a row that stays refused isn't proposed what an accepted row has taken" with scenarios {
-  with_site(links: link_a1 + link_a2, () => {
-    rows = """
-      reserve,x,cy1,di1,100-101,we
-      reserve,y,cy1,di1,100,
-      reserve,y,cy1,di1,100,
-      """
-    expect apply_rows(rows, accept: true) == reports(1, """
-      2,x,refused,,,we,every candidate tag is taken on trunk we,101,wn ne
-      3,y,refused,,,we,every candidate tag is taken on trunk we,,
-      4,y,reserved,100,wn ne,,accepted the proposal,,
-      """)
-  })
-}
-
-test "what an accepted move frees changes no proposal that's still free, and adds none"
-    with scenarios {
-  with_site(links: link_a1 + "cd,cy1,di1,101,we,101,Cy,Di\n", () => {
-    write_file("ix/ports.csv", ports + "eve1,Eve,west\nfay1,Fay,east\n")
-    rows = """
-      move,a1,ann1,bo1,101,
-      reserve,y,eve1,fay1,100,
-      reserve,z,ann1,di1,100,
-      """
-    expect apply_rows(rows, accept: true).stdout.lines()[1..] == [
-      "2,a1,moved,101,wn ne,,accepted the proposal,,",
-      "3,y,reserved,100,wn ne,,accepted the proposal,,",
-      "4,z,refused,,,we,every candidate tag is taken on port ann1; "
-        + "every candidate tag is taken on trunk we,,",
-    ]
-  })
-}
-
-test "whatever fails, accepted rows are saved with the rest of their batch or not at all"
-    with scenarios {
-  set_time_limit(120s)
-  with_site(links: link_a1, () => {
-    expect run_command("plan ix") == CommandResult {}
-    write_file("batch.csv", batch_header + "reserve,x,cy1,di1,100,\nreserve,y,cy1,di1,,\n")
-    check_all_or_nothing("apply ix batch.csv --accept", ignored_files: plan_files)
-  })
-}
-
-test "two runs that would accept the same proposal take turns" with scenarios {
-  set_time_limit(120s)
-  with_site(links: link_a1, () => {
-    write_file("first.csv", batch_header + "reserve,x,cy1,di1,100,\n")
-    write_file("second.csv", batch_header + "reserve,y,cy1,di1,100,\n")
-    check_concurrent("apply ix first.csv --accept", "apply ix second.csv --accept")
-  })
-}
-
-test "only apply takes --accept" with scenarios {
-  with_site(links: link_a1, () => {
-    for command in ["drain", "plan"] {
-      expect refusal_of("{command} ix --accept").contains("--accept")
-    }
-  })
-}
-
 // An edit that's valid, and that leaves the file's size alone.
 table SiteFile | path: Str       | was: Str  | now: Str {
   trunks       | "ix/trunks.csv" | "wn,west" | "nw,west"
@@ -1079,19 +741,6 @@ fn Change.make(self) {
 
 // How a run ended, and whether it left the files as a change had.
 data Ending { result: CommandResult, files: Map<Text, List<u8>>, is_untouched: Bool }
-
-// Plays a scene on a site of its own, and returns what the scene does. Each command has work to do
-// there: batch.csv has a row, and unless the site is new, a link has to move and an old plan to go.
-fn on_own_site<T: Owned>(is_new: Bool = false, scene: fn() -> T) -> T {
-  var answer: T? = none
-  with_site(trunks: closed_trunks, links: if is_new { none } else { link_ab }, () => {
-    write_file("batch.csv", batch_header + "reserve,cd,cy1,di1,100,\n")
-    if not is_new { write_file("ix/plans/gone.csv", plan_header) }
-    answer = scene()
-  })
-
-  answer else panic("the scene has run")
-}
 
 // Runs a command, and makes a change just before one of its file operations.
 fn run_with_change(command: Str, change: Change, operation: Int) -> Ending {
