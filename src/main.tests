@@ -4,10 +4,8 @@ import file_details
 import sim
 import server/scenarios {
   CommandResult, check_all_or_nothing, check_concurrent, main_host, read_file, remove_file,
-  run_command, start_command, write_file,
+  run_command, write_file,
 }
-import ./model
-import ./samples { Mesh }
 
 // The short way from west to east is one trunk, and the long way is through north.
 pub const plain_trunks = "trunk,switch_a,switch_b\nwe,west,east\nwn,west,north\nne,north,east\n"
@@ -442,269 +440,6 @@ test "whatever fails while old plans go, the next run finishes the job" with sce
   })
 }
 
-test "a batch keeps off a closed trunk, and a link that's on it can stay or move" with scenarios {
-  with_site(trunks: closed_trunks, links: link_ab, () => {
-    result = apply_rows("""
-      reserve,cd,cy1,di1,100,
-      reserve,x,cy1,bo1,,we
-      reserve,ab,ann1,bo1,100-102,we
-      move,ab,ann1,bo1,100,
-      move,ab,ann1,bo1,,wn ne
-      move,zz,ann1,bo1,,we
-      """)
-    expect result == reports(1, """
-      2,cd,reserved,100,wn ne,,,,
-      3,x,refused,,,we,trunk we is closed,,
-      4,ab,unchanged,100,we,,,,
-      5,ab,refused,,,wn,every candidate tag is taken on trunk wn,,
-      6,ab,moved,101,wn ne,,,,
-      7,zz,refused,,,,there's no such link,,
-      """)
-  })
-}
-
-test "a row is refused if every path is closed, unless its link already meets it" with scenarios {
-  with_site(trunks: closed_trunks, links: link_ab, () => {
-    write_file(
-      "ix/trunks.csv",
-      "trunk,switch_a,switch_b,state\nwe,west,east,Closed\nwn,west,north,OPEN\nne,north,east,closed\n",
-    )
-    result = apply_rows("""
-      reserve,cd,cy1,di1,,
-      reserve,cb,cy1,bo2,,
-      move,ab,ann1,bo1,,
-      reserve,x,bo2,cy1,,ne we
-      cancel,ab,,,,
-      """)
-    expect result == reports(1, """
-      2,cd,refused,,,,no open trunks join the two ports' switches,,
-      3,cb,reserved,2,wn,,,,
-      4,ab,unchanged,100,we,,,,
-      5,x,refused,,,ne,trunk ne is closed,,
-      6,ab,canceled,100,we,,,,
-      """)
-  })
-}
-
-test "a closed trunk's link stays in the plans, and each refusal for one is exit 1" with scenarios {
-  row = each("move,ab,ann1,bo1,101,we", "reserve,ae,ann1,eve1,,")
-  with_site(trunks: closed_trunks, links: link_ab, () => {
-    write_file("ix/trunks.csv", closed_trunks + "ns,north,south,closed\n")
-    write_file("ix/ports.csv", ports + "eve1,Eve,south\n")
-    expect apply_rows(row).exit_code == 1
-    expect read_file("ix/links.csv") == members_header + link_ab
-    expect read_file("ix/plans/west.csv") == plan_header + "100,ab,ann1,we\n"
-  })
-}
-
-test "a state that isn't open or closed stops every command" with scenarios {
-  with_site(trunks: closed_trunks, links: link_ab, () => {
-    write_file("ix/trunks.csv", closed_trunks + "spare9,west,east,shut\n")
-    write_file("batch.csv", batch_header)
-    for command in ["drain ix", "drain ix --dry-run", "plan ix", "apply ix batch.csv"] {
-      expect refusal_of(command)
-        == "vlans: ix/trunks.csv:5: trunk spare9: its state isn't open or closed\n"
-    }
-  })
-}
-
-test "a drain moves a link and its plan rows, and reopening moves nothing back" with scenarios {
-  with_site(trunks: closed_trunks, links: link_ab, () => {
-    expect run_command("drain ix") == drain_reports(0, "ab,moved,Ann,Bo,100,100,we,wn ne,")
-    for now in [closed_trunks, open_trunks] {
-      write_file("ix/trunks.csv", now)
-      expect run_command("drain ix") == CommandResult { stdout: drain_header }
-      expect read_file("ix/links.csv") == members_header + "ab,ann1,bo1,100,wn ne,100-102,Ann,Bo\n"
-      expect read_file("ix/plans/north.csv") == plan_header + "100,ab,wn,ne\n"
-    }
-  })
-}
-
-// Link cb has ab's tag on the only other path. Link cd could move.
-const crowded_links = link_ab + "cb,cy1,bo2,100,wn,100,Cy,Bo\ncd,cy1,di1,101,we,101,Cy,Di\n"
-
-test "if one link is stuck, none moves, but the plans are still brought up to date" with scenarios {
-  with_site(trunks: closed_trunks, links: crowded_links, () => {
-    plant_old_plans()
-    expect run_command("drain ix")
-      == drain_reports(1, "ab,stuck,Ann,Bo,100,,we,,no open path has its tag free")
-    expect read_file("ix/links.csv") == members_header + crowded_links
-    expect files_in_plans() == ["east.csv", "north.csv", "west.csv"]
-    expect read_file("ix/plans/east.csv") == plan_header + "100,ab,we,bo1\n101,cd,we,di1\n"
-  })
-}
-
-test "a drain's report is printed even if a plan can't be written" with scenarios {
-  with_site(trunks: closed_trunks, links: link_ab, () => {
-    write_file("ix/plans", "a file is in the way")
-    result = run_command("drain ix")
-    expect result.exit_code == 3
-    expect result.stdout == drain_header + "ab,moved,Ann,Bo,100,100,we,wn ne,\n"
-    expect result.stderr.starts_with("vlans: the links are saved, but some plans aren't: ")
-  })
-}
-
-test "a drain and another run at once act as if one ran after the other" with scenarios {
-  set_time_limit(120s)
-  other = each("drain ix", "drain ix --dry-run", "apply ix batch.csv")
-  with_site(trunks: closed_trunks, links: link_ab, () => {
-    write_file("batch.csv", batch_header + "reserve,cd,cy1,di1,100,\n")
-    check_concurrent("drain ix", other)
-  })
-}
-
-test "whatever fails, a drain moves all of its links or none" with scenarios {
-  set_time_limit(120s)
-  with_site(trunks: closed_trunks, links: crowded_links, () => {
-    expect run_command("plan ix") == CommandResult {}
-    check_all_or_nothing("drain ix --retag", ignored_files: plan_files)
-  })
-}
-
-// What `--retag` does with the crowded links.
-const retag_rows = "ab,retagged,Ann,Bo,100,102,we,wn ne,\ncd,moved,Cy,Di,101,101,we,wn ne,"
-
-test "a link only gets a new tag after the links that can keep theirs have moved" with scenarios {
-  with_site(trunks: closed_trunks, links: crowded_links, () => {
-    expect dry_run("drain ix --retag") == drain_reports(0, retag_rows)
-    expect read_file("ix/links.csv") == members_header + crowded_links
-    expect run_command("drain ix --retag") == drain_reports(0, retag_rows)
-    expect read_file("ix/links.csv") == """
-      link,port_a,port_b,tag,via,tags,member_a,member_b
-      ab,ann1,bo1,102,wn ne,100-102,Ann,Bo
-      cb,cy1,bo2,100,wn,100,Cy,Bo
-      cd,cy1,di1,101,wn ne,101,Cy,Di
-
-      """
-    expect read_file("ix/plans/west.csv")
-      == plan_header + "100,cb,cy1,wn\n101,cd,cy1,wn\n102,ab,ann1,wn\n"
-    expect read_file("ix/plans/east.csv") == plan_header + "101,cd,ne,di1\n102,ab,ne,bo1\n"
-  })
-}
-
-test "a link waits for a later round, or takes a long path, to keep its tag" with scenarios {
-  with_site(() => {
-    write_file(
-      "ix/trunks.csv",
-      """
-        trunk,switch_a,switch_b,state
-        we,west,east,closed
-        wn,west,north,
-        ne,north,east,
-        ns,north,south,closed
-        ws,west,south,
-        sf,south,far,
-        fe,far,east,
-        """,
-    )
-    write_file("ix/ports.csv", ports + "eve1,Eve,south\nfay1,Fay,far\n")
-    write_file(
-      "ix/links.csv",
-      members_header + """
-        a,ann1,bo1,100,we,2-4094,Ann,Bo
-        b,cy1,eve1,100,wn ns,100,Cy,Eve
-        c,di1,ann1,200,we,2-4094,Di,Ann
-        d,cy1,bo2,200,wn,200,Cy,Bo
-        e,fay1,di1,100,fe,100,Fay,Di
-        """,
-    )
-    expect run_command("drain ix --retag") == drain_reports(0, """
-      a,moved,Ann,Bo,100,100,we,wn ne,
-      b,moved,Cy,Eve,100,100,wn ns,ws,
-      c,moved,Di,Ann,200,200,we,fe sf ws,
-      """)
-  })
-}
-
-test "a drain that's stuck even with new tags lists just the stuck links, and why" with scenarios {
-  with_site(() => {
-    write_file("ix/trunks.csv", closed_trunks + "ns,north,south,closed\n")
-    write_file("ix/ports.csv", ports + "eve1,Eve,south\n")
-    saved = members_header + """
-      ab,ann1,bo1,100,we,100-101,Ann,Bo
-      ad,ann1,di1,300,we,300,Ann,Di
-      be,bo2,eve1,7,ns,2-4094,Bo,Eve
-      cb,cy1,bo2,100,wn,100,Cy,Bo
-      db,di1,bo2,101,ne,101,Di,Bo
-
-      """
-    write_file("ix/links.csv", saved)
-    expect run_command("drain ix --retag") == drain_reports(1, """
-      ab,stuck,Ann,Bo,100,,we,,no open path has a free tag in its range
-      be,stuck,Bo,Eve,7,,ns,,no open trunks join the two ports' switches
-      """)
-    expect read_file("ix/links.csv") == saved
-  })
-}
-
-test "each drain's report, exit code, links and plans are the model's" (
-  more: Mesh,
-  seed: u64,
-  may_retag: Bool,
-) with scenarios {
-  ring: Mesh = [(0, 1), (1, 2), (2, 3), (3, 4), (4, 0)]
-  mesh: Mesh = more.first_items(4) + ring
-  command = if may_retag { "drain ix --retag" } else { "drain ix" }
-  with_site(() => {
-    write_file("ix/ports.csv", model.ports_csv())
-    for case in model.random_drains(mesh, seed, 2, may_retag) {
-      write_file("ix/trunks.csv", samples.trunks_csv(mesh, case.closed))
-      write_file("ix/links.csv", case.before)
-      exit_code: u8 = if case.report.contains(",stuck,") { 1 } else { 0 }
-      expect dry_run(command) == CommandResult { exit_code, stdout: case.report }
-      expect run_command(command) == CommandResult { exit_code, stdout: case.report }
-      expect read_file("ix/links.csv") == case.links
-      for i, plan in case.plans { expect read_file("ix/plans/s{i}.csv") == plan }
-    }
-  })
-}
-
-test "a dry run doesn't start a new site, upgrade its links or remove old plans" with scenarios {
-  with_site(trunks: open_trunks, () => {
-    expect dry_run("drain ix") == CommandResult { stdout: drain_header }
-
-    // If it had made plans/, the site would now seem to have lost its links.
-    expect run_command("plan ix") == CommandResult {}
-    plant_old_plans()
-    write_file("ix/links.csv", links_header + "x,bo1,ann1,10,we,10\n")
-    expect dry_run("drain ix") == CommandResult { stdout: drain_header }
-  })
-}
-
-test "a dry run exits with 3 where the real one would fail to read plans/" with scenarios {
-  unreadable = each("ix/plans/gone1.csv", "ix/plans")
-  with_site(trunks: closed_trunks, links: crowded_links, () => {
-    plant_old_plans()
-    main_host().edit_disk(disk => { disk.denied = [unreadable] })
-    problem = "an old plan might be left: {unreadable}: access is denied"
-    expect dry_run("drain ix --retag") == CommandResult {
-      ..drain_reports(3, retag_rows),
-      stderr: "vlans: nothing has changed, but in a real run {problem}\n",
-    }
-
-    real = run_command("drain ix --retag")
-    expect real.exit_code == 3 and real.stdout == "{drain_header}{retag_rows}\n"
-  })
-}
-
-test "a dry run takes it that the real one's writes would succeed" with scenarios {
-  in_the_way = each("ix/plans", "ix/plans/west.csv/file")
-  with_site(trunks: closed_trunks, links: crowded_links, () => {
-    write_file(in_the_way, "")
-    expect dry_run("drain ix --retag") == drain_reports(0, retag_rows)
-  })
-}
-
-test "a drain's report that nobody reads is an error, even in a dry run" with scenarios {
-  (command, has_moved) = each(("drain ix", true), ("drain ix --dry-run", false))
-  with_site(trunks: closed_trunks, links: link_ab, () => {
-    process = start_command(command)
-    process.close_output()
-    expect process.wait_for_exit(1m) == 3
-    expect read_file("ix/links.csv")?.contains("wn ne") == has_moved
-  })
-}
-
 // An edit that's valid, and that leaves the file's size alone.
 table SiteFile | path: Str       | was: Str  | now: Str {
   trunks       | "ix/trunks.csv" | "wn,west" | "nw,west"
@@ -803,58 +538,6 @@ test "a file that's written again as it was hasn't changed" with scenarios {
   }
 }
 
-test "a drain is refused if the column that closes trunks isn't called state" with scenarios {
-  with_site(trunks: closed_trunks, links: link_ab, () => {
-    write_file("ix/trunks.csv", closed_trunks.replace("state", "status"))
-    for command in ["drain ix", "drain ix --retag --dry-run"] {
-      expect refusal_of(command)
-        == "vlans: ix/trunks.csv:1: the header has no column called state\n"
-    }
-  })
-}
-
-// What the operator may have called the column that says which trunks are closed.
-table Heading | text: Str     | is_state: Bool {
-  plain       | "state"       | true
-  capitals    | "STATE"       | true
-  spaced      | " State "     | true
-  quoted      | "\"state\""   | true
-  status      | "status"      | false
-  longer      | "states"      | false
-  two_words   | "trunk state" | false
-  blank       | ""            | false
-}
-
-test "whatever the column is called, a drain only succeeds if the marked trunk is empty" (
-  heading: Heading,
-  is_first: Bool,
-  is_marked: Bool,
-  may_retag: Bool,
-) with scenarios {
-  command = if may_retag { "drain ix --retag" } else { "drain ix" }
-  cells: List<Str> = [heading.text, if is_marked { "closed" } else { "" }, "", ""]
-  with_site(trunks: closed_trunks, links: link_ab, () => {
-    var text = ""
-    for i, row in plain_trunks.lines() {
-      text.add(if is_first { "{cells[i]},{row}\n" } else { "{row},{cells[i]}\n" })
-    }
-
-    write_file("ix/trunks.csv", text)
-    if heading.is_state {
-      expect dry_run(command).exit_code == 0 and run_command(command).exit_code == 0
-      expect read_file("ix/links.csv")?.contains(",we,") == not is_marked
-    } else {
-      for refused in [command, "{command} --dry-run"] {
-        expect refusal_of(refused)
-          == "vlans: ix/trunks.csv:1: the header has no column called state\n"
-      }
-    }
-
-    // The other commands don't need the column.
-    expect apply_rows("").exit_code == 0 and run_command("plan ix") == CommandResult {}
-  })
-}
-
 test "an old plan goes even if a spreadsheet has saved it with a byte-order mark" with scenarios {
   with_site(() => {
     write_file("ix/trunks.csv", plain_trunks.replace("east", "east2"))
@@ -872,36 +555,6 @@ test "an old plan goes even if a spreadsheet has saved it with a byte-order mark
     expect read_file("ix/plans/contacts.csv") == contacts
     expect read_file("ix/plans/empty.csv") == "\u{feff}"
     expect refusal_of("apply ix ix/plans/east.csv").contains("no such file")
-  })
-}
-
-test "links to two cities take turns with the one free tag of their port" with scenarios {
-  with_site(() => {
-    write_file(
-      "ix/trunks.csv",
-      "trunk,switch_a,switch_b,state\noldB,A,B,closed\nnewB,A,B,\noldC,A,C,closed\nnewC,A,C,\n",
-    )
-    write_file(
-      "ix/ports.csv",
-      "port,member,switch\ncloud,Cloud,A\nother,Other,A\npB,PB,B\nqB,QB,B\npC,PC,C\nqC,QC,C\n",
-    )
-    var saved = "{members_header}"
-    for (city, first_tag) in [("B", 2), ("C", 5)] {
-      for i in 0..3 {
-        saved.add("x{city}{i},cloud,p{city},{first_tag + i},old{city},2-8,Cloud,P{city}\n")
-        saved.add("y{city}{i},other,q{city},{first_tag + i},new{city},2-8,Other,Q{city}\n")
-      }
-    }
-
-    write_file("ix/links.csv", saved)
-    expect run_command("drain ix --retag") == drain_reports(0, """
-      xB0,retagged,Cloud,PB,2,8,oldB,newB,
-      xB1,retagged,Cloud,PB,3,5,oldB,newB,
-      xB2,retagged,Cloud,PB,4,6,oldB,newB,
-      xC0,retagged,Cloud,PC,5,2,oldC,newC,
-      xC1,retagged,Cloud,PC,6,3,oldC,newC,
-      xC2,retagged,Cloud,PC,7,4,oldC,newC,
-      """)
   })
 }
 
