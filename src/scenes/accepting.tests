@@ -149,6 +149,24 @@ test "a row that stays refused isn't proposed what an accepted row has taken" wi
   })
 }
 
+test "a refused row's proposal is renewed only once the accepted rows have had theirs"
+    with scenarios {
+  with_site(links: link_a1 + link_a2 + "a3,ann1,bo1,102,we,102,Ann,Bo\n", () => {
+    rows = """
+      reserve,v,cy1,di1,100-102,we
+      reserve,x,cy1,di1,100-101,
+      reserve,y,cy1,di1,100-101,
+      reserve,z,cy1,di1,100-101,
+      """
+    expect apply_rows(rows, accept: true) == reports(1, """
+      2,v,refused,,,we,every candidate tag is taken on trunk we,102,wn ne
+      3,x,reserved,100,wn ne,,accepted the proposal,,
+      4,y,reserved,101,wn ne,,accepted the proposal,,
+      5,z,refused,,,we,every candidate tag is taken on trunk we,,
+      """)
+  })
+}
+
 test "what an accepted move frees changes no proposal that's still free, and adds none"
     with scenarios {
   with_site(links: link_a1 + "cd,cy1,di1,101,we,101,Cy,Di\n", () => {

@@ -5,7 +5,7 @@ import server/scenarios {
 }
 import ../main {
   apply_rows, batch_header, links_header, members_header, plan_files, plan_header, ports,
-  report_header, reports, with_site,
+  refusal_of, report_header, reports, with_site,
 }
 import ../model
 import ../samples { Mesh }
@@ -28,6 +28,37 @@ test "links last from one batch to the next, and the plans follow them" with sce
   })
 }
 
+test "the lowest free tag wins, and then the trunk that's listed first" with scenarios {
+  with_site(trunks: "trunk,switch_a,switch_b\nz,west,east\na,west,east\nwn,west,north\n", () => {
+    write_file("ix/ports.csv", ports + "eve1,Eve,west\nfay1,Fay,east\nfay2,Fay,east\n")
+    result = apply_rows("""
+      reserve,ab,ann1,bo1,,
+      reserve,cd,cy1,di1,,
+      reserve,ef,eve1,fay1,,
+      cancel,ab,,,,
+      move,ef,eve1,fay2,,
+      reserve,ac,ann1,cy1,,
+      reserve,top,ann1,bo1,4094,
+      """)
+    expect result == reports(0, """
+      2,ab,reserved,2,z,,,,
+      3,cd,reserved,2,a,,,,
+      4,ef,reserved,3,z,,,,
+      5,ab,canceled,2,z,,,,
+      6,ef,moved,3,z,,,,
+      7,ac,reserved,3,,,,,
+      8,top,reserved,4094,z,,,,
+      """)
+  })
+}
+
+test "a move with a blank via takes a shortest path, even if that changes its tag" with scenarios {
+  with_site(links: "ab,ann1,bo1,2,wn ne,2-4094,Ann,Bo\ncd,cy1,di1,2,we,2,Cy,Di\n", () => {
+    write_file("ix/ports.csv", ports + "bo3,Bo,east\n")
+    expect apply_rows("move,ab,ann1,bo3,,\n") == reports(0, "2,ab,moved,3,we,,,,")
+  })
+}
+
 test "a refusal says where the tags ran out, and the other rows still happen" with scenarios {
   with_site(() => {
     result = apply_rows("""
@@ -46,6 +77,27 @@ test "a refusal says where the tags ran out, and the other rows still happen" wi
       "5,bell\u{fffd},refused,,,,the link needs a name,,",
       "6,w,reserved,2,we,,,,",
     ]
+  })
+}
+
+test "a refusal names where the last candidate ran out, if no one place has them all"
+    with scenarios {
+  trunks = "trunk,switch_a,switch_b\nwn,west,north\nne,north,east\n"
+  with_site(trunks, links: "cb,cy1,bo2,7,wn,7,Cy,Bo\ndb,di1,bo2,8,ne,8,Di,Bo\n", () => {
+    write_file("ix/ports.csv", ports + "eve1,Eve,west\nfay1,Fay,east\n")
+    result = apply_rows("""
+      reserve,x,eve1,fay1,7-8,
+      reserve,y,cy1,bo1,7,
+      reserve,z,cy1,di1,7-8,
+      reserve,w,eve1,fay1,7-9,
+      """)
+    (all, rest) = ("every candidate tag is taken", "every remaining candidate tag is taken")
+    expect result == reports(1, """
+      2,x,refused,,,ne,{rest} on trunk ne,,
+      3,y,refused,,,wn,{all} on port cy1; {all} on trunk wn,,
+      4,z,refused,,,ne,{rest} on port di1; {rest} on trunk ne,,
+      5,w,reserved,9,wn ne,,,,
+      """)
   })
 }
 
@@ -82,6 +134,38 @@ test "a batch that isn't valid CSV changes nothing" with scenarios {
     expect result.exit_code == 2 and result.stdout == ""
     expect result.stderr.starts_with("vlans: batch.csv:3: ")
     expect read_file("ix/links.csv") is none
+  })
+}
+
+test "a cancellation that lacks its commas stops the whole batch" with scenarios {
+  with_site(links: "ab,ann1,bo1,100,we,100,Ann,Bo\n", () => {
+    write_file("batch.csv", batch_header + "reserve,cd,cy1,di1,,\ncancel,ab\n")
+    expect refusal_of("apply ix batch.csv").starts_with("vlans: batch.csv:3: ")
+  })
+}
+
+test "a spreadsheet's batch is read, and its bad rows hold up no other" with scenarios {
+  rows = """
+    \u{feff}note,Link,ACTION,port_a,port_b,tags
+    hi,x,reserve,ann1,bo1,4095
+    ,x,reserve,bo1,bo2,
+    ,,,,,
+    ,ab,move,cy1,bo1,
+    ,ab,reserve,cy1,di1,
+    ,ab,delete,,,
+    ,"c,d", Reserve ,cy1,di1,100-101
+
+    """
+  with_site(links: "ab,ann1,bo1,100,we,100,Ann,Bo\n", () => {
+    write_file("batch.csv", rows.replace("\n", "\r\n"))
+    expect run_command("apply ix batch.csv") == reports(1, """
+      2,x,refused,,,,tags isn't a tag or a range within 2-4094,,
+      3,x,refused,,,,both ports belong to Bo,,
+      5,ab,refused,,,,a move can't change the link's members,,
+      6,ab,refused,,,,another link has that name,,
+      7,ab,refused,,,,the action isn't reserve or move or cancel,,
+      8,"c,d",reserved,101,we,,,,
+      """)
   })
 }
 

@@ -202,12 +202,15 @@ test "a dry run takes it that the real one's writes would succeed" with scenario
 }
 
 test "a drain's report is printed even if a plan can't be written" with scenarios {
-  with_site(trunks: closed_trunks, links: link_ab, () => {
-    write_file("ix/plans", "a file is in the way")
+  with_site(trunks: closed_trunks, links: "ab,ann1,bo1,100,we,100,Ann,Bo\n", () => {
+    write_file("ix/plans", "a file is in the way\n")
+    foreseen = dry_run("drain ix")
+    expect foreseen == drain_reports(0, "ab,moved,Ann,Bo,100,100,we,wn ne,")
+
     result = run_command("drain ix")
-    expect result.exit_code == 3
-    expect result.stdout == drain_header + "ab,moved,Ann,Bo,100,100,we,wn ne,\n"
+    expect result.exit_code == 3 and result.stdout == foreseen.stdout
     expect result.stderr.starts_with("vlans: the links are saved, but some plans aren't: ")
+    expect read_file("ix/links.csv") == members_header + "ab,ann1,bo1,100,wn ne,100,Ann,Bo\n"
   })
 }
 
