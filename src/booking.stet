@@ -70,38 +70,10 @@ pub fn run(
     }
 
     var book: Book = Map.of(before.links, link => (link.name, link))
-    var answers = List<Outcome?>.filled(requests.size, none)
-    for round in schedule.divide(fabric, before, requests) {
-      invariant every answer in answers { answer is not some(:accepted(_)) }
-
-      results = cores.map(round, lane => run_lane(fabric, book, requests, lane))
-      prove every answered in results {
-        every answer in answered { answer.1 is not :accepted(_) }
-      }
-
-      prove every answer in results.flatten() { answer.1 is not :accepted(_) }
-      for (index, outcome) in results.flatten() {
-        invariant every answer in answers { answer is not some(:accepted(_)) }
-
-        record(edit book, outcome)
-        answers[index] = outcome
-      }
-    }
-
-    var outcomes = answers.map(answer => answer else panic("every request is in a lane"))
-    prove every i in 0..outcomes.size { answers[i] == outcomes[i] }
+    var outcomes = run_lanes(fabric, before, edit book, requests)
 
     // Proposals come last, so that no later row takes a tag that was proposed.
-    for index, request in requests {
-      invariant every outcome in outcomes { outcome is not :accepted(_) }
-      invariant outcomes.size == requests.size and have_fit_proposals(fabric, outcomes[..index])
-
-      if edit outcomes[index] is :blocked(refusal) {
-        own = route_to_replace(fabric, request, book.get(request.link))
-        refusal.proposal = ledger.propose(fabric, refusal.wish, own)
-      }
-    }
-
+    make_proposals(fabric, book, requests, edit outcomes)
     if may_accept {
       accept_proposals(fabric, edit book, requests, edit outcomes)
       renew_proposals(fabric, book, requests, edit outcomes)
@@ -112,6 +84,73 @@ pub fn run(
     }
 
     Result { outcomes, register }
+  }
+}
+
+// Carries out the requests round by round, with a task for each lane, and returns their outcomes.
+fn run_lanes(
+  fabric: Fabric,
+  before: Register,
+  edit book: Book,
+  requests: [Request],
+) -> List<Outcome> {
+  claim result.size == requests.size and every outcome in result { outcome is not :accepted(_) }
+
+  var answers = List<Outcome?>.filled(requests.size, none)
+  for round in schedule.divide(fabric, before, requests) {
+    invariant every answer in answers { answer is not some(:accepted(_)) }
+
+    results = cores.map(round, lane => run_lane(fabric, book, requests, lane))
+    prove every answered in results {
+      every answer in answered { answer.1 is not :accepted(_) }
+    }
+
+    prove every answer in results.flatten() { answer.1 is not :accepted(_) }
+    for (index, outcome) in results.flatten() {
+      invariant every answer in answers { answer is not some(:accepted(_)) }
+
+      record(edit book, outcome)
+      answers[index] = outcome
+    }
+  }
+
+  outcomes = answers.map(answer => answer else panic("every request is in a lane"))
+  prove every i in 0..outcomes.size { answers[i] == outcomes[i] }
+  outcomes
+}
+
+// Returns each of a lane's requests, by its index, with its outcome.
+fn run_lane(fabric: Fabric, book: Book, requests: [Request], lane: Lane) -> List<(Size, Outcome)> {
+  claim every answer in result { answer.1 is not :accepted(_) }
+
+  // No other lane of this round has a request for these links, so a copy of them stays right.
+  var own: Book = Map()
+  for index in lane {
+    if book.get(requests[index].link) is some(link) { own[link.name] = link }
+  }
+
+  lane.map(index => {
+    outcome = carry_out(fabric, requests[index], own.get(requests[index].link))
+    record(edit own, outcome)
+    (index, outcome)
+  })
+}
+
+// Gives each blocked request the shortest route that's free now, if there is one.
+fn make_proposals(fabric: Fabric, book: Book, requests: [Request], edit outcomes: List<Outcome>) {
+  proved require outcomes.size == requests.size
+  proved require every outcome in outcomes { outcome is not :accepted(_) }
+  claim outcomes.size == requests.size and have_fit_proposals(fabric, outcomes)
+  claim every outcome in outcomes { outcome is not :accepted(_) }
+
+  for index, request in requests {
+    invariant every outcome in outcomes { outcome is not :accepted(_) }
+    invariant outcomes.size == requests.size and have_fit_proposals(fabric, outcomes[..index])
+
+    if edit outcomes[index] is :blocked(refusal) {
+      own = route_to_replace(fabric, book, request)
+      refusal.proposal = ledger.propose(fabric, refusal.wish, own)
+    }
   }
 }
 
@@ -205,7 +244,7 @@ fn accept_proposals(
 
     request = requests[index]
     :blocked(refusal) = outcomes[index] else panic("an outbid row is still blocked")
-    own = route_to_replace(fabric, request, book.get(request.link))
+    own = route_to_replace(fabric, book, request)
     proposal = ledger.propose(fabric, refusal.wish, own)
     outcomes[index] = accept(fabric, edit book, request, Refusal { ..refusal, proposal })
   }
@@ -221,7 +260,7 @@ fn accept(fabric: Fabric, edit book: Book, request: Request, refusal: Refusal) -
   claim before ledger.reserve(name, route, replaced) {
     name == request.link
       and route == refusal.proposal
-      and replaced == route_to_replace(fabric, request, (old book).get(request.link))
+      and replaced == route_to_replace(fabric, old book, request)
   }
 
   claim if result is :accepted(link) {
@@ -242,7 +281,7 @@ fn accept(fabric: Fabric, edit book: Book, request: Request, refusal: Refusal) -
   }
 
   route = refusal.proposal else return :blocked(refusal)
-  own = route_to_replace(fabric, request, book.get(request.link))
+  own = route_to_replace(fabric, book, request)
   if not ledger.reserve(request.link, route, own) { return :blocked(refusal) }
 
   outcome = Outcome.accepted(Link { name: request.link, tags: refusal.wish.tags, route })
@@ -262,7 +301,7 @@ fn renew_proposals(fabric: Fabric, book: Book, requests: [Request], edit outcome
   for index, request in requests {
     if edit outcomes[index] is :blocked(refusal) {
       route = refusal.proposal else continue
-      own = route_to_replace(fabric, request, book.get(request.link))
+      own = route_to_replace(fabric, book, request)
       if not ledger.is_free(route, own) {
         refusal.proposal = ledger.propose(fabric, refusal.wish, own)
       }
@@ -272,30 +311,13 @@ fn renew_proposals(fabric: Fabric, book: Book, requests: [Request], edit outcome
 
 // Returns the route that a request would give up if it were sent again. A later row may have given
 // its name to some other link, whose tag isn't the request's to use.
-fn route_to_replace(fabric: Fabric, request: Request, named: Link?) -> Route? {
-  link = try named
+fn route_to_replace(fabric: Fabric, book: Book, request: Request) -> Route? {
+  link = try book.get(request.link)
   if request.action is :move(order) and keeps_members(fabric, order, link) {
     link.route
   } else {
     none
   }
-}
-
-// Returns each of a lane's requests, by its index, with its outcome.
-fn run_lane(fabric: Fabric, book: Book, requests: [Request], lane: Lane) -> List<(Size, Outcome)> {
-  claim every answer in result { answer.1 is not :accepted(_) }
-
-  // No other lane of this round has a request for these links, so a copy of them stays right.
-  var own: Book = Map()
-  for index in lane {
-    if book.get(requests[index].link) is some(link) { own[link.name] = link }
-  }
-
-  lane.map(index => {
-    outcome = carry_out(fabric, requests[index], own.get(requests[index].link))
-    record(edit own, outcome)
-    (index, outcome)
-  })
 }
 
 fn record(edit book: Book, outcome: Outcome) {
