@@ -1,31 +1,18 @@
 // Carries out a batch's requests against the ledger, on several cores.
 import cores
-import ./batch { Order, Request }
-import ./fabric { Fabric, SegmentId }
+import ./batch { Request }
+import ./fabric { Fabric }
 import ./ledger { Segments }
 import ./links { Link, Register }
+import ./outcome { Book, Outcome, Refusal, record }
+import ./request { carry_out, has_same_members }
 import ./schedule { Lane }
-import ./search { Route, Shortage, Wish }
-import ./tags
-
-pub type Outcome =
-  | reserved(Link)
-  | moved(Link)
-  | canceled(Link)
-  | unchanged(Link)  // the link was already as the request asks
-  | accepted(Link)   // the request was blocked, and has been granted its proposal
-  | blocked(Refusal)
-  | closed_trunk(SegmentId)  // the first in the request's via
-  | cut_off                  // every path has a closed trunk
-  | rejected(Text)
-
-// A request that found no tag. `proposal` is its shortest open route that's free after the batch.
-pub data Refusal { wish: Wish, shortage: Shortage, proposal: Route? = none }
+import ./search { Route }
 
 // A proposal is an open path between the ports that were asked for, on a tag that was asked for.
-spec fn Refusal.fits(self, fabric: Fabric) -> Bool {
-  if @proposal is some(route) {
-    route.meets(fabric, @wish) and fabric.are_open(route.trunks)
+spec fn is_fit(fabric: Fabric, refusal: Refusal) -> Bool {
+  if refusal.proposal is some(route) {
+    route.meets(fabric, refusal.wish) and fabric.are_open(route.trunks)
   } else {
     true
   }
@@ -33,19 +20,12 @@ spec fn Refusal.fits(self, fabric: Fabric) -> Bool {
 
 spec fn have_fit_proposals(fabric: Fabric, outcomes: [Outcome]) -> Bool {
   every outcome in outcomes {
-    if outcome is :blocked(refusal) { refusal.fits(fabric) }
+    if outcome is :blocked(refusal) { is_fit(fabric, refusal) }
   }
-}
-
-pub fn Outcome.is_refusal(self) -> Bool {
-  self is :blocked(_) | :closed_trunk(_) | :cut_off | :rejected(_)
 }
 
 // `outcomes` has one item for each request, and `register` has the links that are left.
 pub data Result { outcomes: List<Outcome>, register: Register }
-
-// The links that exist, by name.
-type Book = Map<Text, Link>
 
 pub fn run(
   fabric: Fabric,
@@ -313,157 +293,9 @@ fn renew_proposals(fabric: Fabric, book: Book, requests: [Request], edit outcome
 // its name to some other link, whose tag isn't the request's to use.
 fn route_to_replace(fabric: Fabric, book: Book, request: Request) -> Route? {
   link = try book.get(request.link)
-  if request.action is :move(order) and keeps_members(fabric, order, link) {
+  if request.action is :move(order) and has_same_members(fabric, order, link) {
     link.route
   } else {
     none
   }
-}
-
-fn record(edit book: Book, outcome: Outcome) {
-  match outcome {
-    :reserved(link) | :moved(link) | :accepted(link) => book[link.name] = link
-    :canceled(link) => _ = book.swap_remove(link.name)
-    :unchanged(_) | :blocked(_) | :closed_trunk(_) | :cut_off | :rejected(_) => {}
-  }
-}
-
-// `current` is the link that has the request's name, if there is one.
-fn carry_out(fabric: Fabric, request: Request, current: Link?) -> Outcome {
-  // Only a cancellation releases a link, and it releases the route that the link has.
-  claim before ledger.release(name, route) {
-    request.action is :cancel
-      and current is some(link)
-      and name == link.name
-      and route == link.route
-  }
-
-  claim if request.action is :cancel and current is some(link) {
-    result == :canceled(link) and ledger.release called
-  }
-
-  claim if result is :canceled(_) { ledger.release called }
-
-  // A link is placed where its row asks, in exchange for the route that it has.
-  claim before ledger.place(_, name, wish, corridor, replaced) {
-    name == request.link
-      and replaced == current?.route
-      and request.action is :reserve(order) | :move(order)
-      and wish.port_a == order.port_a
-      and wish.port_b == order.port_b
-      and wish.tags == (order.tags else current?.tags else tags.all)
-      and order.corridor is some(asked)
-      and corridor.path == asked.path
-      and corridor.trunks == asked.trunks
-  }
-
-  // The outcome has the route that the ledger reserved. Any other outcome reserved nothing.
-  claim if result is :reserved(link) | :moved(link) {
-    link.name == request.link
-      and link.fits(fabric)
-      and ledger.reserve(link.name, link.route, current?.route) returned true
-  } else {
-    ledger.reserve never returned true
-  }
-
-  // No link is put on a closed trunk.
-  claim if result is :reserved(link) | :moved(link) { fabric.are_open(link.route.trunks) }
-
-  // A new link is only refused for a closed trunk or for lack of a tag, and the reason is true.
-  claim if request.action is :reserve(_) and current is none {
-    result is :reserved(_) | :blocked(_) | :closed_trunk(_) | :cut_off
-  }
-
-  claim if result is :closed_trunk(trunk) {
-    request.action is :reserve(order) | :move(order)
-      and order.corridor is some(asked)
-      and asked.trunks.has(trunk)
-      and not fabric.is_open(trunk)
-  }
-
-  claim if result is :cut_off {
-    request.action is :reserve(order) | :move(order) and order.corridor is none
-  }
-
-  claim if result is :blocked(refusal) {
-    last ledger.place returned :blocked(shortage) and shortage == refusal.shortage
-  }
-
-  claim result is not :accepted(_)
-
-  // No row can take over another link, or hand one to other members.
-  claim if result is :reserved(_) { current is none }
-  claim if result is :moved(link) {
-    request.action is :move(_) and current is some(had) and every member: Text {
-      has_member(fabric, link.route, member) == has_member(fabric, had.route, member)
-    }
-  }
-
-  match request.action {
-    :invalid(reason) => :rejected(reason)
-    :reserve(order) => {
-      link = current else return place(fabric, request.link, order, none)
-      if is_met(order, link) { :unchanged(link) } else { :rejected("another link has that name") }
-    }
-    :move(order) => {
-      link = current else return :rejected("there's no such link")
-      if is_met(order, link) { return :unchanged(link) }
-      if not keeps_members(fabric, order, link) {
-        return :rejected("a move can't change the link's members")
-      }
-
-      place(fabric, request.link, order, link)
-    }
-    :cancel => {
-      link = current else return :rejected("there's no such link")
-      ledger.release(link.name, link.route)
-      :canceled(link)
-    }
-  }
-}
-
-spec fn has_member(fabric: Fabric, route: Route, member: Text) -> Bool {
-  any id in [route.port_a, route.port_b] {
-    fabric.segments.get(id)?.kind is some(:member_port(end)) and end.member == member
-  }
-}
-
-fn place(fabric: Fabric, name: Str, order: Order, current: Link?) -> Outcome {
-  corridor = order.corridor else return :cut_off
-  if fabric.first_closed(corridor.trunks) is some(trunk) { return :closed_trunk(trunk) }
-
-  wish = wish_for(order, current)
-  match ledger.place(fabric, name, wish, corridor, current?.route) {
-    :blocked(shortage) => :blocked(Refusal { wish, shortage })
-    :placed(route) => {
-      link = Link { name, tags: wish.tags, route }
-      if current is none { :reserved(link) } else { :moved(link) }
-    }
-  }
-}
-
-fn wish_for(order: Order, current: Link?) -> Wish {
-  range = order.tags else current?.tags else tags.all
-  Wish { port_a: order.port_a, port_b: order.port_b, tags: range, current: current?.route.tag }
-}
-
-// Whether a link is all that an order asks for, whichever port the order names first.
-fn is_met(order: Order, link: Link) -> Bool {
-  route = link.route
-  is_same_pair(order.port_a, order.port_b, route.port_a, route.port_b)
-    and (order.tags is none or order.tags == link.tags)
-    and (not order.has_via or order.corridor?.path.sorted() == route.trunks.sorted())
-}
-
-fn keeps_members(fabric: Fabric, order: Order, link: Link) -> Bool {
-  is_same_pair(
-    fabric.port_at(order.port_a).member,
-    fabric.port_at(order.port_b).member,
-    fabric.port_at(link.route.port_a).member,
-    fabric.port_at(link.route.port_b).member,
-  )
-}
-
-fn is_same_pair<T: Equal>(a: T, b: T, c: T, d: T) -> Bool {
-  (a == c and b == d) or (a == d and b == c)
 }

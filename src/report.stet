@@ -2,10 +2,10 @@
 import csv
 import printf
 import ./batch { Request }
-import ./booking { Outcome }
 import ./drain { Obstacle }
 import ./fabric { Fabric }
 import ./links { Link }
+import ./outcome { Outcome }
 import ./search { Blocker, Shortage }
 
 data Row {

@@ -1,5 +1,6 @@
 import ./booking
 import ./model
+import ./outcome { Outcome }
 import ./samples { Mesh }
 
 // Unless a test adds trunks, the switches are in a line from 0 to 4.
@@ -42,11 +43,7 @@ test "a request stays ahead of the rows on any of its shortest paths" {
 
 // Returns what each request reads or changes when the batch runs: its link's route, and its
 // corridor.
-fn touched(
-  before: Register,
-  requests: [Request],
-  outcomes: [booking.Outcome],
-) -> List<Set<SegmentId>> {
+fn touched(before: Register, requests: [Request], outcomes: [Outcome]) -> List<Set<SegmentId>> {
   var held = Map.of(before.links, link => (link.name, link.route.segments()))
   List.filled_by(requests.size, i => {
     var ids = Set<SegmentId>()
