@@ -1,7 +1,9 @@
+import ./links { Link }
 import ./model { Case }
 import ./plans
 import ./report
 import ./samples { Mesh }
+import ./search { Route }
 
 // Switches 0, 1 and 2 are a triangle. Switch 0 also has a port of Cy's.
 fn triangle() -> Fabric {
