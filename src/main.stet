@@ -7,7 +7,7 @@ import ./booking
 import ./drain
 import ./ledger
 import ./report
-import ./site
+import ./site { Loaded }
 
 // Reserves VLAN tags for private links between an exchange's members.
 type Command =
@@ -38,7 +38,7 @@ claim before site.save_links(_, _, _, _) { site.load returned _ and site.save_li
 
 // The files are checked against what this run loaded from them.
 claim before site.check_unchanged(folder, reading) {
-  last site.load(folder) returned loaded and loaded.2 == reading
+  last site.load(folder) returned loaded and loaded.reading == reading
 }
 
 // In its turn it reads only the site's files, since whatever writes the batch may need a turn too.
@@ -61,7 +61,7 @@ claim never uses ledger.Segments.release except [ledger.reserve, ledger.release]
 fn apply(folder: Setting, batch_file: Path, options: ApplyOptions) -> u8 {
   // The batch starts from the saved links, and nothing is reported until its result is saved.
   claim before booking.run(_, start, _, may_accept) {
-    may_accept == options.accept and last site.load returned loaded and loaded.1 == start
+    may_accept == options.accept and last site.load returned loaded and loaded.register == start
   }
 
   claim before site.save_links(_, _, _, saved) {
@@ -72,7 +72,7 @@ fn apply(folder: Setting, batch_file: Path, options: ApplyOptions) -> u8 {
 
   input = site.read_batch(batch_file)
   lock = site.lock(folder)
-  (fabric, before, reading) = site.load(folder)
+  Loaded { fabric, register: before, reading } = site.load(folder)
   requests = input.parse(text => batch.parse(fabric, text))
   result = booking.run(fabric, before, requests, options.accept)
   site.save_links(folder, reading, fabric, result.register)
@@ -94,7 +94,7 @@ fn apply(folder: Setting, batch_file: Path, options: ApplyOptions) -> u8 {
 fn drain_site(folder: Setting, options: DrainOptions) -> u8 {
   // The drain starts from the saved links, and nothing is reported until its result is saved.
   claim before drain.run(_, start, may_retag) {
-    may_retag == options.retag and last site.load returned loaded and loaded.1 == start
+    may_retag == options.retag and last site.load returned loaded and loaded.register == start
   }
 
   claim before site.save_links(_, _, _, saved) {
@@ -120,7 +120,7 @@ fn drain_site(folder: Setting, options: DrainOptions) -> u8 {
   lock = site.lock(folder)
 
   // Under any other heading, the closed trunks would seem to be open, and so to need no drain.
-  (fabric, before, reading) = site.load(folder, needs_state: true)
+  Loaded { fabric, register: before, reading } = site.load(folder, needs_state: true)
   result = drain.run(fabric, before, options.retag)
   if options.dry_run {
     site.check_unchanged(folder, reading)
@@ -150,11 +150,11 @@ fn drain_site(folder: Setting, options: DrainOptions) -> u8 {
 
 fn plan(folder: Setting) -> u8 {
   claim before site.save_links(_, _, _, saved) {
-    last site.load returned loaded and loaded.1 == saved
+    last site.load returned loaded and loaded.register == saved
   }
 
   _lock = site.lock(folder)
-  (fabric, register, reading) = site.load(folder)
+  Loaded { fabric, register, reading } = site.load(folder)
   site.save_links(folder, reading, fabric, register)  // A new site has no links.csv yet.
   site.save_plans(folder, fabric, register)
   0

@@ -1,8 +1,5 @@
 // A site is a folder with the operator's trunks.csv and ports.csv, and the tool's links.csv and
 // plans/. links.csv is the record, and the plans can always be made again from it.
-//
-// The folder stays a Setting until a file's name is added. In a Path, `/./` marks a name from data,
-// so one such as `ix/.` can't be added to.
 import file_details
 import io
 import system { Setting }
@@ -21,29 +18,43 @@ pub fn lock(folder: Setting) -> io.Lock {
   io.lock("{folder}/") catch e { fail Failure.bad_input(e.unquoted()) }
 }
 
-// The site's three files, as a run read them. A new site has no links.csv.
+// The folder stays a Setting until a file's name is added. In a Path, `/./` marks a name from data,
+// so one such as `ix/.` can't be added to. The three files are Settings too, so that a message can
+// spell them as the operator did.
+fn trunks_file(folder: Setting) -> Setting { "{folder}/trunks.csv" }
+fn ports_file(folder: Setting) -> Setting { "{folder}/ports.csv" }
+fn links_file(folder: Setting) -> Setting { "{folder}/links.csv" }
+fn plans_folder_of(folder: Setting) -> Path { "{folder}/plans" }
+
+// The three files, as a run read them. A new site has no links.csv.
 pub type Reading { trunks: Text, ports: Text, links: Text? }
 
-pub fn load(folder: Setting, needs_state: Bool = false) -> (Fabric, Register, Reading) {
+pub data Loaded { fabric: Fabric, register: Register, reading: Reading }
+
+pub fn load(folder: Setting, needs_state: Bool = false) -> Loaded {
   claim never uses files except [files.read]
 
   var fabric = Fabric.new()
-  trunks = read_input("{folder}/trunks.csv")
+  trunks = read_input("{trunks_file(folder)}")
   trunks.parse(text => fabric.add_trunks(text, needs_state))
-  ports = read_input("{folder}/ports.csv")
+  ports = read_input("{ports_file(folder)}")
   ports.parse(text => fabric.add_ports(text))
 
   // Links are saved before plans, so plans with no links.csv mean that it was lost. To start from
   // nothing then would give out tags that are in use.
-  is_new = (not io.exists("{folder}/links.csv") and not io.exists("{folder}/plans")) catch e {
+  links_path: Path = "{links_file(folder)}"
+  is_new = (not io.exists(links_path) and not io.exists(plans_folder_of(folder))) catch e {
     fail Failure.bad_input(e.unquoted())
   }
 
   reading = Reading { trunks: trunks.text, ports: ports.text, links: none }
-  if is_new { return (fabric, Register.empty(), reading) }
-  saved = read_input("{folder}/links.csv")
+  if is_new {
+    return Loaded { fabric, register: Register.empty(), reading }
+  }
+
+  saved = read_input(links_path)
   register = saved.parse(text => links.parse(fabric, text))
-  (fabric, register, Reading { ..reading, links: saved.text })
+  Loaded { fabric, register, reading: Reading { ..reading, links: saved.text } }
 }
 
 // Fails unless the three files still hold what was read. The lock only keeps out other runs on the
@@ -56,10 +67,11 @@ pub fn check_unchanged(folder: Setting, reading: Reading) {
       and still_holds(expected: reading.links) returned true
   }
 
+  (trunks, ports, saved) = (trunks_file(folder), ports_file(folder), links_file(folder))
   var changed = List<Text>()
-  if not still_holds("{folder}/trunks.csv", reading.trunks) { changed.push("{folder}/trunks.csv") }
-  if not still_holds("{folder}/ports.csv", reading.ports) { changed.push("{folder}/ports.csv") }
-  if not still_holds("{folder}/links.csv", reading.links) { changed.push("{folder}/links.csv") }
+  if not still_holds("{trunks}", reading.trunks) { changed.push("{trunks}") }
+  if not still_holds("{ports}", reading.ports) { changed.push("{ports}") }
+  if not still_holds("{saved}", reading.links) { changed.push("{saved}") }
   if not changed.is_empty() {
     fail Failure.bad_input(
       "nothing was saved, since the site changed during the run: {changed.join(", ")}"
@@ -110,7 +122,7 @@ pub fn save_links(folder: Setting, reading: Reading, fabric: Fabric, register: R
   // A change after the check may be missed, so the slow work comes before it.
   text = register.to_csv(fabric)
   check_unchanged(folder, reading)
-  io.save("{folder}/links.csv", text) catch e {
+  io.save("{links_file(folder)}", text) catch e {
     fail Failure.not_saved("the links may not be saved: {e.unquoted()}")
   }
 }
@@ -126,14 +138,15 @@ pub fn save_plans(folder: Setting, fabric: Fabric, register: Register) {
     io.save never failed and io.remove never failed and is_plan never failed
   }
 
+  plans_folder = plans_folder_of(folder)
   var not_removed = List<io.Error>(), problems = List<Text>()
   {
-    io.make_folders("{folder}/plans")
+    io.make_folders(plans_folder)
 
     // Old plans go first. On a disk that ignores case, east.csv would later be East's new plan.
-    not_removed = remove_old_plans("{folder}/plans", fabric)
+    not_removed = remove_old_plans(plans_folder, fabric)
     for id, plan in plans.to_csv(fabric, register) {
-      io.save("{folder}/plans/{fabric.switches[id].name}.csv", plan)
+      io.save("{plans_folder}/{fabric.switches[id].name}.csv", plan)
     }
   } catch e {
     problems.push("some plans aren't: {e.unquoted()}")
@@ -149,7 +162,7 @@ pub fn save_plans(folder: Setting, fabric: Fabric, register: Register) {
 pub fn check_plans(folder: Setting, fabric: Fabric) {
   claim never uses files except [files.read]
 
-  plans_folder: Path = "{folder}/plans"
+  plans_folder = plans_folder_of(folder)
   var failures = List<io.Error>()
   names = stray_names(plans_folder, fabric) catch e {
     // To make the folder is a write, which a dry run takes to succeed.
