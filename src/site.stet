@@ -162,16 +162,10 @@ pub fn save_plans(folder: Setting, fabric: Fabric, register: Register) {
 pub fn check_plans(folder: Setting, fabric: Fabric) {
   claim never uses files except [files.read]
 
-  plans_folder = plans_folder_of(folder)
-  var failures = List<io.Error>()
-  names = stray_names(plans_folder, fabric) catch e {
+  failures = each_old_plan(plans_folder_of(folder), fabric, _ => {}) catch e {
     // To make the folder is a write, which a dry run takes to succeed.
-    if e.reason is not :missing | :not_folder { failures.push(e) }
-    []
-  }
-
-  for name in names {
-    _ = is_plan("{plans_folder}/{name}") catch e { failures.push(e) }
+    if e.reason is :missing | :not_folder { return }
+    [e]
   }
 
   if not failures.is_empty() {
@@ -184,24 +178,29 @@ pub fn check_plans(folder: Setting, fabric: Fabric) {
 fn remove_old_plans(plans_folder: Path, fabric: Fabric) -> List<io.Error> {
   claim if result.is_empty() { io.remove never failed and is_plan never failed }
 
-  names = stray_names(plans_folder, fabric) catch e { return [e] }
+  each_old_plan(plans_folder, fabric, file => io.remove(file)) catch e { [e] }
+}
+
+// Handles each plan that isn't a present switch's, and returns the failures to read or handle a
+// file. It only fails itself if the folder can't be listed.
+fn each_old_plan(
+  plans_folder: Path,
+  fabric: Fabric,
+  handle: fn(Path) fails io.Error,
+) -> List<io.Error> {
+  present = Set.of(fabric.switches.map(switch => "{switch.name}.csv"))
   var failures = List<io.Error>()
-  for name in names {
+  for name in io.list_names(plans_folder) {
+    if not name.ends_with(".csv") or present.has(name) { continue }
     file: Path = "{plans_folder}/{name}"
     {
-      if is_plan(file) { io.remove(file) }
+      if is_plan(file) { handle(file) }
     } catch e {
       failures.push(e)
     }
   }
 
   failures
-}
-
-// Returns the names in plans/ that an old plan could have.
-fn stray_names(plans_folder: Path, fabric: Fabric) -> List<Text> {
-  present = Set.of(fabric.switches.map(switch => "{switch.name}.csv"))
-  io.list_names(plans_folder).filter(name => name.ends_with(".csv") and not present.has(name))
 }
 
 // A spreadsheet puts this at the start of a file that it saves as UTF-8.
