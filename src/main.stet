@@ -6,6 +6,7 @@ import ./batch
 import ./booking
 import ./drain
 import ./ledger
+import ./links { Register }
 import ./report
 import ./site { Loaded }
 
@@ -72,23 +73,12 @@ fn apply(folder: Setting, batch_file: Path, options: ApplyOptions) -> u8 {
 
   input = site.read_batch(batch_file)
   lock = site.lock(folder)
-  Loaded { fabric, register: before, reading } = site.load(folder)
-  requests = input.parse(text => batch.parse(fabric, text))
-  result = booking.run(fabric, before, requests, options.accept)
-  site.save_links(folder, reading, fabric, result.register)
-
-  // The batch has happened now, so the operator gets its report even if a plan can't be written.
-  var exit_code: u8 = if result.outcomes.any(outcome => outcome.is_refusal()) { 1 } else { 0 }
-  site.save_plans(folder, fabric, result.register) catch failure {
-    exit_code = report_failure(failure)
-  }
-
-  _ = take lock  // A slow reader of the report mustn't hold up other runs.
-  io.write_stdout(report.to_csv(fabric, requests, result.outcomes)) catch e {
-    fail site.Failure.not_saved("the links are saved, but the report was lost: {e.unquoted()}")
-  }
-
-  exit_code
+  loaded = site.load(folder)
+  requests = input.parse(text => batch.parse(loaded.fabric, text))
+  result = booking.run(loaded.fabric, loaded.register, requests, options.accept)
+  effect = save(folder, loaded, result.register)
+  has_refusal = result.outcomes.any(outcome => outcome.is_refusal())
+  finish(lock, effect, has_refusal, () => report.to_csv(loaded.fabric, requests, result.outcomes))
 }
 
 fn drain_site(folder: Setting, options: DrainOptions) -> u8 {
@@ -120,32 +110,16 @@ fn drain_site(folder: Setting, options: DrainOptions) -> u8 {
   lock = site.lock(folder)
 
   // Under any other heading, the closed trunks would seem to be open, and so to need no drain.
-  Loaded { fabric, register: before, reading } = site.load(folder, needs_state: true)
-  result = drain.run(fabric, before, options.retag)
-  if options.dry_run {
-    site.check_unchanged(folder, reading)
+  loaded = site.load(folder, needs_state: true)
+  result = drain.run(loaded.fabric, loaded.register, options.retag)
+  effect = if options.dry_run {
+    rehearse(folder, loaded)
   } else {
-    site.save_links(folder, reading, fabric, result.register)
+    save(folder, loaded, result.register)
   }
 
-  var exit_code: u8 = if result.outcome is :stuck(_) { 1 } else { 0 }
-  {
-    if options.dry_run {
-      site.check_plans(folder, fabric)
-    } else {
-      site.save_plans(folder, fabric, result.register)
-    }
-  } catch failure {
-    exit_code = report_failure(failure)
-  }
-
-  _ = take lock  // A slow reader of the report mustn't hold up other runs.
-  io.write_stdout(report.drain_to_csv(fabric, result.outcome)) catch e {
-    done = if options.dry_run { "nothing has changed" } else { "the links are saved" }
-    fail site.Failure.not_saved("{done}, but the report was lost: {e.unquoted()}")
-  }
-
-  exit_code
+  is_stuck = result.outcome is :stuck(_)
+  finish(lock, effect, is_stuck, () => report.drain_to_csv(loaded.fabric, result.outcome))
 }
 
 fn plan(folder: Setting) -> u8 {
@@ -158,6 +132,39 @@ fn plan(folder: Setting) -> u8 {
   site.save_links(folder, reading, fabric, register)  // A new site has no links.csv yet.
   site.save_plans(folder, fabric, register)
   0
+}
+
+// What a run has done to the site, in a message's words, and what went wrong with its plans.
+data Effect { summary: Text, plans_failure: site.Failure? = none }
+
+// Saves the links, and then the plans. Once the links are saved, the run has happened. So a failure
+// of the plans is returned, and the operator still gets the report.
+fn save(folder: Setting, loaded: Loaded, register: Register) -> Effect {
+  site.save_links(folder, loaded.reading, loaded.fabric, register)
+  var effect = Effect { summary: "the links are saved" }
+  site.save_plans(folder, loaded.fabric, register) catch failure { effect.plans_failure = failure }
+  effect
+}
+
+// Stands in for `save` in a dry run. It makes the same checks, and changes no file.
+fn rehearse(folder: Setting, loaded: Loaded) -> Effect {
+  site.check_unchanged(folder, loaded.reading)
+  var effect = Effect { summary: "nothing has changed" }
+  site.check_plans(folder, loaded.fabric) catch failure { effect.plans_failure = failure }
+  effect
+}
+
+// Settles the exit code, ends the run's turn on the site and prints its report.
+fn finish(take lock: io.Lock, effect: Effect, is_refused: Bool, report_text: fn() -> Text) -> u8 {
+  var exit_code: u8 = if is_refused { 1 } else { 0 }
+  if effect.plans_failure is some(failure) { exit_code = report_failure(failure) }
+
+  _ = take lock  // A long report, or a slow reader of it, mustn't hold up other runs.
+  io.write_stdout(report_text()) catch e {
+    fail site.Failure.not_saved("{effect.summary}, but the report was lost: {e.unquoted()}")
+  }
+
+  exit_code
 }
 
 fn report_failure(failure: site.Failure) -> u8 {
