@@ -2,13 +2,19 @@
 //
 // Each link's path depends on all the moves before it, anywhere in the fabric, so a drain is one
 // task. It works on its own copy of the links, which is what lets it give up.
+//
+// Only `search.find_route` chooses a route, and a drain would give the same answers with nothing
+// else. But when there's no route, it may cover the whole fabric to find that out, and a drain can
+// have thousands of links that wait through thousands of rounds. So a link first asks a cheaper
+// question, which is just whether it has a route. `first_round` and `next_round` each ask that in
+// the way that suits them, and test/drains.sh has the sites that need it.
 import bitset { BitSet }
 import ./fabric { Fabric, SegmentId }
-import ./islands { Islands }
 import ./links { Link, Register }
 import ./paths
 import ./search { Route, Snapshot, Wish }
 import ./tags { TagRange }
+import ./usage { Usage }
 
 // A link as it was, and the route that it has now.
 pub data Move { link: Link, to: Route }
@@ -70,14 +76,7 @@ pub fn run(fabric: Fabric, before: Register, may_retag: Bool) -> Result {
   }
 
   start = by_name(before)
-  var links = copy start, taken = tags_taken(fabric, start)
-
-  // A new tag makes work for the link's members, so the links that can keep theirs go first.
-  move_in_rounds(fabric, edit links, edit taken, may_retag: false)
-  if may_retag {
-    move_in_rounds(fabric, edit links, edit taken, may_retag: true)
-  }
-
+  links = move_all(fabric, start, may_retag)
   left = links.filter(link => is_on_closed_trunk(fabric, link))
   if not left.is_empty() {
     stuck = left.map(link => Stuck { link, obstacle: obstacle_for(fabric, link, may_retag) })
@@ -106,98 +105,132 @@ fn register_of(take links: List<Link>) -> Register {
   Register.of(links) catch _ { panic("a drain gave one tag to two links") }
 }
 
-// Returns a snapshot of the ports and the open trunks, so that no search uses a closed one.
-fn tags_taken(fabric: Fabric, links: [Link]) -> Snapshot {
-  claim has_only_open(fabric, result)
+// Returns the links once no more can move. Any that are still on a closed trunk are stuck.
+fn move_all(fabric: Fabric, start: [Link], may_retag: Bool) -> List<Link> {
+  claim may_all_become(fabric, start, result, may_retag)
 
-  var taken: Snapshot = Map()
+  var links = copy start, usage = usage_of(fabric, start)
+
+  // A new tag makes work for the link's members, so the links that can keep theirs go first.
+  move_in_rounds(fabric, edit links, edit usage, may_retag: false)
+  if may_retag {
+    move_in_rounds(fabric, edit links, edit usage, may_retag: true)
+  }
+
+  links
+}
+
+// Its snapshot has just the ports and the open trunks, so that no search uses a closed one.
+fn usage_of(fabric: Fabric, links: [Link]) -> Usage {
+  claim has_only_open(fabric, result.taken)
+
+  var nothing_taken: Snapshot = Map()
   for id, segment in fabric.segments {
-    if not segment.is_closed { taken[id] = BitSet.new() }
+    if not segment.is_closed { nothing_taken[id] = BitSet.new() }
   }
 
-  for link in links { mark_taken(edit taken, link.route) }
-  taken
+  var usage = Usage.new(nothing_taken)
+  for link in links { usage.hold(link.route) }
+  usage
 }
 
-fn mark_taken(edit taken: Snapshot, route: Route) {
-  claim every id: SegmentId { taken.has(id) == (old taken).has(id) }
-
-  for id in route.segments() {
-    if edit taken.get(id) is some(on_segment) { on_segment.add(route.tag) }
-  }
+// What a round leaves for the next.
+data Round {
+  waiting: List<Size> = [],      // the indexes of the links that couldn't move
+  freed: BitSet = BitSet.new(),  // the tags that the others had before they moved
 }
 
-spec fn were_on_closed_trunks(fabric: Fabric, links: [Link], waiting: [Size]) -> Bool {
+spec fn are_on_closed_trunks(fabric: Fabric, links: [Link], waiting: [Size]) -> Bool {
   every index in waiting {
     links.get(index) is some(link) and not fabric.are_open(link.route.trunks)
   }
 }
 
 // Goes through the links that are on closed trunks, in order, until a round moves none.
-//
-// There may be a round for each link, so a link isn't searched for again until it has a route. That
-// can only be on a tag which a move has freed since its last turn.
-fn move_in_rounds(fabric: Fabric, edit links: List<Link>, edit taken: Snapshot, may_retag: Bool) {
-  proved require has_only_open(fabric, taken)
-  claim has_only_open(fabric, taken) and may_all_become(fabric, old links, links, may_retag)
+fn move_in_rounds(fabric: Fabric, edit links: List<Link>, edit usage: Usage, may_retag: Bool) {
+  proved require has_only_open(fabric, usage.taken)
+  claim has_only_open(fabric, usage.taken) and may_all_become(fabric, old links, links, may_retag)
 
-  var waiting = List<Size>()
-  for index, link in links {
-    if is_on_closed_trunk(fabric, link) { waiting.push(index) }
-  }
+  var round = first_round(fabric, edit links, edit usage, may_retag)
+  while not round.freed.is_empty() {
+    invariant are_on_closed_trunks(fabric, old links, round.waiting)
+    invariant may_all_become(fabric, old links, links, may_retag)
 
-  var is_first_round = true, islands = Islands.new()
-  var freed = BitSet.new()  // by this round and the one before
-  loop {
-    invariant were_on_closed_trunks(fabric, old links, waiting)
-
-    var left = List<Size>(), freed_now = BitSet.new()
-    for index in waiting {
-      old_tag = links[index].route.tag
-      may_move = is_first_round
-        or islands.has_route(
-          fabric,
-          taken,
-          wish_for(links[index], may_retag),
-          links[index].route,
-          freed,
-        )
-      if may_move and try_move(fabric, edit links[index], edit taken, may_retag) {
-        freed.add(old_tag)
-        freed_now.add(old_tag)
-        islands.forget(old_tag)
-        islands.forget(links[index].route.tag)
-      } else {
-        left.push(index)
-      }
-    }
-
-    if freed_now.is_empty() { return }
-    (waiting, freed, is_first_round) = (left, freed_now, false)
+    round = next_round(fabric, edit links, edit usage, may_retag, round)
   }
 }
 
-// Gives a link its best open route. If there's none, it changes nothing and returns false.
-fn try_move(fabric: Fabric, edit link: Link, edit taken: Snapshot, may_retag: Bool) -> Bool {
-  proved require has_only_open(fabric, taken)
-  claim has_only_open(fabric, taken)
-  claim if result { is_rerouted(fabric, old link, link, may_retag) } else { link == old link }
+// Here a link may have a route on any of its tags. One search covers them all, and soon ends if
+// either port is shut in, whereas islands would take a pass over the fabric for each tag.
+fn first_round(
+  fabric: Fabric,
+  edit links: List<Link>,
+  edit usage: Usage,
+  may_retag: Bool,
+) -> Round {
+  proved require has_only_open(fabric, usage.taken)
+  claim has_only_open(fabric, usage.taken) and may_all_become(fabric, old links, links, may_retag)
+  claim are_on_closed_trunks(fabric, old links, result.waiting)
 
-  search.leave_out(edit taken, link.route)
-  can_move = search.can_meet(fabric, taken, wish_for(link, may_retag))
-  if can_move {
-    // A path with the link's own tag, however long, is better than any that needs a new one.
-    keeps_tag = not may_retag or search.can_meet(fabric, taken, wish_for(link, false))
-    link.route = search.find_route(
-      fabric,
-      taken,
-      wish_for(link, not keeps_tag),
-      fabric.open_trunks.size,
-    ) else panic("can_meet said that there's one")
+  var round = Round {}
+  for index, edit link in links {
+    if not is_on_closed_trunk(fabric, link) { continue }
+    if usage.has_route(fabric, wish_for(link, may_retag), link.route) {
+      round.freed.add(link.route.tag)
+      move(fabric, edit link, edit usage, may_retag)
+    } else {
+      round.waiting.push(index)
+    }
   }
 
-  mark_taken(edit taken, link.route)
-  can_move
+  round
+}
+
+// A link that had no route at its last turn can only have one on a tag that's been freed since, in
+// the last round or in this one. Those are few and every link asks about the same ones, so islands
+// answer. A search for each link in each round could be millions of searches.
+fn next_round(
+  fabric: Fabric,
+  edit links: List<Link>,
+  edit usage: Usage,
+  may_retag: Bool,
+  last: Round,
+) -> Round {
+  proved require has_only_open(fabric, usage.taken)
+  claim has_only_open(fabric, usage.taken)
+  claim every index in result.waiting { last.waiting.has(index) }
+  claim links.size == (old links).size and every i, was in old links {
+    links[i] == was or (last.waiting.has(i) and is_rerouted(fabric, was, links[i], may_retag))
+  }
+
+  var round = Round {}, candidates = copy last.freed
+  for index in last.waiting {
+    edit link = links[index]
+    if usage.has_route_on(fabric, wish_for(link, may_retag), link.route, candidates) {
+      round.freed.add(link.route.tag)
+      candidates.add(link.route.tag)
+      move(fabric, edit link, edit usage, may_retag)
+    } else {
+      round.waiting.push(index)
+    }
+  }
+
+  round
+}
+
+// Gives a link that has an open route its best one.
+fn move(fabric: Fabric, edit link: Link, edit usage: Usage, may_retag: Bool) {
+  proved require has_only_open(fabric, usage.taken)
+  claim has_only_open(fabric, usage.taken) and is_rerouted(fabric, old link, link, may_retag)
+
+  usage.release(link.route)
+
+  // A path with the link's own tag, however long, is better than any that needs a new one.
+  needs_new_tag = may_retag and not search.can_meet(fabric, usage.taken, wish_for(link, false))
+  wish = wish_for(link, needs_new_tag)
+  link.route = search.find_route(fabric, usage.taken, wish, fabric.open_trunks.size)
+    else panic("the link was found to have a route")
+  usage.hold(link.route)
 }
 
 fn wish_for(link: Link, may_retag: Bool) -> Wish {

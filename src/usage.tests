@@ -1,10 +1,10 @@
 import random
 import ./samples { Mesh }
-import ./tags { TagRange }
+import ./tags { Tag, TagRange }
 
 const small_tags: List<Size> = [2, 3, 4, 5]
 
-test "islands say that there's a route just if a search finds one, as tags come and go" (
+test "a link is said to have a route just if a search finds one, as tags come and go" (
   more: Mesh,
   seed: u64,
 ) {
@@ -12,24 +12,21 @@ test "islands say that there's a route just if a search finds one, as tags come 
   ring: Mesh = [(0, 1), (1, 2), (2, 3), (3, 4), (4, 0)]
   closed = List.filled_by(9, i => "t{i}").filter(_ => rng.chance(0.25))
   fabric = samples.fabric_of(ring + more.first_items(4), closed)
-  var taken: Snapshot = Map(), islands = Islands.new()
+  var taken: Snapshot = Map()
   for id, segment in fabric.segments {
     if not segment.is_closed {
       taken[id] = BitSet.of(small_tags.filter(_ => rng.chance(0.3)))
     }
   }
 
+  var usage = Usage.new(taken)
   for _ in 0..20 {
     // A link takes a tag along any path, however long.
     (from, to) = (rng.below(5), rng.below(5))
     trunks = rng.choice(samples.all_paths(fabric, from, to)) else panic("the ring joins them")
     own = Route { tag: Tag(2 + rng.below(4)), port_a: 2 * from, trunks, port_b: 2 * to + 1 }
-    for id in own.segments() {
-      if edit taken.get(id) is some(on_segment) { on_segment.add(own.tag) }
-    }
-
-    islands.forget(own.tag)
-    var without_own = copy taken
+    usage.hold(own)
+    var without_own = copy usage.taken
     search.leave_out(edit without_own, own)
 
     range = TagRange { low: Tag(2 + rng.below(2)), high: Tag(4 + rng.below(2)) }
@@ -40,11 +37,17 @@ test "islands say that there's a route just if a search finds one, as tags come 
       search.find_route(fabric, without_own, just_one, 9) is not none
     })
 
-    expect islands.has_route(fabric, taken, wish, own, BitSet.of(asked)) == is_found
+    expect usage.has_route_on(fabric, wish, own, BitSet.of(asked)) == is_found
+
+    // This asks a copy, so that the islands only go when the tag does.
+    var searched = copy usage
+    expect searched.has_route(fabric, wish, own)
+      == (search.find_route(fabric, without_own, wish, 9) is not none)
+    expect searched.taken == usage.taken
 
     if rng.chance(0.7) {
-      taken = without_own
-      islands.forget(own.tag)
+      usage.release(own)
+      expect usage.taken == without_own
     }
   }
 }
