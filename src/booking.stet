@@ -3,9 +3,9 @@ import cores
 import ./batch { Request }
 import ./fabric { Fabric }
 import ./ledger { Segments }
-import ./links { Register }
 import ./outcome { Book, Outcome, record }
 import ./proposals { is_acceptable }
+import ./register { Register }
 import ./request { carry_out }
 import ./schedule { Lane }
 

@@ -1,6 +1,7 @@
-import ./links { Link }
+import ./links
 import ./model { Case }
 import ./plans
+import ./register { Link }
 import ./report
 import ./samples { Mesh }
 import ./search { Route }
@@ -20,7 +21,7 @@ fn run_rows(fabric: Fabric, rows: [Text]) -> Result {
 // Returns the last row's outcome, and the saved links without their header.
 fn after(rows: List<Text>) -> (Outcome, List<Text>) {
   result = run_rows(triangle(), rows)
-  saved = result.register.to_csv(triangle())
+  saved = links.to_csv(triangle(), result.register)
   (result.outcomes[rows.size - 1], saved.lines()[1..].map(line => "{line}"))
 }
 
@@ -100,7 +101,7 @@ fn expect_cases(mesh: Mesh, cases: [Case], may_accept: Bool = false) {
     requests = batch.parse(fabric, case.batch)
     result = run(fabric, register, requests, may_accept)
     expect report.to_csv(fabric, requests, result.outcomes) == case.report
-    expect result.register.to_csv(fabric) == case.links
+    expect links.to_csv(fabric, result.register) == case.links
     expect plans.to_csv(fabric, result.register) == case.plans
     register = links.parse(fabric, case.links)
   }

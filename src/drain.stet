@@ -10,8 +10,8 @@
 // the way that suits them, and test/drains.sh has the sites that need it.
 import bitset { BitSet }
 import ./fabric { Fabric, SegmentId }
-import ./links { Link, Register }
 import ./paths
+import ./register { Link, Register }
 import ./search { Route, Snapshot, Wish }
 import ./tags { TagRange }
 import ./usage { Usage }

@@ -1,3 +1,4 @@
+import ./links
 import ./model { DrainCase }
 import ./plans
 import ./report
@@ -8,7 +9,7 @@ fn expect_cases(mesh: Mesh, cases: [DrainCase], may_retag: Bool) {
     fabric = model.fabric_of(mesh, case.closed)
     result = run(fabric, links.parse(fabric, case.before), may_retag)
     expect report.drain_to_csv(fabric, result.outcome) == case.report
-    expect result.register.to_csv(fabric) == case.links
+    expect links.to_csv(fabric, result.register) == case.links
     expect plans.to_csv(fabric, result.register) == case.plans
   }
 }

@@ -1,103 +1,17 @@
-// The links that exist between batches, and the CSV text that they're saved as.
+// Reads and writes links.csv.
 import csv
 import ./fabric { Fabric, SegmentId }
 import ./paths
+import ./register { Clash, Link, Register }
 import ./search { Route }
 import ./sheet { Mistake }
-import ./tags { Tag, TagRange }
-
-// `tags` is the range that was asked for, which a later move has to stay in.
-pub data Link { name: Text, tags: TagRange, route: Route }
-
-// Whether a link's trunks are a path between its ports, and its tag is in its range.
-pub spec fn Link.fits(self, fabric: Fabric) -> Bool {
-  @route.is_path(fabric) and @tags.low <= @route.tag <= @tags.high
-}
+import ./tags { TagRange }
 
 // A link is between two different members.
-spec fn Link.has_two_members(self, fabric: Fabric) -> Bool {
-  fabric.member_of(@route.port_a) is some(a)
-    and fabric.member_of(@route.port_b) is some(b)
+spec fn has_two_members(fabric: Fabric, link: Link) -> Bool {
+  fabric.member_of(link.route.port_a) is some(a)
+    and fabric.member_of(link.route.port_b) is some(b)
     and a != b
-}
-
-// Only a Register can be saved or made into plans, so neither can have a clash.
-pub type Register { pub readonly links: List<Link> }
-  claim are_apart(@links)
-
-// No two links have the same tag on the same trunk or port.
-spec fn are_apart(links: [Link]) -> Bool {
-  every i in 0..links.size {
-    every j in 0..i {
-      if links[i].route.tag == links[j].route.tag {
-        every id: SegmentId {
-          not (links[i].route.crosses(id) and links[j].route.crosses(id))
-        }
-      }
-    }
-  }
-}
-
-// Two links, by their indexes, that have the same tag on a segment.
-pub data Clash { earlier: Size, later: Size, segment: SegmentId }
-
-pub fn Register.empty() -> Register { Register { links: [] } }
-
-pub fn Register.of(take links: List<Link>) -> Register {
-  claim succeeds == are_apart(old links)
-  claim if succeeds { result.links == old links }
-
-  if find_clash(links) is some(clash) { fail clash }
-  Register { links }
-}
-
-fn find_clash(links: [Link]) -> Clash? {
-  claim if result is none { are_apart(links) }
-  claim if result is some(clash) {
-    clash.earlier < clash.later < links.size
-      and links[clash.earlier].route.tag == links[clash.later].route.tag
-      and links[clash.earlier].route.crosses(clash.segment)
-      and links[clash.later].route.crosses(clash.segment)
-  }
-
-  var owners = Map<(SegmentId, Tag), Size>()
-  for later, link in links {
-    invariant are_apart(links[..later])  // and `owners` has just what those links hold
-    invariant every key, j in owners {
-      j < later and links[j].route.crosses(key.0) and links[j].route.tag == key.1
-    }
-
-    invariant every j in 0..later {
-      every id: SegmentId {
-        if links[j].route.crosses(id) { owners.has((id, links[j].route.tag)) }
-      }
-    }
-
-    segments = link.route.segments()
-    for segment in segments {
-      if owners.get((segment, link.route.tag)) is some(earlier) {
-        return Clash { earlier, later, segment }
-      }
-    }
-
-    mark_owner(edit owners, segments, link.route.tag, later)
-  }
-
-  none
-}
-
-fn mark_owner(
-  edit owners: Map<(SegmentId, Tag), Size>,
-  segments: [SegmentId],
-  tag: Tag,
-  link: Size,
-) {
-  claim every key: (SegmentId, Tag) {
-    owners.get(key)
-      == if segments.has(key.0) and key.1 == tag { link } else { (old owners).get(key) }
-  }
-
-  for segment in segments { owners[(segment, tag)] = link }
 }
 
 // The members are empty in a file of the older form, which has neither column.
@@ -115,22 +29,22 @@ data SavedLink {
 SavedLink is csv.Csv { is_saved = true }
 
 // Each member that the row names still has that end of the link.
-spec fn Link.keeps_members(self, fabric: Fabric, saved: SavedLink) -> Bool {
-  (saved.member_a.is_empty() or fabric.member_of(@route.port_a) == saved.member_a)
-    and (saved.member_b.is_empty() or fabric.member_of(@route.port_b) == saved.member_b)
+spec fn has_saved_members(fabric: Fabric, link: Link, saved: SavedLink) -> Bool {
+  (saved.member_a.is_empty() or fabric.member_of(link.route.port_a) == saved.member_a)
+    and (saved.member_b.is_empty() or fabric.member_of(link.route.port_b) == saved.member_b)
 }
 
-// Reads what `Register.to_csv` wrote. The fabric may have been edited since, so each link has to
+// Reads what `to_csv` wrote. The fabric may have been edited since, so each link has to
 // fit it still.
 pub fn parse(fabric: Fabric, text: Str) -> Register {
   claim if succeeds {
-    every link in result.links { link.fits(fabric) and link.has_two_members(fabric) }
+    every link in result.links { link.fits(fabric) and has_two_members(fabric, link) }
   }
 
   claim if succeeds {
     last sheet.read<SavedLink>(_, _) returned saved
       and result.links.size == saved.size
-      and every i, link in result.links { link.keeps_members(fabric, saved[i].cells) }
+      and every i, link in result.links { has_saved_members(fabric, link, saved[i].cells) }
   }
 
   member_columns: List<Str> = ["member_a", "member_b"]
@@ -161,8 +75,8 @@ pub fn parse(fabric: Fabric, text: Str) -> Register {
 }
 
 fn parse_link(fabric: Fabric, saved: SavedLink) -> Link {
-  claim if succeeds { result.fits(fabric) and result.has_two_members(fabric) }
-  claim if succeeds { result.keeps_members(fabric, saved) }
+  claim if succeeds { result.fits(fabric) and has_two_members(fabric, result) }
+  claim if succeeds { has_saved_members(fabric, result, saved) }
 
   (port_a, port_b) = parse_ports(fabric, saved.port_a, saved.port_b)
   check_saved_member(fabric, port_a, saved.member_a)
@@ -236,10 +150,10 @@ pub fn via_text(fabric: Fabric, trunks: [SegmentId]) -> Text {
   trunks.map(id => "{fabric.name_of(id)}").join(" ")
 }
 
-pub fn Register.to_csv(self, fabric: Fabric) -> Text {
+pub fn to_csv(fabric: Fabric, register: Register) -> Text {
   var out = csv.Writer.for_programs(',', line_ending: :lf)
   out.write_header<SavedLink>()
-  for link in @links {
+  for link in register.links {
     route = link.route
     out.write_record(SavedLink {
       link: link.name,

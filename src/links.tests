@@ -10,7 +10,7 @@ test "saved links read back as they were" {
     members_header + "\"Ann, Bo\",a0,b2,4094,t0 t1,2-4094,Ann,Bo\nlocal,a1,b1,4094,,4094,Ann,Bo\n"
   register = parse(line(), text)
   expect register.links[0].route == Route { tag: 4094, port_a: 0, trunks: [10, 11], port_b: 5 }
-  expect register.to_csv(line()) == text
+  expect to_csv(line(), register) == text
 }
 
 // The characters that mean something to CSV or a spreadsheet, and a few that don't.
@@ -43,7 +43,7 @@ test "whatever names a site accepts, its saved links can be loaded again" (
 
   route = Route { tag: 7, port_a: 2, trunks: [11, 12], port_b: 13 }
   register = Register.of([Link { name, tags: tags.all, route }])
-  expect parse(fabric, register.to_csv(fabric)).links == register.links
+  expect parse(fabric, to_csv(fabric, register)).links == register.links
 }
 
 fn verdict(text: Str) -> Text {

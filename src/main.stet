@@ -6,7 +6,7 @@ import ./batch
 import ./booking
 import ./drain
 import ./ledger
-import ./links { Register }
+import ./register { Register }
 import ./report
 import ./site { Loaded }
 

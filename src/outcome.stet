@@ -1,6 +1,6 @@
 // What became of a request, and the book of links that it's recorded in.
 import ./fabric { SegmentId }
-import ./links { Link }
+import ./register { Link }
 import ./search { Route, Shortage, Wish }
 
 pub type Outcome =

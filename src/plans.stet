@@ -1,8 +1,8 @@
 // The tag plan for each switch.
 import csv
 import ./fabric { Fabric, SegmentId }
-import ./links { Link, Register }
 import ./paths
+import ./register { Link, Register }
 import ./tags { Tag }
 
 // The first line of every plan.

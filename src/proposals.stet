@@ -3,8 +3,8 @@
 import ./batch { Request }
 import ./fabric { Fabric }
 import ./ledger
-import ./links { Link }
 import ./outcome { Book, Outcome, Refusal, record }
+import ./register { Link }
 import ./request { has_same_members }
 import ./search { Route }
 

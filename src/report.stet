@@ -4,8 +4,9 @@ import printf
 import ./batch { Request }
 import ./drain { Obstacle }
 import ./fabric { Fabric }
-import ./links { Link }
+import ./links
 import ./outcome { Outcome }
+import ./register { Link }
 import ./search { Blocker, Shortage }
 
 data Row {

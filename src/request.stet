@@ -2,8 +2,8 @@
 import ./batch { Order, Request }
 import ./fabric { Fabric }
 import ./ledger
-import ./links { Link }
 import ./outcome { Outcome, Refusal }
+import ./register { Link }
 import ./search { Route, Wish }
 import ./tags
 

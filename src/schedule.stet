@@ -4,7 +4,7 @@
 // if its rows had run one by one, and an earlier row always has first pick of the tags.
 import ./batch { Request }
 import ./fabric { Fabric, SegmentId }
-import ./links { Register }
+import ./register { Register }
 
 // The indexes of the requests that one task runs, in order.
 pub type Lane = List<Size>

@@ -2,6 +2,7 @@ import ./booking
 import ./model
 import ./outcome { Outcome }
 import ./samples { Mesh }
+import ./links
 
 // Unless a test adds trunks, the switches are in a line from 0 to 4.
 fn rounds_for(rows: List<Text>, saved: Str = "", more: Mesh = []) -> List<Round> {

@@ -4,8 +4,9 @@ import file_details
 import io
 import system { Setting }
 import ./fabric { Fabric }
-import ./links { Register }
+import ./links
 import ./plans
+import ./register { Register }
 import ./sheet { Mistake }
 
 // Each case holds a message for the operator.
@@ -120,7 +121,7 @@ pub fn save_links(folder: Setting, reading: Reading, fabric: Fabric, register: R
   claim io.save.calls.size <= 1 and if succeeds { io.save returned _ }
 
   // A change after the check may be missed, so the slow work comes before it.
-  text = register.to_csv(fabric)
+  text = links.to_csv(fabric, register)
   check_unchanged(folder, reading)
   io.save("{links_file(folder)}", text) catch e {
     fail Failure.not_saved("the links may not be saved: {e.unquoted()}")
