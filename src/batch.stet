@@ -1,7 +1,7 @@
 // Reads a batch of requests, as the member portal exports it.
 import csv
 import ./fabric { Fabric, SegmentId, SwitchId }
-import ./links { Misfit }
+import ./link_cells { Misfit }
 import ./paths { Corridor }
 import ./sheet
 import ./tags { TagRange }
@@ -99,14 +99,14 @@ fn parse_order(fabric: Fabric, cells: Cells, edit corridors: Corridors) -> Order
   proved require are_shortest(fabric, corridors)
   claim are_shortest(fabric, corridors) and if succeeds { result.fits(fabric) }
 
-  (port_a, port_b) = links.parse_ports(fabric, cells.port_a, cells.port_b)
-  links.check_two_members(fabric, port_a, port_b)
+  (port_a, port_b) = link_cells.parse_ports(fabric, cells.port_a, cells.port_b)
+  link_cells.check_two_members(fabric, port_a, port_b)
 
   (a, b) = (fabric.port_at(port_a), fabric.port_at(port_b))
-  range: TagRange? = if cells.tags.is_empty() { none } else { links.parse_tags(cells.tags) }
+  range: TagRange? = if cells.tags.is_empty() { none } else { link_cells.parse_tags(cells.tags) }
   has_via = not cells.via.is_empty()
   corridor: Frozen<Corridor>? = if has_via {
-    path = links.parse_via(fabric, port_a, port_b, cells.via)
+    path = link_cells.parse_via(fabric, port_a, port_b, cells.via)
     Frozen.of(Corridor { path, trunks: path })
   } else {
     reach = corridors.get_or_insert_by((a.switch, b.switch), () => {

@@ -1,11 +1,11 @@
 // Reads and writes links.csv.
 import csv
 import ./fabric { Fabric, SegmentId }
-import ./paths
+import ./link_cells { Misfit }
 import ./register { Clash, Link, Register }
 import ./search { Route }
 import ./sheet { Mistake }
-import ./tags { TagRange }
+import ./tags
 
 // A link is between two different members.
 spec fn has_two_members(fabric: Fabric, link: Link) -> Bool {
@@ -78,13 +78,13 @@ fn parse_link(fabric: Fabric, saved: SavedLink) -> Link {
   claim if succeeds { result.fits(fabric) and has_two_members(fabric, result) }
   claim if succeeds { has_saved_members(fabric, result, saved) }
 
-  (port_a, port_b) = parse_ports(fabric, saved.port_a, saved.port_b)
+  (port_a, port_b) = link_cells.parse_ports(fabric, saved.port_a, saved.port_b)
   check_saved_member(fabric, port_a, saved.member_a)
   check_saved_member(fabric, port_b, saved.member_b)
-  check_two_members(fabric, port_a, port_b)
+  link_cells.check_two_members(fabric, port_a, port_b)
 
-  trunks = parse_via(fabric, port_a, port_b, saved.via)
-  range = parse_tags(saved.tags)
+  trunks = link_cells.parse_via(fabric, port_a, port_b, saved.via)
+  range = link_cells.parse_tags(saved.tags)
   tag = tags.parse_tag(saved.tag) else fail Misfit { reason: "its tag isn't from 2 to 4094" }
   if not range.has(tag) { fail Misfit { reason: "its tag isn't in {range}" } }
   Link { name: saved.link, tags: range, route: Route { tag, port_a, trunks, port_b } }
@@ -98,58 +98,6 @@ fn check_saved_member(fabric: Fabric, id: SegmentId, saved: Str) {
   }
 }
 
-// Why a row's cells don't describe a link in this fabric.
-pub data Misfit { reason: Text }
-
-pub fn parse_ports(fabric: Fabric, a: Str, b: Str) -> (SegmentId, SegmentId) {
-  if a.is_empty() or b.is_empty() { fail Misfit { reason: "a link needs two ports" } }
-  port_a = fabric.find_port(a) else fail Misfit { reason: "there's no port {a}" }
-  port_b = fabric.find_port(b) else fail Misfit { reason: "there's no port {b}" }
-  if port_a == port_b { fail Misfit { reason: "a link needs two different ports" } }
-  (port_a, port_b)
-}
-
-pub fn check_two_members(fabric: Fabric, port_a: SegmentId, port_b: SegmentId) {
-  member = fabric.port_at(port_a).member
-  if member == fabric.port_at(port_b).member {
-    fail Misfit { reason: "both ports belong to {member}" }
-  }
-}
-
-// Reads the names of the trunks from one port to the other, with spaces between them.
-pub fn parse_via(
-  fabric: Fabric,
-  port_a: SegmentId,
-  port_b: SegmentId,
-  text: Str,
-) -> List<SegmentId> {
-  claim if succeeds {
-    fabric.switch_of(port_a) is some(from)
-      and fabric.switch_of(port_b) is some(to)
-      and paths.leads(fabric, from, to, result)
-  }
-
-  trunks = text.words().map(name => {
-    fabric.find_trunk(name) else fail Misfit { reason: "there's no trunk {name}" }
-  })
-
-  (from, to) = (fabric.port_at(port_a).switch, fabric.port_at(port_b).switch)
-  if not paths.is_path(fabric, from, to, trunks) {
-    (first, last) = (fabric.switches[from].name, fabric.switches[to].name)
-    fail Misfit { reason: "via isn't a path from switch {first} to switch {last}" }
-  }
-
-  trunks
-}
-
-pub fn parse_tags(text: Str) -> TagRange {
-  tags.parse_range(text) else fail Misfit { reason: "tags isn't a tag or a range within 2-4094" }
-}
-
-pub fn via_text(fabric: Fabric, trunks: [SegmentId]) -> Text {
-  trunks.map(id => "{fabric.name_of(id)}").join(" ")
-}
-
 pub fn to_csv(fabric: Fabric, register: Register) -> Text {
   var out = csv.Writer.for_programs(',', line_ending: :lf)
   out.write_header<SavedLink>()
@@ -160,7 +108,7 @@ pub fn to_csv(fabric: Fabric, register: Register) -> Text {
       port_a: fabric.name_of(route.port_a),
       port_b: fabric.name_of(route.port_b),
       tag: "{route.tag}",
-      via: via_text(fabric, route.trunks),
+      via: link_cells.via_text(fabric, route.trunks),
       tags: "{link.tags}",
       member_a: fabric.port_at(route.port_a).member,
       member_b: fabric.port_at(route.port_b).member,

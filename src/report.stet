@@ -4,7 +4,7 @@ import printf
 import ./batch { Request }
 import ./drain { Obstacle }
 import ./fabric { Fabric }
-import ./links
+import ./link_cells { via_text }
 import ./outcome { Outcome }
 import ./register { Link }
 import ./search { Blocker, Shortage }
@@ -62,13 +62,13 @@ fn row_for(fabric: Fabric, request: Request, outcome: Outcome) -> Row {
       trunk: refusal.shortage.at_trunk.map(at => "{fabric.name_of(at.segment)}") else "",
       reason: shortage_text(fabric, refusal.shortage),
       proposed_tag: refusal.proposal?.tag,
-      proposed_via: refusal.proposal.map(route => links.via_text(fabric, route.trunks)) else "",
+      proposed_via: refusal.proposal.map(route => via_text(fabric, route.trunks)) else "",
     }
   }
 }
 
 fn granted(fabric: Fabric, row: Row, result: Str, link: Link) -> Row {
-  Row { ..row, result, tag: link.route.tag, via: links.via_text(fabric, link.route.trunks) }
+  Row { ..row, result, tag: link.route.tag, via: via_text(fabric, link.route.trunks) }
 }
 
 fn shortage_text(fabric: Fabric, shortage: Shortage) -> Text {
@@ -101,7 +101,7 @@ pub fn drain_to_csv(fabric: Fabric, outcome: drain.Outcome) -> Text {
   rows = match outcome {
     :drained(moves) => moves.map(move => {
       result = if move.to.tag == move.link.route.tag { "moved" } else { "retagged" }
-      via = links.via_text(fabric, move.to.trunks)
+      via = via_text(fabric, move.to.trunks)
       DrainRow { ..drain_row(fabric, move.link, result), tag: move.to.tag, via }
     })
     :stuck(left) => left.map(stuck => {
@@ -126,7 +126,7 @@ fn drain_row(fabric: Fabric, link: Link, result: Str) -> DrainRow {
     member_a: fabric.port_at(link.route.port_a).member,
     member_b: fabric.port_at(link.route.port_b).member,
     old_tag: link.route.tag,
-    old_via: links.via_text(fabric, link.route.trunks),
+    old_via: via_text(fabric, link.route.trunks),
   }
 }
 
