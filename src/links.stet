@@ -34,8 +34,8 @@ spec fn has_saved_members(fabric: Fabric, link: Link, saved: SavedLink) -> Bool 
     and (saved.member_b.is_empty() or fabric.member_of(link.route.port_b) == saved.member_b)
 }
 
-// Reads what `to_csv` wrote. The fabric may have been edited since, so each link has to
-// fit it still.
+// Reads what `to_csv` wrote. The fabric may have been edited since, so each link has to fit it
+// still.
 pub fn parse(fabric: Fabric, text: Str) -> Register {
   claim if succeeds {
     every link in result.links { link.fits(fabric) and has_two_members(fabric, link) }
@@ -99,23 +99,19 @@ fn check_saved_member(fabric: Fabric, id: SegmentId, saved: Str) {
 }
 
 pub fn to_csv(fabric: Fabric, register: Register) -> Text {
-  var out = csv.Writer.for_programs(',', line_ending: :lf)
-  out.write_header<SavedLink>()
-  for link in register.links {
-    route = link.route
-    out.write_record(SavedLink {
-      link: link.name,
-      port_a: fabric.name_of(route.port_a),
-      port_b: fabric.name_of(route.port_b),
-      tag: "{route.tag}",
-      via: link_cells.via_text(fabric, route.trunks),
-      tags: "{link.tags}",
-      member_a: fabric.port_at(route.port_a).member,
-      member_b: fabric.port_at(route.port_b).member,
-    }) catch _ {
-      panic("a cell can hold any text")
-    }
-  }
+  sheet.write(register.links.size, i => saved_row(fabric, register.links[i]))
+}
 
-  out.take_text()
+fn saved_row(fabric: Fabric, link: Link) -> SavedLink {
+  route = link.route
+  SavedLink {
+    link: link.name,
+    port_a: fabric.name_of(route.port_a),
+    port_b: fabric.name_of(route.port_b),
+    tag: "{route.tag}",
+    via: link_cells.via_text(fabric, route.trunks),
+    tags: "{link.tags}",
+    member_a: fabric.port_at(route.port_a).member,
+    member_b: fabric.port_at(route.port_b).member,
+  }
 }

@@ -1,8 +1,8 @@
 // The tag plan for each switch.
-import csv
 import ./fabric { Fabric, SegmentId }
 import ./paths
 import ./register { Link, Register }
+import ./sheet
 import ./tags { Tag }
 
 // The first line of every plan.
@@ -84,7 +84,7 @@ fn cross_connects(fabric: Fabric, links: [Link]) -> Plans {
 }
 
 fn plan_text(fabric: Fabric, plan: [CrossConnect]) -> Text {
-  var out = csv.Writer.for_programs(',', line_ending: :lf)
+  var out = sheet.writer()
   out.write_row(header.split(',').map(column => "{column}"))
   for row in plan.sorted_by(row => (row.tag, row.link)) {
     out.write_row(["{row.tag}", row.link, fabric.name_of(row.from), fabric.name_of(row.to)])

@@ -2,12 +2,13 @@
 import csv
 import printf
 import ./batch { Request }
-import ./drain { Obstacle }
+import ./drain { Move, Obstacle, Stuck }
 import ./fabric { Fabric }
 import ./link_cells { via_text }
 import ./outcome { Outcome }
 import ./register { Link }
 import ./search { Blocker, Shortage }
+import ./sheet
 
 data Row {
   line: Int,
@@ -28,15 +29,7 @@ const no_open_path = "no open trunks join the two ports' switches"
 pub fn to_csv(fabric: Fabric, requests: [Request], outcomes: [Outcome]) -> Text {
   require outcomes.size == requests.size
 
-  var out = csv.Writer.for_programs(',', line_ending: :lf)
-  out.write_header<Row>()
-  for i, request in requests {
-    out.write_record(row_for(fabric, request, outcomes[i])) catch _ {
-      panic("a cell can hold any text")
-    }
-  }
-
-  out.take_text()
+  sheet.write(requests.size, i => row_for(fabric, requests[i], outcomes[i]))
 }
 
 fn row_for(fabric: Fabric, request: Request, outcome: Outcome) -> Row {
@@ -98,24 +91,20 @@ data DrainRow {
 DrainRow is csv.Csv
 
 pub fn drain_to_csv(fabric: Fabric, outcome: drain.Outcome) -> Text {
-  rows = match outcome {
-    :drained(moves) => moves.map(move => {
-      result = if move.to.tag == move.link.route.tag { "moved" } else { "retagged" }
-      via = via_text(fabric, move.to.trunks)
-      DrainRow { ..drain_row(fabric, move.link, result), tag: move.to.tag, via }
-    })
-    :stuck(left) => left.map(stuck => {
-      DrainRow { ..drain_row(fabric, stuck.link, "stuck"), reason: obstacle_text(stuck.obstacle) }
-    })
+  match outcome {
+    :drained(moves) => sheet.write(moves.size, i => moved_row(fabric, moves[i]))
+    :stuck(left) => sheet.write(left.size, i => stuck_row(fabric, left[i]))
   }
+}
 
-  var out = csv.Writer.for_programs(',', line_ending: :lf)
-  out.write_header<DrainRow>()
-  for row in rows {
-    out.write_record(row) catch _ { panic("a cell can hold any text") }
-  }
+fn moved_row(fabric: Fabric, move: Move) -> DrainRow {
+  result = if move.to.tag == move.link.route.tag { "moved" } else { "retagged" }
+  via = via_text(fabric, move.to.trunks)
+  DrainRow { ..drain_row(fabric, move.link, result), tag: move.to.tag, via }
+}
 
-  out.take_text()
+fn stuck_row(fabric: Fabric, stuck: Stuck) -> DrainRow {
+  DrainRow { ..drain_row(fabric, stuck.link, "stuck"), reason: obstacle_text(stuck.obstacle) }
 }
 
 // Returns a row with the cells that say what the link was before the drain.

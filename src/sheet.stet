@@ -1,4 +1,5 @@
-// Reads the CSV files that people edit and export, keeping each row's line for messages.
+// Reads the CSV files that people edit and export, keeping each row's line for messages, and writes
+// the tool's own.
 import csv
 
 // What's wrong with a file, and where.
@@ -60,6 +61,20 @@ fn number_other_columns(text: Str, known: [Text]) -> Text? {
   csv.with_changes(text, csv.Writer.for_programs(','), changes) catch csv.MissingRow { .. } {
     panic("the header was just read")
   }
+}
+
+// Returns a writer of the one form of CSV that the tool saves and prints.
+pub fn writer() -> csv.Writer { csv.Writer.for_programs(',', line_ending: :lf) }
+
+// Returns T's header, and then `count` rows. Each is made in its turn, since there may be millions.
+pub fn write<T: csv.Csv + Owned>(count: Size, row_at: fn(Size) -> T) -> Text {
+  var out = writer()
+  out.write_header<T>()
+  for i in 0..count {
+    out.write_record(row_at(i)) catch _ { panic("a cell can hold any text") }
+  }
+
+  out.take_text()
 }
 
 // Names end up in plans and on terminals, so they can't hold control characters.
