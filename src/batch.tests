@@ -7,7 +7,7 @@ fn triangle() -> Fabric { samples.fabric_of([(0, 1), (1, 2), (2, 0)]) }
 fn summary(order: Order) -> Text {
   range = order.tags.map(range => "{range}") else "any"
   corridor = order.corridor else panic("the triangle has no closed trunk")
-  "{order.port_a} {corridor.path} {order.port_b} {range}"
+  "{samples.names_of(triangle(), [order.port_a] + corridor.path + [order.port_b])} {range}"
 }
 
 fn read_row(row: Str) -> Text {
@@ -22,9 +22,9 @@ fn read_row(row: Str) -> Text {
 }
 
 test read_row {
-  "reserve,x,a0,b1,,"            => "reserve 0 [10] 3 any"
-  "Reserve,x,a0,b0,7,"           => "reserve 0 [] 1 7"
-  "move,x,a0,b1,7-9,t2 t1"       => "move 0 [12, 11] 3 7-9"
+  "reserve,x,a0,b1,,"            => "reserve a0 t0 b1 any"
+  "Reserve,x,a0,b0,7,"           => "reserve a0 b0 7"
+  "move,x,a0,b1,7-9,t2 t1"       => "move a0 t2 t1 b1 7-9"
   "cancel,x,,,,"                 => "cancel"
   "cancel,,,,,"                  => "the link needs a name"
   "delete,x,,,,"                 => "the action isn't reserve or move or cancel"

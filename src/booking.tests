@@ -6,12 +6,8 @@ import ./report
 import ./samples { Mesh }
 import ./search { Route }
 
-// Switches 0, 1 and 2 are a triangle. Switch 0 also has a port of Cy's.
-fn triangle() -> Fabric {
-  var fabric = samples.fabric_of([(0, 1), (1, 2), (2, 0)])
-  fabric.add_ports("port,member,switch\nc0,Cy,s0\n")
-  fabric
-}
+// Switches 0, 1 and 2 are a triangle.
+fn triangle() -> Fabric { samples.fabric_of([(0, 1), (1, 2), (2, 0)]) }
 
 fn run_rows(fabric: Fabric, rows: [Text]) -> Result {
   text = "action,link,port_a,port_b,tags,via\n{rows.join("\n")}\n"
@@ -70,18 +66,19 @@ test "a request that doesn't fit the links is rejected" {
 // Returns the trunks and the tag that are proposed for one of the rows.
 fn proposal_for(index: Int, rows: List<Text>) -> Text {
   :blocked(refusal) = run_rows(triangle(), rows).outcomes[index] else return "not blocked"
-  refusal.proposal.map(route => "{route.trunks} {route.tag}") else "none"
+  refusal.proposal.map(route => "{samples.names_of(triangle(), route.trunks)} {route.tag}")
+    else "none"
 }
 
 test "a proposal doesn't use the tag of another link that has taken the request's name" {
   start: List<Text> = ["reserve,x,a0,b1,7,", "reserve,y,c0,a1,7,"]
-  expect proposal_for(1, start) == "[12, 11] 7"
+  expect proposal_for(1, start) == "t2 t1 7"
   expect proposal_for(1, start + ["reserve,y,b0,a2,7,"]) == "none"
 }
 
 test "a move's proposal may use what its link holds, but not if that's now other members' link" {
   start: List<Text> = ["reserve,x,a0,b1,7,", "reserve,y,c0,a2,7,", "move,y,c0,a1,,"]
-  expect proposal_for(2, start) == "[12, 11] 7"
+  expect proposal_for(2, start) == "t2 t1 7"
   expect proposal_for(2, start + ["cancel,y,,,,", "reserve,y,b0,a2,7,"]) == "none"
 }
 
@@ -90,14 +87,15 @@ test "a trunk holds 4,093 links, from tag 2 to tag 4094, and no more" {
   result = run_rows(triangle(), rows)
   expect result.register.links.map(link => Int(link.route.tag)).sorted()
     == List.filled_by(4093, i => i + 2)
-  expect result.outcomes[4093] is :blocked(refusal) and refusal.shortage.at_trunk?.segment == 10
+  expect result.outcomes[4093] is :blocked(refusal)
+    and refusal.shortage.at_trunk?.segment == samples.id_of(triangle(), "t0")
 }
 
 // Runs the batches one after another, each on the links that the last one saved.
 fn expect_cases(mesh: Mesh, cases: [Case], may_accept: Bool = false) {
   var register = Register.empty()
   for case in cases {
-    fabric = model.fabric_of(mesh, case.closed)
+    fabric = samples.fabric_of(mesh, case.closed)
     requests = batch.parse(fabric, case.batch)
     result = run(fabric, register, requests, may_accept)
     expect report.to_csv(fabric, requests, result.outcomes) == case.report
@@ -170,7 +168,7 @@ fn is_in_the_way(link: Link, route: Route) -> Bool {
 }
 
 test "crowded batches are the model's, and accepting harms no row" {
-  fabric = model.fabric_of(model.crowded_mesh)
+  fabric = samples.fabric_of(model.crowded_mesh)
   var seen = Map<Text, Int>()
   for case in model.crowded_cases(1, 1000) {
     expect_cases(model.crowded_mesh, [case], may_accept: true)

@@ -6,7 +6,7 @@ import ./samples { Mesh }
 
 fn expect_cases(mesh: Mesh, cases: [DrainCase], may_retag: Bool) {
   for case in cases {
-    fabric = model.fabric_of(mesh, case.closed)
+    fabric = samples.fabric_of(mesh, case.closed)
     result = run(fabric, links.parse(fabric, case.before), may_retag)
     expect report.drain_to_csv(fabric, result.outcome) == case.report
     expect links.to_csv(fabric, result.register) == case.links
@@ -35,7 +35,7 @@ test "many drains have every kind of answer, and each is the model's" {
 
 // Returns the report's rows, for a drain with --retag.
 fn report_for(mesh: Mesh, closed: List<Text>, saved: Str) -> List<Text> {
-  fabric = model.fabric_of(mesh, closed)
+  fabric = samples.fabric_of(mesh, closed)
   before = links.parse(fabric, "link,port_a,port_b,tag,via,tags\n{saved}\n")
   outcome = run(fabric, before, may_retag: true).outcome
   report.drain_to_csv(fabric, outcome).lines()[1..].map(line => "{line}")

@@ -1,7 +1,7 @@
 import concurrency_check { Call, Timing }
 import cores
 import sim
-import ./samples
+import ./samples { names_of, route_of }
 import ./tags { TagRange }
 
 // Switches 0 to 3 are a square, so opposite corners have two shortest paths.
@@ -25,7 +25,8 @@ fn take_step(fabric: Fabric, link: Str, step: Step, current: Route?) -> Answer {
     return :released
   }
 
-  wish = Wish { port_a: 2 * from, port_b: 2 * to + 1, tags: two_tags, current: current?.tag }
+  (port_a, port_b) = samples.ends_on(fabric, from, to)
+  wish = Wish { port_a, port_b, tags: two_tags, current: current?.tag }
   corridor = paths.shortest(fabric, from, to) else panic("the square is connected")
   match place(fabric, link, wish, corridor, current) {
     :placed(route) => :placed(route)
@@ -47,38 +48,40 @@ fn held_by(fabric: Fabric, link: Str, tag: Tag) -> List<SegmentId> {
   all.filter(id => Segments.can_hold(id, tag, link) and Segments.taken(id).has(tag))
 }
 
+fn names_held_by(fabric: Fabric, link: Str, tag: Tag) -> Text {
+  names_of(fabric, held_by(fabric, link, tag))
+}
+
 test "a release frees the link's own segments, and no others" {
   fabric = square()
   with Segments = empty(fabric) {
-    red = Route { tag: 2, port_a: 0, trunks: [10], port_b: 3 }
+    red = route_of(fabric, 2, "a0 t0 b1")
     expect reserve("red", red)
-    expect reserve("green", Route { tag: 2, port_a: 2, trunks: [11], port_b: 5 })
+    expect reserve("green", route_of(fabric, 2, "a1 t1 b2"))
     release("red", red)
-    expect held_by(fabric, "red", 2) == [] and held_by(fabric, "green", 2) == [2, 5, 11]
+    expect names_held_by(fabric, "red", 2) == "" and names_held_by(fabric, "green", 2) == "a1 b2 t1"
   }
 }
 
 test "a move that meets a taken tag takes nothing, and keeps the old route" {
   fabric = square()
   with Segments = empty(fabric) {
-    red = Route { tag: 2, port_a: 0, trunks: [10], port_b: 3 }
+    red = route_of(fabric, 2, "a0 t0 b1")
     expect reserve("red", red)
-    expect reserve("green", Route { tag: 3, port_a: 2, trunks: [11], port_b: 4 })
-    expect not reserve("red", Route { tag: 3, port_a: 0, trunks: [10, 11], port_b: 5 }, red)
-    expect held_by(fabric, "red", 2) == [0, 3, 10] and held_by(fabric, "red", 3) == []
+    expect reserve("green", route_of(fabric, 3, "a1 t1 a2"))
+    expect not reserve("red", route_of(fabric, 3, "a0 t0 t1 b2"), red)
+    expect names_held_by(fabric, "red", 2) == "a0 b1 t0" and names_held_by(fabric, "red", 3) == ""
 
-    expect reserve("red", Route { tag: 2, port_a: 0, trunks: [10, 11], port_b: 5 }, red)
-    expect held_by(fabric, "red", 2) == [0, 5, 10, 11]
+    expect reserve("red", route_of(fabric, 2, "a0 t0 t1 b2"), red)
+    expect names_held_by(fabric, "red", 2) == "a0 b2 t0 t1"
   }
 }
 
 test "a link isn't refused while another hops between its two paths, since one is always free" {
   fabric = square()
-  sides = [
-    Route { tag: 2, port_a: 2, trunks: [11], port_b: 4 },
-    Route { tag: 2, port_a: 6, trunks: [12], port_b: 4 },
-  ]
-  wish = Wish { port_a: 0, port_b: 5, tags: TagRange { low: 2, high: 2 } }
+  sides = [route_of(fabric, 2, "a1 t1 a2"), route_of(fabric, 2, "a3 t2 a2")]
+  (port_a, port_b) = samples.ends_on(fabric, 0, 2)
+  wish = Wish { port_a, port_b, tags: TagRange { low: 2, high: 2 } }
   corridor = paths.shortest(fabric, 0, 2) else panic("the square is connected")
   simulate(only: [], () => {
     with Segments = empty(fabric) {
@@ -109,11 +112,12 @@ fn is_taken(model: Model, except: Int, id: SegmentId, tag: Int) -> Bool {
 
 fn free_routes(fabric: Fabric, model: Model, link: Int, from: Corner, to: Corner) -> List<Route> {
   all = samples.all_paths(fabric, from, to)
+  (port_a, port_b) = samples.ends_on(fabric, from, to)
   var free = List<Route>()
   for trunks in all.filter(path => path.size == all[0].size) {
     for tag in 2..=3 {
-      if (trunks + [2 * from, 2 * to + 1]).any(id => is_taken(model, link, id, tag)) { continue }
-      free.push(Route { tag, port_a: 2 * from, trunks, port_b: 2 * to + 1 })
+      if (trunks + [port_a, port_b]).any(id => is_taken(model, link, id, tag)) { continue }
+      free.push(Route { tag, port_a, trunks, port_b })
     }
   }
 
@@ -188,9 +192,10 @@ fn Beliefs.must_hold(self, link: Int) -> Bool uses nothing {
 
 // Whether these segments are two ports and one whole path between them.
 fn is_whole(fabric: Fabric, held: List<SegmentId>) -> Bool {
-  [port_a, port_b] = held.filter(id => id < 10) else return false
-  trunks = held.filter(id => id >= 10)
-  samples.all_paths(fabric, port_a / 2, port_b / 2).any(path => path.sorted() == trunks)
+  trunks = held.filter(id => fabric.segments[id].kind is :trunk(_, _))
+  [port_a, port_b] = held.filter(id => not trunks.has(id)) else return false
+  (from, to) = (fabric.port_at(port_a).switch, fabric.port_at(port_b).switch)
+  samples.all_paths(fabric, from, to).any(path => path.sorted() == trunks)
 }
 
 fn rules_hold(fabric: Fabric) -> Bool {

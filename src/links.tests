@@ -9,7 +9,7 @@ test "saved links read back as they were" {
   text =
     members_header + "\"Ann, Bo\",a0,b2,4094,t0 t1,2-4094,Ann,Bo\nlocal,a1,b1,4094,,4094,Ann,Bo\n"
   register = parse(line(), text)
-  expect register.links[0].route == Route { tag: 4094, port_a: 0, trunks: [10, 11], port_b: 5 }
+  expect register.links[0].route == samples.route_of(line(), 4094, "a0 t0 t1 b2")
   expect to_csv(line(), register) == text
 }
 
@@ -41,7 +41,9 @@ test "whatever names a site accepts, its saved links can be loaded again" (
   name = sheet.read<SavedLink>("{members_header}{cell_of(link)},,,2,,,,\n")[0].cells.link
   if not sheet.is_name(name) { return }
 
-  route = Route { tag: 7, port_a: 2, trunks: [11, 12], port_b: 13 }
+  (odd_trunk, odd_port) = (fabric.segments.size - 2, fabric.segments.size - 1)  // as just added
+  trunks: List<SegmentId> = [samples.id_of(fabric, "t1"), odd_trunk]
+  route = Route { tag: 7, port_a: samples.id_of(fabric, "a1"), trunks, port_b: odd_port }
   register = Register.of([Link { name, tags: tags.all, route }])
   expect parse(fabric, to_csv(fabric, register)).links == register.links
 }

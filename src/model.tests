@@ -2,32 +2,13 @@
 // links one by one, tries every path and tag for each, and knows ports and trunks only by name.
 import random { Rng }
 import ./fabric { Fabric }
-import ./samples { Mesh, SmallSwitch }
+import ./samples { Member, Mesh, SmallSwitch }
 import ./tags { Tag, TagRange }
-
-// Each member has a port on each switch, such as b3.
-table Member | title: Str {
-  a          | "Ann"
-  b          | "Bo"
-  c          | "Cy"
-}
 
 data Port { member: Member, switch: SmallSwitch }
 
 Port is Shown {
   fn text(self) -> Text { "{@member}{@switch}" }
-}
-
-pub fn ports_csv() -> Text {
-  samples.ports_csv() + List.filled_by(5, i => "c{i},Cy,s{i}\n").join("")
-}
-
-// The ports come first, so that switch s3 has the id 3.
-pub fn fabric_of(mesh: Mesh, closed: [Text] = []) -> Fabric {
-  var fabric = Fabric.new()
-  fabric.add_ports(ports_csv())
-  fabric.add_trunks(samples.trunks_csv(mesh, closed))
-  fabric
 }
 
 // The names of some trunks, in order.
@@ -68,7 +49,7 @@ type Model {
 }
 
 fn Model.new(mesh: Mesh) -> Model {
-  fabric = fabric_of(mesh)
+  fabric = samples.fabric_of(mesh)
   paths = List.filled_by(5, from => List.filled_by(5, to => named_paths(fabric, from, to)))
   var attached = List.filled_by(5, i => Member.all.map(member => "{member}{i}"))
   for i, (a, b) in mesh.filter(((a, b)) => a != b) {

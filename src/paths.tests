@@ -26,10 +26,10 @@ test "is_path accepts just the paths" (from: SmallSwitch, to: SmallSwitch) {
   fabric = samples.fabric_of([(0, 1), (1, 2), (2, 0), (2, 3), (1, 0)])
   all = samples.all_paths(fabric, from, to)
 
-  // Id 9 is a port's, and the rest are the trunks'.
-  for a in 9..15 {
-    for b in 9..15 {
-      for c in 9..15 {
+  ids = samples.ids_of(fabric, "b4 t0 t1 t2 t3 t4")  // a port, and every trunk
+  for a in ids {
+    for b in ids {
+      for c in ids {
         trunks: List<SegmentId> = [a, b, c]
         for size in 0..=3 {
           expect is_path(fabric, from, to, trunks[..size]) == all.has(trunks[..size])

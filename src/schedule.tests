@@ -77,7 +77,7 @@ test "each request runs once, and after all the earlier ones that share a link, 
 ) {
   line: Mesh = [(0, 1), (1, 2), (2, 3), (3, 4)]
   mesh: Mesh = line + more.first_items(3)
-  fabric = model.fabric_of(mesh)
+  fabric = samples.fabric_of(mesh)
   var before = Register.empty()
   for case in model.random_cases(mesh, seed, 4) {
     requests = batch.parse(fabric, case.batch)

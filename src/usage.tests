@@ -24,13 +24,14 @@ test "a link is said to have a route just if a search finds one, as tags come an
     // A link takes a tag along any path, however long.
     (from, to) = (rng.below(5), rng.below(5))
     trunks = rng.choice(samples.all_paths(fabric, from, to)) else panic("the ring joins them")
-    own = Route { tag: Tag(2 + rng.below(4)), port_a: 2 * from, trunks, port_b: 2 * to + 1 }
+    (port_a, port_b) = samples.ends_on(fabric, from, to)
+    own = Route { tag: Tag(2 + rng.below(4)), port_a, trunks, port_b }
     usage.hold(own)
     var without_own = copy usage.taken
     search.leave_out(edit without_own, own)
 
     range = TagRange { low: Tag(2 + rng.below(2)), high: Tag(4 + rng.below(2)) }
-    wish = Wish { port_a: own.port_a, port_b: own.port_b, tags: range }
+    wish = Wish { port_a, port_b, tags: range }
     asked = small_tags.filter(_ => rng.chance(0.5))
     is_found = asked.filter(tag => range.has(tag)).any(tag => {
       just_one = Wish { ..wish, tags: TagRange { low: Tag(tag), high: Tag(tag) } }

@@ -192,7 +192,7 @@ test "each batch's report, exit code, links and plans are the model's" (
   mesh: Mesh = line + more.first_items(5)
   with_site(() => {
     write_file("ix/trunks.csv", samples.trunks_csv(mesh))
-    write_file("ix/ports.csv", model.ports_csv())
+    write_file("ix/ports.csv", samples.ports_csv())
     for case in model.random_cases(mesh, seed, 3, may_accept: may_accept) {
       write_file("batch.csv", case.batch)
       exit_code: u8 = if case.report.contains(",refused,") { 1 } else { 0 }

@@ -152,7 +152,7 @@ test "each drain's report, exit code, links and plans are the model's" (
   mesh: Mesh = more.first_items(4) + ring
   command = if may_retag { "drain ix --retag" } else { "drain ix" }
   with_site(() => {
-    write_file("ix/ports.csv", model.ports_csv())
+    write_file("ix/ports.csv", samples.ports_csv())
     for case in model.random_drains(mesh, seed, 2, may_retag) {
       write_file("ix/trunks.csv", samples.trunks_csv(mesh, case.closed))
       write_file("ix/links.csv", case.before)
