@@ -15,8 +15,7 @@ fn expect_cases(mesh: Mesh, cases: [DrainCase], may_retag: Bool) {
 }
 
 test "a drain's report, links and plans are the model's" (more: Mesh, seed: u64, may_retag: Bool) {
-  ring: Mesh = [(0, 1), (1, 2), (2, 3), (3, 4), (4, 0)]
-  mesh: Mesh = more.first_items(4) + ring
+  mesh: Mesh = more.first_items(4) + samples.ring
   expect_cases(mesh, model.random_drains(mesh, seed, 5, may_retag), may_retag)
 }
 
@@ -25,7 +24,7 @@ test "many drains have every kind of answer, and each is the model's" {
     (false, [",moved,", "no open trunks join", "has its tag free"]),
     (true, [",retagged,", "no open trunks join", "a free tag in its range"]),
   )
-  mesh: Mesh = [(0, 1), (1, 2), (2, 3), (3, 4), (4, 0), (2, 0), (1, 3), (1, 0)]
+  mesh: Mesh = samples.ring + [(2, 0), (1, 3), (1, 0)]
   cases = model.random_drains(mesh, 1, 1000, may_retag)
   expect_cases(mesh, cases, may_retag)
 

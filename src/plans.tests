@@ -35,8 +35,7 @@ test "under the plans, a frame reaches the other end of its link, and no other m
   more: Mesh,
   seed: u64,
 ) {
-  line: Mesh = [(0, 1), (1, 2), (2, 3), (3, 4)]
-  mesh: Mesh = line + more.first_items(4)
+  mesh: Mesh = samples.line + more.first_items(4)
   fabric = samples.fabric_of(mesh)
   for case in model.random_cases(mesh, seed, 3) {
     register = links.parse(fabric, case.links)

@@ -6,6 +6,10 @@ import ./tags { Tag }
 pub type SmallSwitch = Size where it < 5
 pub type Mesh = List<(SmallSwitch, SmallSwitch)> where it.size <= 9
 
+// These join all five switches, and a test may add a few random trunks to them.
+pub const line: Mesh = [(0, 1), (1, 2), (2, 3), (3, 4)]
+pub const ring: Mesh = line + [(4, 0)]
+
 // The trunks are t0, t1 and so on. A pair that names one switch twice is left out.
 pub fn trunks_csv(mesh: Mesh, closed: [Text] = []) -> Text {
   var text = "trunk,switch_a,switch_b,state\n"

@@ -6,8 +6,7 @@ import ./links
 
 // Unless a test adds trunks, the switches are in a line from 0 to 4.
 fn rounds_for(rows: List<Text>, saved: Str = "", more: Mesh = []) -> List<Round> {
-  line: Mesh = [(0, 1), (1, 2), (2, 3), (3, 4)]
-  fabric = samples.fabric_of(line + more)
+  fabric = samples.fabric_of(samples.line + more)
   before = links.parse(fabric, "link,port_a,port_b,tag,via,tags\n{saved}")
   divide(fabric, before, batch.parse(fabric, "action,link,port_a,port_b,tags\n{rows.join("\n")}"))
 }
@@ -75,8 +74,7 @@ test "each request runs once, and after all the earlier ones that share a link, 
   more: Mesh,
   seed: u64,
 ) {
-  line: Mesh = [(0, 1), (1, 2), (2, 3), (3, 4)]
-  mesh: Mesh = line + more.first_items(3)
+  mesh: Mesh = samples.line + more.first_items(3)
   fabric = samples.fabric_of(mesh)
   var before = Register.empty()
   for case in model.random_cases(mesh, seed, 4) {

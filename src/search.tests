@@ -17,8 +17,7 @@ test "the route is the best of all the paths and tags" (
   max_trunks: Hops,
 ) {
   // With a ring under the mesh, most pairs of switches have several paths.
-  ring: Mesh = [(0, 1), (1, 2), (2, 3), (3, 4), (4, 0)]
-  fabric = samples.fabric_of(ring + mesh.first_items(4))
+  fabric = samples.fabric_of(samples.ring + mesh.first_items(4))
   small: List<Size> = [2, 3, 4]
   taken = fabric.segments.map(_ => small.filter(_ => Sim.below(3) == 0))
   (port_a, port_b) = samples.ends_on(fabric, from, to)

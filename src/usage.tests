@@ -9,9 +9,8 @@ test "a link is said to have a route just if a search finds one, as tags come an
   seed: u64,
 ) {
   var rng = random.new(seed)
-  ring: Mesh = [(0, 1), (1, 2), (2, 3), (3, 4), (4, 0)]
   closed = List.filled_by(9, i => "t{i}").filter(_ => rng.chance(0.25))
-  fabric = samples.fabric_of(ring + more.first_items(4), closed)
+  fabric = samples.fabric_of(samples.ring + more.first_items(4), closed)
   var taken: Snapshot = Map()
   for id, segment in fabric.segments {
     if not segment.is_closed {

@@ -148,8 +148,7 @@ test "each drain's report, exit code, links and plans are the model's" (
   seed: u64,
   may_retag: Bool,
 ) with scenarios {
-  ring: Mesh = [(0, 1), (1, 2), (2, 3), (3, 4), (4, 0)]
-  mesh: Mesh = more.first_items(4) + ring
+  mesh: Mesh = more.first_items(4) + samples.ring
   command = if may_retag { "drain ix --retag" } else { "drain ix" }
   with_site(() => {
     write_file("ix/ports.csv", samples.ports_csv())
