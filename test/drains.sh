@@ -1,48 +1,28 @@
 #!/bin/sh
 # A drain of thousands of links should take seconds at most, even if it needs thousands of rounds.
 set -eu
-
-# As in shapes.sh, a development build's time says nothing.
-if [ ! -e "$PROGRAM.needs" ]; then
-  echo "it only times an optimized build, so add --thorough" > "$SKIP_FILE"
-  exit 0
-fi
+. "$(dirname "$0")/timed.lib"
 
 # Runs awk code that calls trunk, port and link to write a site. Then it drains the site, and checks
 # that the report has just so many rows with the given result, as the dry run's has.
 check() {
   name=$1 result=$2 count=$3 code=$4
-  mkdir "$name"
-  (cd "$name" && awk '
-    function trunk(id, a, b, state) { print id ",s" a ",s" b "," state > "trunks.csv" }
-    function port(id, at) { print id ",m" id ",s" at > "ports.csv" }
+  make_site "$name" '
+    BEGIN { print "link,port_a,port_b,tag,via,tags" > "links.csv" }
     function link(id, a, b, tag, via, tags) {
       print id "," a "," b "," tag "," via "," tags > "links.csv"
     }
-    function x(i) { return sprintf("x%04d", i) }
-    BEGIN {
-      print "trunk,switch_a,switch_b,state" > "trunks.csv"
-      print "port,member,switch" > "ports.csv"
-      print "link,port_a,port_b,tag,via,tags" > "links.csv"
-      '"$code"'
-    }')
+    function x(i) { return sprintf("x%04d", i) }' "$code"
 
-  expected=0
-  [ "$result" != stuck ] || expected=1
-  for option in --dry-run ""; do
-    status=0
-    timeout 30 "$PROGRAM" drain "$name" --retag $option > "report$option.csv" || status=$?
-    [ "$status" = "$expected" ] || { echo "$name: exit code $status" >&2; exit 1; }
-  done
-
-  cmp report.csv report--dry-run.csv
+  run_timed "$result" drain "$name" --retag --dry-run > foreseen.csv
+  run_timed "$result" drain "$name" --retag > report.csv
+  cmp report.csv foreseen.csv
   found=$(grep -c ",$result," report.csv)
-  [ "$found" = "$count" ] || { echo "$name: $found rows were $result" >&2; exit 1; }
+  [ "$found" = "$count" ] || fail "$name: $found rows were $result"
 
   # The closed trunks' names start with "shut".
   if [ "$result" != stuck ] && grep -q shut "$name/links.csv" "$name"/plans/*.csv; then
-    echo "$name: a closed trunk still has a link" >&2
-    exit 1
+    fail "$name: a closed trunk still has a link"
   fi
 }
 
