@@ -46,7 +46,8 @@ pub fn Usage.has_route(edit self, fabric: Fabric, wish: Wish, own: Route) -> Boo
 
 // The same, but only on the candidate tags. This makes no search of its own. It works out a tag's
 // islands from the whole fabric, and every link that asks about that tag then shares them.
-pub fn Usage.has_route_on(
+// It's inline because a drain may call it for each waiting link in each of thousands of rounds.
+pub inline fn Usage.has_route_on(
   edit self,
   fabric: Fabric,
   wish: Wish,
