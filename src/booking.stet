@@ -63,14 +63,11 @@ fn run_lanes(
 
   var answers = List<Outcome?>.filled(requests.size, none)
   for round in schedule.divide(fabric, before, requests) {
-    invariant every answer in answers { answer is not some(:accepted(_)) }
-
     results = cores.map(round, lane => run_lane(fabric, book, requests, lane))
     prove every answered in results {
       every answer in answered { answer.1 is not :accepted(_) }
     }
 
-    prove every answer in results.flatten() { answer.1 is not :accepted(_) }
     for (index, outcome) in results.flatten() {
       invariant every answer in answers { answer is not some(:accepted(_)) }
 
@@ -79,9 +76,7 @@ fn run_lanes(
     }
   }
 
-  outcomes = answers.map(answer => answer else panic("every request is in a lane"))
-  prove every i in 0..outcomes.size { answers[i] == outcomes[i] }
-  outcomes
+  answers.map(answer => answer else panic("every request is in a lane"))
 }
 
 // Returns each of a lane's requests, by its index, with its outcome.

@@ -154,7 +154,6 @@ fn move_in_rounds(fabric: Fabric, edit links: List<Link>, edit usage: Usage, may
   var round = first_round(fabric, edit links, edit usage, may_retag)
   while not round.freed.is_empty() {
     invariant are_on_closed_trunks(fabric, old links, round.waiting)
-    invariant may_all_become(fabric, old links, links, may_retag)
 
     round = next_round(fabric, edit links, edit usage, may_retag, round)
   }

@@ -56,6 +56,7 @@ pub fn are_joined(fabric: Fabric, from: SwitchId, to: SwitchId) -> Bool {
   var is_found = List.filled(fabric.switches.size, false), waiting: List<SwitchId> = [from]
   is_found[from] = true
   while waiting.pop() is some(switch) {
+    // A switch that's been found is still waiting, or else its neighbors have been found too.
     invariant every id, here in fabric.switches {
       not is_found[id] or waiting.has(id) or are_found(is_found, here.hops)
     }

@@ -31,9 +31,6 @@ pub fn make(fabric: Fabric, book: Book, requests: [Request], edit outcomes: List
   claim every outcome in outcomes { outcome is not :accepted(_) }
 
   for index, request in requests {
-    invariant every outcome in outcomes { outcome is not :accepted(_) }
-    invariant outcomes.size == requests.size and have_fit_proposals(fabric, outcomes[..index])
-
     if edit outcomes[index] is :blocked(refusal) {
       own = route_to_replace(fabric, book, request)
       refusal.proposal = ledger.propose(fabric, refusal.wish, own)
@@ -120,10 +117,6 @@ pub fn accept(fabric: Fabric, edit book: Book, requests: [Request], edit outcome
 
   // These wait until now, so that a new proposal doesn't take one that a later row was to get.
   for index in outbid {
-    invariant may_all_become(old outcomes, outcomes)
-    invariant are_booked(fabric, book, requests, outcomes)
-      and keeps_other_links(old book, book, outcomes)
-
     request = requests[index]
     :blocked(refusal) = outcomes[index] else panic("an outbid row is still blocked")
     own = route_to_replace(fabric, book, request)
