@@ -6,8 +6,9 @@
 // Only `search.find_route` chooses a route, and a drain would give the same answers with nothing
 // else. But when there's no route, it may cover the whole fabric to find that out, and a drain can
 // have thousands of links that wait through thousands of rounds. So a link first asks a cheaper
-// question, which is just whether it has a route. `first_round` and `next_round` each ask that in
-// the way that suits them, and test/drains.sh has the sites that need it.
+// question, which is just whether it has a route. `search.can_meet` answers that in the first
+// round, and the islands do in the rest. Each round's comment says why, and test/drains.sh has the
+// sites that need them.
 import bitset { BitSet }
 import ./fabric { Fabric, SegmentId }
 import ./paths
